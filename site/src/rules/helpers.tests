@@ -1,3 +1,4 @@
+import ./game { Game, Move }
 import ./ledges { ledge_named }
 import ./reply { Reply, keep_still }
 
@@ -6,4 +7,20 @@ pub fn slides(pairs: Str) -> Reply {
   var found = keep_still
   for pair in pairs.words() { found[ledge_named(pair[0])] = ledge_named(pair[1]) }
   found
+}
+
+// Reads a move: "!C" raids C, "-C" rests the arm on C, and anything else is a reply.
+pub fn move_named(name: Str) -> Move {
+  match name[0] {
+    '!' => :raid(ledge_named(name[1]))
+    '-' => :rest(ledge_named(name[1]))
+    else => :reply(slides(name))
+  }
+}
+
+// Plays moves such as "!C, BC AB, -B".
+pub fn played(start: Game, moves: Str) -> Game {
+  var position = start
+  for name in moves.split(',') { position = position.play(move_named(name.trim())) }
+  position
 }

@@ -46,6 +46,24 @@ pub spec fn landing(waiting: Ledges, placed: Ledges, reply: Reply) -> Ledges {
   landing(waiting.minus(arm), placed.plus(reply[arm]), reply)
 }
 
+// Whether the waiting arms shuffle without landing on a ledge that's already taken.
+pub spec fn fits_around(cave: Cave, waiting: Ledges, placed: Ledges, reply: Reply) -> Bool {
+  is_shuffle(cave, waiting, reply) and every arm in 0..max_ledges {
+    if waiting.has(arm) { not placed.has(reply[arm]) }
+  }
+}
+
+// A shuffle leaves as many ledges held as there are arms.
+pub proof fn shuffle_keeps_count(cave: Cave, waiting: Ledges, placed: Ledges, reply: Reply) {
+  require fits_around(cave, waiting, placed, reply)
+  decreases waiting.size()
+  claim landing(waiting, placed, reply).size() == waiting.size() + placed.size()
+
+  if waiting.first() is some(arm) {
+    shuffle_keeps_count(cave, waiting.minus(arm), placed.plus(reply[arm]), reply)
+  }
+}
+
 // The formation that a reply leaves.
 pub fn after(formation: Ledges, reply: Reply) -> Ledges {
   claim result == landing(formation, no_ledges, reply)
