@@ -53,6 +53,21 @@ pub fn Cave.gaps(self, formation: Ledges) -> Ledges {
   gaps
 }
 
+// Every way to put so many arms in the cave.
+pub fn Cave.formations(self, arms: Int) -> List<Ledges> {
+  var found = List<Ledges>()
+  for index in 0..=@ledges.index() {
+    formation = Ledges(u16(index))
+    if @is_formation(formation, arms) { found.push(formation) }
+  }
+
+  found
+}
+
+pub fn Cave.is_formation(self, formation: Ledges, arms: Int) -> Bool {
+  formation.size() == arms and formation.without(@ledges) == no_ledges
+}
+
 // Each link once.
 pub fn Cave.pairs(self) -> List<(Ledge, Ledge)> {
   @ledges.list().flat_map(a => @links[a].list().filter(b => a < b).map(b => (a, b)))

@@ -66,6 +66,10 @@ pub fn Game.new(cave: Cave, season: Season, opening: Ledges) -> Game {
 
 pub fn Game.is_over(self) -> Bool { @phase is :hatched | :robbed(_) }
 
+pub fn Game.nights_survived(self) -> Night {
+  if @phase is :tiring | :hatched { @night } else { @night - 1 }
+}
+
 // The ledge that the crab is on.
 pub fn Game.raided_ledge(self) -> Ledge? {
   match @phase {

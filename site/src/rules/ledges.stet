@@ -24,6 +24,8 @@ pub fn Ledges.has(self, ledge: Ledge) -> Bool { ((u16(self) >> ledge) & 1) == 1 
 
 pub fn Ledges.size(self) -> Int { u16(self).count_ones() }
 
+pub fn Ledges.index(self) -> Int { Int(u16(self)) }
+
 pub fn Ledges.plus(self, ledge: Ledge) -> Ledges {
   claim every other in 0..max_ledges { result.has(other) == (@has(other) or other == ledge) }
   claim if not @has(ledge) { result.size() == @size() + 1 }
