@@ -55,6 +55,8 @@ pub fn Cave.gaps(self, formation: Ledges) -> Ledges {
 
 // Every way to put so many arms in the cave.
 pub fn Cave.formations(self, arms: Int) -> List<Ledges> {
+  claim every formation in result { @is_formation(formation, arms) }
+
   var found = List<Ledges>()
   for index in 0..=@ledges.index() {
     formation = Ledges(u16(index))
@@ -65,6 +67,13 @@ pub fn Cave.formations(self, arms: Int) -> List<Ledges> {
 }
 
 pub fn Cave.is_formation(self, formation: Ledges, arms: Int) -> Bool {
+  claim result
+    == (formation.size() == arms and every ledge in 0..max_ledges {
+      if formation.has(ledge) { @ledges.has(ledge) }
+    })
+
+  claim if result { formation.index() <= @ledges.index() }
+
   formation.size() == arms and formation.without(@ledges) == no_ledges
 }
 

@@ -92,6 +92,16 @@ pub fn Game.play(self, move: Move) -> Game fails IllegalMove {
   claim succeeds == is_legal(self, move)
   claim if succeeds { result.cave == @cave and result.season == @season }
 
+  // A move does what it says.
+  claim if succeeds {
+    match move {
+      :raid(ledge) =>
+        result.raided_ledge() == ledge and result.formation == @formation and result.night == @night
+      :reply(reply) => result.formation == after(@formation, reply)
+      :rest(ledge) => result.formation == @formation.minus(ledge)
+    }
+  }
+
   // An active arm moves one link at most, and only in a reply. A resting arm never comes back.
   claim if succeeds {
     every i in 0..arm_count {

@@ -7,6 +7,13 @@ pub type Reply = [Ledge; max_ledges]
 
 pub const keep_still: Reply = [0, 1, 2, 3, 4, 5, 6, 7, 8, 9, 10, 11, 12, 13, 14, 15]
 
+// The same reply, but with one arm sent somewhere else.
+pub fn redirected(reply: Reply, arm: Ledge, to: Ledge) -> Reply {
+  var changed = reply
+  changed[arm] = to
+  changed
+}
+
 // Each arm moves one link at most, and no two end on the same ledge.
 pub spec fn is_shuffle(cave: Cave, formation: Ledges, reply: Reply) -> Bool {
   every arm in 0..max_ledges {
