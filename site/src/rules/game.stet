@@ -120,6 +120,11 @@ pub fn Game.play(self, move: Move) -> Game fails IllegalMove {
   }
 }
 
+// Plays a move that the caller knows to be legal.
+pub fn Game.then(self, move: Move) -> Game {
+  @play(move) catch _ { panic("the move is illegal") }
+}
+
 fn Game.raid(self, ledge: Ledge) -> Game {
   if @phase is not :prowling or not @cave.bare(@formation).has(ledge) { fail IllegalMove {} }
   is_uncovered = @cave.gaps(@formation).has(ledge)
