@@ -68,6 +68,15 @@ pub fn Ledges.list(self) -> List<Ledge> {
   found
 }
 
+pub fn Ledges.filter(self, keeps: fn(Ledge) -> Bool) -> Ledges {
+  var kept = no_ledges
+  for ledge in @list() {
+    if keeps(ledge) { kept = kept.plus(ledge) }
+  }
+
+  kept
+}
+
 pub fn Ledges.letters(self) -> Text { @list().map(letter).join(" ") }
 
 expect ledges_named("PCA").letters() == "A C P"
