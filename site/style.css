@@ -13,8 +13,36 @@
   --egg: #fbeec6;
   --safe: #6fe6b8;
   --broken: #ff7d85;
+  --font-size: 15px;
   --radius: 10px;
   --font-heading: "Iowan Old Style", "Palatino Linotype", Palatino, Georgia, serif;
 }
 
-body { background: var(--deep); }
+.app {
+  min-height: 100dvh;
+  padding: 1rem clamp(0.6rem, 2.5vw, 2rem);
+  overflow: clip;
+  background: radial-gradient(ellipse at 38% 0%, #0d2c44, var(--deep) 65%);
+}
+
+.app > header, .app > main { max-width: 92rem; margin-inline: auto; }
+.app > header { display: flex; flex-wrap: wrap; align-items: center; gap: 0.5rem; margin-bottom: 0.9rem; }
+.app > main { display: grid; grid-template-columns: minmax(0, 1fr) 24rem; gap: 0.5rem 2rem; align-items: start; }
+h1 { margin-inline-end: auto; color: var(--egg); font-size: clamp(1.3rem, 3vw, 2rem); }
+h2 { color: var(--egg); font-size: 1.4rem; }
+
+.stage, .controls, .panel { display: grid; grid-template-columns: minmax(0, 1fr); gap: 0.75rem; }
+.controls { position: relative; }
+.panel { padding: 1rem; border: 1px solid var(--edge); border-radius: 14px; background: var(--panel); }
+
+button:where(:not(.primary, .plain, .ghost, .danger, [role="tab"])) {
+  background: #17344b;
+
+  &:enabled:hover { background: #214763; }
+}
+
+dialog { border: 1px solid var(--edge); background: var(--panel); }
+
+@media (max-width: 860px) {
+  .app > main { grid-template-columns: minmax(0, 1fr); }
+}

@@ -1,14 +1,21 @@
-import ./levels { Level }
-import ./scene/board { Board }
-
-var level = Level.nursery
+import ./panels/calendar { Calendar }
+import ./panels/turn { PlayBoard, Prompt, Tools }
+import ./session
 
 view Page() {
-  <main class="dark">
-    <h1>"Eight Arms on Watch"</h1>
-    for choice in Level.all {
-      <button on.click={@level = choice}>{choice.title}</button>
-    }
-    <Board level={@level} game={@level.start(:warm)}/>
-  </main>
+  <div class="app dark">
+    <header>
+      <h1>"Eight Arms on Watch"</h1>
+    </header>
+    <main>
+      <div class="stage">
+        <Calendar position={session.position}/>
+        <PlayBoard/>
+      </div>
+      <div class="controls">
+        <Prompt/>
+        <Tools/>
+      </div>
+    </main>
+  </div>
 }

@@ -1,13 +1,75 @@
 import test_tabs { css, open_tab }
+import ./helpers { answer, held, instruction, headline, marked, tap }
 
 with test_tabs
 
 test "the first cave is drawn with its ledges, links and eight arms" {
   tab = open_tab("/")
   expect tab.texts(css(".ledge")).join("") == "ABCDEFGHIJ"
-  expect tab.texts(css(".ledge.held")).join("") == "ABCEFHIJ"
+  expect held(tab) == "ABCEFHIJ"
   expect tab.count(css(".arm")) == 8 and tab.count(css(".tunnel")) == 9
   expect tab.attribute(css("#ledge-A"), "transform") == "translate(605 100)"
   expect tab.attribute(css("#ledge-C"), "transform") == "translate(700 360)"
   expect tab.attribute(css("[data-link=AC]"), "d") == "M605 100L700 360"
+}
+
+test "a night is a raid and a reply, and every second night ends with a rest" {
+  tab = open_tab("/")
+  expect marked(tab, css(".invited")) == "DG"
+  tap(tab, "G")
+  expect headline(tab) == "The crab raids G" and tab.is_disabled("Hold here")
+  expect instruction(tab).starts_with("Slide the arm on F or I onto G.")
+  answer(tab, "FG")
+  expect held(tab) == "ABCEGHIJ" and tab.texts(css(".tonight")) == ["2"]
+  tap(tab, "D")
+  answer(tab, "CDEC")
+  expect headline(tab) == "An arm must rest"
+  tap(tab, "EA")
+  expect held(tab) == "BCDGHIJ" and tab.count(css(".arm.resting")) == 1
+  expect tab.texts(css(".night.past")) == ["1", "2"]
+}
+
+test "the calendar shows the rests to come" {
+  tab = open_tab("/")
+  expect tab.texts(css(".watch small"))
+    == ["8 arms", "7 arms", "6 arms", "5 arms", "4 arms", "Hatch"]
+  expect tab.count(css(".night")) == 10
+}
+
+test "a reply that leaves a gap is flagged, and the crab can take that egg" {
+  tab = open_tab("/")
+  tap(tab, "GFGFE")
+  expect marked(tab, css(".cover-exposed")) == "D"
+  expect instruction(tab).starts_with("That leaves D out of reach.")
+  tab.click("Hold here")
+  tap(tab, "D")
+  expect headline(tab) == "The crab takes egg D"
+  tap(tab, "C")
+  expect headline(tab) == "The crab takes egg D"
+}
+
+test "a held ledge can't be raided, and an arm can't go two links" {
+  tab = open_tab("/")
+  tap(tab, "A")
+  expect headline(tab) == "The crab is on the prowl"
+  tap(tab, "GE")
+  expect instruction(tab).starts_with("The arm on E is boxed in.")
+  tap(tab, "G")
+  expect instruction(tab).starts_with("Too far.") and held(tab) == "ABCEFHIJ"
+}
+
+test "Reset and Undo both drop a half-made reply" {
+  tab = open_tab("/")
+  tap(tab, "GFG")
+  expect tab.attribute(css(".arrow"), "transform") == "translate(445 675) rotate(-126)"
+  tab.click(each("Reset", "Undo"))
+  expect held(tab) == "ABCEFHIJ" and tab.count(css(".arrow")) == 0
+}
+
+test "the ledges work from the keyboard, and say what's on them" {
+  tab = open_tab("/")
+  tab.press_in("Ledge G, bare", "enter")
+  tab.press_in("Ledge F, held by an arm", "space")
+  tab.press_in("Ledge G, bare, raided", "enter")
+  expect held(tab) == "ABCEGHIJ"
 }

@@ -1,0 +1,42 @@
+// The nights of the season, grouped by how many arms are active on them.
+import ../rules/game { Game }
+import ../rules/season { Night }
+
+pub view Calendar(position: Game) {
+  live nights = position.season.nights
+  live rest_every = position.season.rest_every
+
+  <div
+    class="calendar"
+    role="img"
+    aria-label="Night {position.night} of {@nights}. An arm rests after every {@rest_every} nights."
+  >
+    for watch in 0..@nights.ceil_div(@rest_every) {
+      <Watch
+        position={position}
+        first={watch * @rest_every + 1}
+        last={min((watch + 1) * @rest_every, @nights)}
+      />
+    }
+    <div class="watch"><small>"Hatch"</small><div><span class="hatch"></span></div></div>
+  </div>
+}
+
+// The nights between two rests.
+view Watch(position: Game, first: Night, last: Night) {
+  <div class="watch" style.flex-grow={last - first + 1}>
+    <small>{position.season.arms_on(first).with_noun("arm", "arms")}</small>
+    <div>
+      for night in first..=last {
+        <span
+          class="night"
+          class.past={night <= position.nights_survived()}
+          class.tonight={night == position.night}
+          class.lost={night == position.night and position.phase is :robbed(_)}
+        >
+          "{night}"
+        </span>
+      }
+    </div>
+  </div>
+}

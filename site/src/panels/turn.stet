@@ -1,0 +1,59 @@
+// The game in progress: its board, and the panel that says what to do.
+import icons { Icon }
+import ../rules/draft { Draft }
+import ../rules/ledges { Ledges, no_ledges }
+import ../scene/board { Board, Marks }
+import ../session
+import ../words
+
+pub view PlayBoard() {
+  live invited: Ledges = match session.position.phase {
+    :prowling => session.position.cave.bare(session.position.formation)
+    :raided(_) => session.plan.invited(session.position)
+    :tiring => session.position.formation
+    :hatched | :robbed(_) => no_ledges
+  }
+
+  live marks = Marks {
+    invited: @invited,
+    chosen: session.plan.held_arm().map(arm => session.plan.reply[arm]),
+  }
+
+  <Board
+    level={session.level}
+    game={session.position}
+    slides={session.plan.reply}
+    marks={@marks}
+    on.tap={session.tap(value)}
+  />
+}
+
+pub view Prompt() {
+  <section class="prompt panel">
+    <div role="status">
+      <h2>{words.headline(session.position)}</h2>
+      <p id="instruction">{words.instruction(session.position, session.plan)}</p>
+    </div>
+    if session.position.phase is :raided(_) {
+      <div class="row">
+        <button
+          class="primary"
+          disabled={not session.plan.is_ready(session.position)}
+          on.click={session.confirm_reply()}
+        >
+          "Hold here"
+        </button>
+        <button disabled={session.plan == Draft()} on.click={session.clear_reply()}>"Reset"</button>
+      </div>
+    }
+  </section>
+}
+
+pub view Tools() {
+  <div class="tools">
+    <button disabled={session.undo_step is none} on.click={session.undo()}>
+      <Icon name={icons.undo_2}/>"Undo"
+    </button>
+    <button on.click={session.start_over()}><Icon name={icons.rotate_ccw}/>"New season"</button>
+  </div>
+}

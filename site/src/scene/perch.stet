@@ -1,0 +1,53 @@
+// One ledge of the board, with its egg. It's a button.
+import ../rules/cave { Cave }
+import ../rules/game { Phase }
+import ../rules/ledges { Ledge, Ledges, letter }
+import ./creatures { Egg, Hatchling }
+
+pub table Cover | label: Str {
+  held          | "held by an arm"
+  bare          | "bare"
+  exposed       | "out of reach"
+}
+
+pub fn cover_of(cave: Cave, formation: Ledges, ledge: Ledge) -> Cover {
+  if formation.has(ledge) { return :held }
+  if cave.gaps(formation).has(ledge) { :exposed } else { :bare }
+}
+
+pub view Perch(
+  ledge: Ledge,
+  phase: Phase,
+  cover: Cover,
+  is_invited: Bool,
+  is_chosen: Bool,
+  on.tap,
+  ...g,
+) {
+  live is_raided = phase == :raided(ledge)
+
+  <g
+    id="ledge-{letter(ledge)}"
+    class="ledge cover-{cover.name}"
+    class.raided={@is_raided}
+    class.invited={is_invited}
+    class.hatched={phase == :hatched}
+    role="button"
+    tabindex="0"
+    aria-label="Ledge {letter(ledge)}, {cover.label}{if @is_raided { ", raided" } else { "" }}"
+    aria-pressed={is_chosen}
+    on.click={on.tap()}
+    on.keydown.enter={on.tap()}
+    on.keydown.space.prevent={on.tap()}
+    ...
+  >
+    <circle class="halo" r="56"/>
+    <circle class="shelf" r="33"/>
+    if phase == :hatched {
+      <Hatchling/>
+    } else if phase != :robbed(ledge) {
+      <Egg/>
+      <text y="11">{letter(ledge)}</text>
+    }
+  </g>
+}

@@ -1,0 +1,66 @@
+// What the page says about a position.
+import ./rules/draft { Draft }
+import ./rules/game { Game }
+import ./rules/ledges { Ledge, Ledges, letter }
+import ./rules/reply { after }
+
+// Gives "A", "A or B", or "A, B or C".
+pub fn listed(set: Ledges, conjunction: Str) -> Text {
+  var names = set.list().map(letter)
+  last = names.pop() else return ""
+  if names.is_empty() { last } else { "{names.join(", ")} {conjunction} {last}" }
+}
+
+pub fn headline(position: Game) -> Text {
+  match position.phase {
+    :prowling => "The crab is on the prowl"
+    :raided(ledge) => "The crab raids {letter(ledge)}"
+    :tiring => "An arm must rest"
+    :hatched => "The eggs have hatched!"
+    :robbed(ledge) => "The crab takes egg {letter(ledge)}"
+  }
+}
+
+// Tells the person whose turn it is what to do.
+pub fn instruction(position: Game, plan: Draft) -> Text {
+  match position.phase {
+    :prowling => "Pick a bare ledge to raid. You win the egg if no arm is one link from it."
+    :raided(ledge) => reply_instruction(position, plan, ledge)
+    :tiring => "Pick the arm that you can best spare. It rests until the eggs hatch."
+    :hatched => "She answered all {position.season.nights} raids, and not one egg was lost."
+    :robbed(ledge) => "No active arm was within one link of {letter(ledge)}."
+  }
+}
+
+fn reply_instruction(position: Game, plan: Draft, raid: Ledge) -> Text {
+  choices = listed(plan.invited(position), "or")
+  match plan.gesture {
+    :holding(arm) if choices.is_empty() =>
+      "The arm on {letter(plan.reply[arm])} is boxed in. Move a neighbor out of its way first."
+    :holding(arm) => "Slide the arm on {letter(plan.reply[arm])} to {choices}."
+    :too_far(arm) =>
+      "Too far. That arm began the night on {letter(arm)}, and can go only one link from there."
+    :asking_who(to) => "Which arm goes to {letter(to)}: {choices}?"
+    :nobody_near(to) => "No arm that's still free to move is next to {letter(to)}."
+    :idle if plan.is_ready(position) => gap_warning(position, after(position.formation, plan.reply))
+    :idle => {
+      near = position.formation.filter(arm => position.cave.is_in_reach(arm, raid))
+      "Slide the arm on {listed(after(near, plan.reply), "or")} onto {letter(raid)}. Tap the arm, then the ledge."
+    }
+  }
+}
+
+fn gap_warning(position: Game, formation: Ledges) -> Text {
+  if position.night == position.season.nights {
+    return "That's the last raid. Hold here, and the eggs hatch."
+  }
+
+  gaps = position.cave.gaps(formation)
+  if gaps.size() == 0 {
+    return "Every egg is within reach. Shuffle other arms one link, or hold here."
+  }
+
+  "That leaves {listed(gaps, "and")} out of reach. Other arms may still shuffle one link."
+}
+
+expect listed(ledges.ledges_named("ABD"), "or") == "A, B or D"
