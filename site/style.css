@@ -29,7 +29,7 @@
 .app > header { display: flex; flex-wrap: wrap; align-items: center; gap: 0.5rem; margin-bottom: 0.9rem; }
 .app > main { display: grid; grid-template-columns: minmax(0, 1fr) 24rem; gap: 0.5rem 2rem; align-items: start; }
 h1 { margin-inline-end: auto; color: var(--egg); font-size: clamp(1.3rem, 3vw, 2rem); }
-h2 { color: var(--egg); font-size: 1.4rem; }
+h2 { color: var(--egg); font-family: var(--font-heading); font-size: 1.5rem; }
 
 .stage, .controls, .panel { display: grid; grid-template-columns: minmax(0, 1fr); gap: 0.75rem; }
 .controls { position: relative; }
@@ -40,6 +40,13 @@ button:where(:not(.primary, .plain, .ghost, .danger, [role="tab"])) {
 
   &:enabled:hover { background: #214763; }
 }
+
+.choices { display: flex; gap: 2px; padding: 3px; border: 1px solid var(--edge); border-radius: 13px; background: var(--panel); }
+.choices button { flex: auto; padding-inline: 0.5rem; background: none; color: var(--faint); }
+.choices button[aria-pressed="true"]:enabled { background: var(--egg); color: var(--deep); font-weight: 600; }
+
+.safe { color: var(--safe); }
+.breakable { color: var(--broken); }
 
 dialog { border: 1px solid var(--edge); background: var(--panel); }
 

@@ -1,5 +1,8 @@
+import widgets/dialog
 import ./panels/calendar { Calendar }
+import ./panels/setup { Setup }
 import ./panels/turn { PlayBoard, Prompt, Tools }
+import ./panels/verdict { Verdict }
 import ./session
 
 view Page() {
@@ -13,9 +16,12 @@ view Page() {
         <PlayBoard/>
       </div>
       <div class="controls">
+        <Setup/>
         <Prompt/>
+        <Verdict position={session.position}/>
         <Tools/>
       </div>
     </main>
+    <dialog.ConfirmDialog/>
   </div>
 }

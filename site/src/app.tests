@@ -1,10 +1,10 @@
-import test_tabs { css, open_tab }
-import ./helpers { answer, held, instruction, headline, marked, tap }
+import test_tabs { css }
+import ./helpers { answer, held, instruction, headline, marked, open_as, tap }
 
 with test_tabs
 
 test "the first cave is drawn with its ledges, links and eight arms" {
-  tab = open_tab("/")
+  tab = open_as("Two players")
   expect tab.texts(css(".ledge")).join("") == "ABCDEFGHIJ"
   expect held(tab) == "ABCEFHIJ"
   expect tab.count(css(".arm")) == 8 and tab.count(css(".tunnel")) == 9
@@ -14,7 +14,7 @@ test "the first cave is drawn with its ledges, links and eight arms" {
 }
 
 test "a night is a raid and a reply, and every second night ends with a rest" {
-  tab = open_tab("/")
+  tab = open_as("Two players")
   expect marked(tab, css(".invited")) == "DG"
   tap(tab, "G")
   expect headline(tab) == "The crab raids G" and tab.is_disabled("Hold here")
@@ -30,14 +30,14 @@ test "a night is a raid and a reply, and every second night ends with a rest" {
 }
 
 test "the calendar shows the rests to come" {
-  tab = open_tab("/")
+  tab = open_as("Two players")
   expect tab.texts(css(".watch small"))
     == ["8 arms", "7 arms", "6 arms", "5 arms", "4 arms", "Hatch"]
   expect tab.count(css(".night")) == 10
 }
 
 test "a reply that leaves a gap is flagged, and the crab can take that egg" {
-  tab = open_tab("/")
+  tab = open_as("Two players")
   tap(tab, "GFGFE")
   expect marked(tab, css(".cover-exposed")) == "D"
   expect instruction(tab).starts_with("That leaves D out of reach.")
@@ -49,7 +49,7 @@ test "a reply that leaves a gap is flagged, and the crab can take that egg" {
 }
 
 test "a held ledge can't be raided, and an arm can't go two links" {
-  tab = open_tab("/")
+  tab = open_as("Two players")
   tap(tab, "A")
   expect headline(tab) == "The crab is on the prowl"
   tap(tab, "GE")
@@ -59,7 +59,7 @@ test "a held ledge can't be raided, and an arm can't go two links" {
 }
 
 test "Reset and Undo both drop a half-made reply" {
-  tab = open_tab("/")
+  tab = open_as("Two players")
   tap(tab, "GFG")
   expect tab.attribute(css(".arrow"), "transform") == "translate(445 675) rotate(-126)"
   tab.click(each("Reset", "Undo"))
@@ -67,7 +67,7 @@ test "Reset and Undo both drop a half-made reply" {
 }
 
 test "the ledges work from the keyboard, and say what's on them" {
-  tab = open_tab("/")
+  tab = open_as("Two players")
   tab.press_in("Ledge G, bare", "enter")
   tab.press_in("Ledge F, held by an arm", "space")
   tab.press_in("Ledge G, bare, raided", "enter")

@@ -1,8 +1,10 @@
 // What the page says about a position.
+import ./modes { Mover }
 import ./rules/draft { Draft }
 import ./rules/game { Game }
 import ./rules/ledges { Ledge, Ledges, letter }
 import ./rules/reply { after }
+import ./rules/survey { Survey }
 
 // Gives "A", "A or B", or "A, B or C".
 pub fn listed(set: Ledges, conjunction: Str) -> Text {
@@ -22,8 +24,11 @@ pub fn headline(position: Game) -> Text {
 }
 
 // Tells the person whose turn it is what to do.
-pub fn instruction(position: Game, plan: Draft) -> Text {
+pub fn instruction(position: Game, plan: Draft, turn: Mover) -> Text {
   match position.phase {
+    :prowling if turn == :page => "It's sizing up the bare ledges…"
+    :raided(_) if turn == :page => "The mother is choosing her reply…"
+    :tiring if turn == :page => "The mother is choosing which arm to spare…"
     :prowling => "Pick a bare ledge to raid. You win the egg if no arm is one link from it."
     :raided(ledge) => reply_instruction(position, plan, ledge)
     :tiring => "Pick the arm that you can best spare. It rests until the eggs hatch."
@@ -61,6 +66,26 @@ fn gap_warning(position: Game, formation: Ledges) -> Text {
   }
 
   "That leaves {listed(gaps, "and")} out of reach. Other arms may still shuffle one link."
+}
+
+pub fn verdict(solved: Survey, position: Game) -> Text {
+  if solved.is_safe(position) { return "Safe" }
+  if position.is_over() { "Broken" } else { "Breakable" }
+}
+
+pub fn outlook(solved: Survey, position: Game) -> Text {
+  if position.phase == :hatched { return "The defense held for the whole season." }
+  if position.is_over() { return "The defense gave way on night {position.night}." }
+  if not solved.is_safe(position) {
+    return "With the right raids, the crab takes an egg by night {solved.horizon(position) + 1}, whatever she does."
+  }
+
+  rests = position.formation.size() - position.season.arms_on(position.season.nights)
+  if rests == 0 {
+    return "She can answer every raid that's left. No more rests are due."
+  }
+
+  "She can answer every raid that's left, even with {rests.with_noun("rest", "rests")} still to come."
 }
 
 expect listed(ledges.ledges_named("ABD"), "or") == "A, B or D"

@@ -8,6 +8,7 @@ import ../words
 
 pub view PlayBoard() {
   live invited: Ledges = match session.position.phase {
+    _ if session.turn == :page => no_ledges
     :prowling => session.position.cave.bare(session.position.formation)
     :raided(_) => session.plan.invited(session.position)
     :tiring => session.position.formation
@@ -32,9 +33,9 @@ pub view Prompt() {
   <section class="prompt panel">
     <div role="status">
       <h2>{words.headline(session.position)}</h2>
-      <p id="instruction">{words.instruction(session.position, session.plan)}</p>
+      <p id="instruction">{words.instruction(session.position, session.plan, session.turn)}</p>
     </div>
-    if session.position.phase is :raided(_) {
+    if session.turn == :person and session.position.phase is :raided(_) {
       <div class="row">
         <button
           class="primary"

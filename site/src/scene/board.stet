@@ -64,7 +64,7 @@ pub view Board(level: Level, game: Game, slides: Reply, marks: Marks = Marks {},
 // The crab creeps up on a ledge from the side that's away from the mother.
 fn crab_place(level: Level, game: Game) -> Point {
   match game.phase {
-    :raided(ledge) => place(level, ledge).ahead(den.angle_to(place(level, ledge)), 52)
+    :raided(ledge) => place(level, ledge).ahead(den.angle_to(place(level, ledge)), 66)
     :robbed(ledge) => place(level, ledge)
     else => crab_lair
   }

@@ -1,0 +1,29 @@
+// Choosing who plays, and in what water.
+import ../levels { Water }
+import ../modes { Mode }
+import ../session
+
+pub view Setup() {
+  <div class="choices" role="group" aria-label="Play as">
+    for mode in Mode.all {
+      <button
+        aria-pressed={mode == session.mode}
+        on.click={session.choose(session.level, mode, session.water)}
+      >
+        {mode.label}
+      </button>
+    }
+  </div>
+  if session.mode.water is none {
+    <div class="choices" role="group" aria-label="Water">
+      for water in Water.all {
+        <button
+          aria-pressed={water == session.water}
+          on.click={session.choose(session.level, session.mode, water)}
+        >
+          "{water.label}: {session.level.season(water).nights} nights"
+        </button>
+      }
+    </div>
+  }
+}

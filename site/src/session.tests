@@ -1,0 +1,70 @@
+import test_tabs { css, open_tab, wait }
+import ./helpers { answer, headline, held, open_as, verdict }
+
+with test_tabs
+
+test "nothing is called safe until the solver has checked this very season" {
+  tab = open_tab("/")
+  expect verdict(tab).starts_with("Not checked yet")
+  wait(100ms)
+  expect verdict(tab)
+    == "Safe: She can answer every raid that's left, even with 4 rests still to come."
+  tab.click("Crab")
+  expect verdict(tab).starts_with("Not checked yet")
+  wait(100ms)
+  expect verdict(tab)
+    == "Breakable: With the right raids, the crab takes an egg by night 11, whatever she does."
+}
+
+test "the page answers the crab, who can't move her arms, and Undo takes back both moves" {
+  tab = open_as("Crab")
+  helpers.tap(tab, "DFG")
+  expect headline(tab) == "The crab raids D" and held(tab) == "ABCEFHIJ"
+  expect not tab.is_visible("Hold here")
+  wait(1s)
+  expect held(tab) == "ABDEFHIJ"
+  tab.click("Undo")
+  wait(5s)
+  expect held(tab) == "ABCEFHIJ" and headline(tab) == "The crab is on the prowl"
+  expect tab.is_disabled("Undo")
+}
+
+test "Undo while the page is thinking cancels its move" {
+  tab = open_as("Crab")
+  helpers.tap(tab, "D")
+  wait(500ms)
+  tab.click("Undo")
+  wait(5s)
+  expect held(tab) == "ABCEFHIJ" and tab.texts(css(".tonight")) == ["1"]
+}
+
+test "the page raids the octopus once, and waits for her" {
+  tab = open_as("Octopus")
+  wait(20s)
+  expect headline(tab).starts_with("The crab raids") and tab.texts(css(".tonight")) == ["1"]
+  expect tab.is_visible("Hold here")
+}
+
+test "left to itself, the page hatches a warm season and loses a cold one" {
+  set_time_limit(120s)
+  tab = open_as("Watch")
+  wait(40s)
+  expect headline(tab) == "The eggs have hatched!" and tab.count(css(".ledge .hatchling")) == 10
+  expect tab.count(css(".arm.resting")) == 4
+  tab.click("Cold: 11 nights")
+  wait(40s)
+  expect headline(tab).starts_with("The crab takes egg") and tab.count(css(".ledge .egg")) == 9
+  expect verdict(tab) == "Broken: The defense gave way on night 11."
+}
+
+test "a game with moves in it isn't thrown away without asking" {
+  tab = open_as("Two players")
+  answer(tab, "GFG")
+  control = each("New season", "Crab")
+  tab.click(control)
+  tab.click("Keep playing")
+  expect held(tab) == "ABCEGHIJ"
+  tab.click(control)
+  tab.click("Leave")
+  expect held(tab) == "ABCEFHIJ"
+}
