@@ -1,4 +1,11 @@
 import test_tabs { BrowserTab, css, open_tab, wait }
+import ./levels { Level }
+import ./modes { Mode, mover }
+import ./rules/game { Game, Move }
+import ./rules/ledges { ledge_named, ledges_named, letter }
+import ./rules/reply { Reply, movers }
+import ./rules/strategy { best_move, shuffles }
+import ./rules/survey { Survey }
 
 // Opens the first cave in one of the modes, and gives the solver time to finish.
 pub fn open_as(mode: Str) -> BrowserTab {
@@ -28,3 +35,45 @@ pub fn headline(tab: BrowserTab) -> Text { tab.texts(css(".prompt h2")).join("")
 pub fn instruction(tab: BrowserTab) -> Text { tab.texts(css("#instruction")).join("") }
 
 pub fn verdict(tab: BrowserTab) -> Text { tab.texts(css(".verdict > *")).join(": ") }
+
+// Plays a perfect game in the first cave by tapping, and reads the page's moves off the board.
+pub fn beat_the_page(tab: BrowserTab, mode: Mode) {
+  var position = Level.nursery.start(mode.water else :warm)
+  solved = Survey(position.cave, position.season)
+  while best_move(solved, position) is some(best) {
+    if mover(mode, position.phase) == :page {
+      wait(900ms)
+      position = position.play(move_shown(tab, position))
+      continue
+    }
+
+    match best {
+      :raid(ledge) | :rest(ledge) => tap(tab, letter(ledge))
+      :reply(slides) => answer(tab, taps_for(position, slides))
+    }
+
+    position = position.play(best)
+  }
+}
+
+fn move_shown(tab: BrowserTab, before: Game) -> Move {
+  now = ledges_named(held(tab))
+  match before.phase {
+    :prowling => :raid(ledge_named(marked(tab, css(".raided"))[0]))
+    :tiring => :rest(before.formation.without(now).first() else panic("no arm rested"))
+    else => :reply(
+      shuffles(before).first_where(it => it.landing == now)?.reply else panic("illegal reply")
+    )
+  }
+}
+
+// An arm has to leave a ledge before another can be slid onto it.
+fn taps_for(position: Game, slides: Reply) -> Text {
+  var waiting = movers(position.formation, slides), taps = ""
+  while waiting.find_where(arm => not waiting.has(slides[arm])) is some(i) {
+    arm = waiting.remove(i)
+    taps += letter(arm) + letter(slides[arm])
+  }
+
+  taps
+}

@@ -39,3 +39,5 @@ pub fn Level.season(self, water: Water) -> Season {
 pub fn Level.start(self, water: Water) -> Game {
   Game(@cave(), @season(water), ledges_named(@opening))
 }
+
+pub fn Level.next(self) -> Level? { Level.all.get(Int(self) + 1) }

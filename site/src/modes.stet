@@ -26,3 +26,9 @@ pub fn last_choice(mode: Mode, record: History) -> Int? {
     position => mover(mode, position.phase) == :person
   )
 }
+
+pub table has_beaten_the_page(mode: Mode, phase: Phase) -> Bool {
+  :octopus | :hatched   => true
+  :crab    | :robbed(_) => true
+  _        | _          => false
+}

@@ -2,7 +2,8 @@
 import worker
 import widgets/dialog
 import ./levels { Level, Water }
-import ./modes { Mode, Mover, last_choice, mover }
+import ./modes { Mode, Mover, has_beaten_the_page, last_choice, mover }
+import ./pearls
 import ./rules/draft { Draft }
 import ./rules/game { Game, Move }
 import ./rules/history { History }
@@ -24,6 +25,7 @@ pub var solved: Frozen<Survey>? = none
 
 pub live position: Game = @record.now()
 pub live turn: Mover = mover(@mode, @position.phase)
+pub live is_won: Bool = has_beaten_the_page(@mode, @position.phase)
 pub live undo_step: Int? = last_choice(@mode, @record)
 
 task solve {
@@ -100,5 +102,6 @@ pub fn resume(line: History) {
 
 fn play(move: Move) {
   @record.add(move)
+  if @is_won { pearls.award(@level, @mode) }
   clear_reply()
 }

@@ -46,6 +46,15 @@ pub view Prompt() {
         </button>
         <button disabled={session.plan == Draft()} on.click={session.clear_reply()}>"Reset"</button>
       </div>
+    } else if session.is_won {
+      <div class="row">
+        if session.level.next() is some(next) {
+          <button class="primary" on.click={session.choose(next, session.mode, session.water)}>
+            "Next cave"
+          </button>
+        }
+        <span class="safe">"You've won a pearl."</span>
+      </div>
     }
   </section>
 }

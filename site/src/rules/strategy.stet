@@ -8,7 +8,7 @@ import ./survey { Survey }
 // Weighing a move's risk takes a search for each raid, so only so many are weighed.
 const moves_to_weigh = 24
 
-type Shuffle { reply: Reply, landing: Ledges, slides: Int }
+pub data Shuffle { reply: Reply, landing: Ledges, slides: Int }
 
 // Returns none when the game is over. `roll` picks among raids that are equally good.
 pub fn best_move(survey: Survey, game: Game, roll: Size = 0) -> Move? {
@@ -24,7 +24,7 @@ pub fn best_move(survey: Survey, game: Game, roll: Size = 0) -> Move? {
 }
 
 // The way to each formation in reach that moves the fewest arms, with the calmest of them first.
-fn shuffles(game: Game) -> List<Shuffle> {
+pub fn shuffles(game: Game) -> List<Shuffle> {
   var found: List<Shuffle> = [Shuffle { reply: keep_still, landing: no_ledges, slides: 0 }]
   for arm in game.formation.list() {
     var calmest = Map<Int, Shuffle>()
