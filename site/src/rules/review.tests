@@ -1,0 +1,33 @@
+import ../levels { Level, Water }
+import ./helpers { move_named }
+
+fn reviewed(water: Water, moves: Str) -> Review {
+  var record = History(Level.nursery.start(water))
+  for name in moves.split(',') { record.add(move_named(name.trim())) }
+  Review(Survey(record.now().cave, record.now().season), record)
+}
+
+test "a defense that stayed safe has no turning point" {
+  found = reviewed(:warm, "!G, FG")
+  expect found.first_break is none and found.lines.size == 1
+}
+
+test "the turning point is her mistake, and not the raid that took the egg" {
+  found = reviewed(:warm, "!G, FG EF CE, !D")
+  expect found.first_break == 2 and found.missed_chance is none
+  expect found.lines.map(line => line.key_step) == [2, 3, 2]
+  expect found.line(:attack).record.now().phase == :robbed(3)
+  expect found.line(:rescue).record.now().phase == :hatched
+}
+
+test "the first mistake counts, even if the crab missed it and she made another" {
+  found = reviewed(:warm, "!G, FG EF CE, !C, EC, -C")
+  expect found.first_break == 2 and found.missed_chance == 3
+}
+
+test "a cold season is breakable from the opening, and has no safe way" {
+  found = reviewed(:cold, "!G, FG")
+  expect found.first_break == 0
+  expect found.lines.map(line => line.kind) == [:played, :attack]
+  expect found.line(:attack).record.now().phase is :robbed(_)
+}
