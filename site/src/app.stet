@@ -2,6 +2,7 @@ import icons { Icon }
 import widgets/dialog
 import ./panels/calendar { Calendar }
 import ./panels/caves { CavePicker }
+import ./panels/review_screen { ReviewScreen }
 import ./panels/setup { Setup }
 import ./panels/turn { PlayBoard, Prompt, Tools }
 import ./panels/verdict { Verdict }
@@ -18,18 +19,26 @@ view Page() {
       </button>
     </header>
     <main>
-      <div class="stage">
-        <Calendar position={session.position}/>
-        <PlayBoard/>
-      </div>
-      <div class="controls">
-        <Setup/>
-        <Prompt/>
-        <Verdict position={session.position}/>
-        <Tools/>
-      </div>
+      if session.under_review is some(review) {
+        <ReviewScreen review={review}/>
+      } else {
+        <GameScreen/>
+      }
     </main>
     if @is_choosing { <CavePicker on.close={@is_choosing = false}/> }
     <dialog.ConfirmDialog/>
+  </div>
+}
+
+view GameScreen() {
+  <div class="stage">
+    <Calendar position={session.position}/>
+    <PlayBoard/>
+  </div>
+  <div class="controls">
+    <Setup/>
+    <Prompt/>
+    <Verdict position={session.position}/>
+    <Tools/>
   </div>
 }

@@ -8,6 +8,7 @@ import ./rules/draft { Draft }
 import ./rules/game { Game, Move }
 import ./rules/history { History }
 import ./rules/ledges { Ledge }
+import ./rules/review { Review }
 import ./rules/strategy { best_move }
 import ./rules/survey { Survey }
 
@@ -22,6 +23,9 @@ pub var plan = Draft()
 
 // It's none until the solver has finished with this cave and season.
 pub var solved: Frozen<Survey>? = none
+
+// The game waits while a review is open.
+pub var under_review: Review? = none
 
 pub live position: Game = @record.now()
 pub live turn: Mover = mover(@mode, @position.phase)
@@ -39,7 +43,7 @@ task solve {
 }
 
 task take_turn {
-  run while @turn == :page and @solved is not none
+  run while @turn == :page and @solved is not none and @under_review is none
   restart on @record
 
   await sleep(pause)
@@ -94,9 +98,16 @@ pub fn undo() {
   if @undo_step is some(step) { resume(@record.up_to(step)) }
 }
 
+pub fn open_review() {
+  if @solved is some(solved) { @under_review = Review(solved, @record) }
+}
+
+pub fn close_review() { @under_review = none }
+
 // Replaces the game, and plays on from the end of this one.
 pub fn resume(line: History) {
   @record = line
+  close_review()
   clear_reply()
 }
 

@@ -55,6 +55,12 @@ pub view Prompt() {
         }
         <span class="safe">"You've won a pearl."</span>
       </div>
+    } else if session.position.is_over() {
+      <div class="row">
+        <button class="primary" disabled={session.solved is none} on.click={session.open_review()}>
+          "See what decided it"
+        </button>
+      </div>
     }
   </section>
 }
@@ -63,6 +69,12 @@ pub view Tools() {
   <div class="tools">
     <button disabled={session.undo_step is none} on.click={session.undo()}>
       <Icon name={icons.undo_2}/>"Undo"
+    </button>
+    <button
+      disabled={session.solved is none or session.record.moves.is_empty()}
+      on.click={session.open_review()}
+    >
+      <Icon name={icons.search}/>"Review"
     </button>
     <button on.click={session.start_over()}><Icon name={icons.rotate_ccw}/>"New season"</button>
   </div>

@@ -1,0 +1,69 @@
+import test_tabs { BrowserTab, css, wait }
+import ../helpers { answer, headline, held, open_as, tap, verdict }
+
+with test_tabs
+
+// She ends with one arm on C for the three dead ends round it, and none on E to back it up. A raid
+// on any of them draws that arm away from the other two.
+fn thin_the_fork() -> BrowserTab {
+  tab = open_as("Two players")
+  answer(tab, "GFGEF")
+  answer(tab, "DCDAC")
+  tap(tab, "B")
+  answer(tab, "ACADC")
+  answer(tab, "BCBAC")
+  tap(tab, "B")
+  tab
+}
+
+test "the review names a mistake that left no gap, and what was safe" {
+  tab = thin_the_fork()
+  tab.click("Review")
+  expect tab.texts(css(".summary > *")) == [
+    "It cracked on night 4",
+    "By resting the arm on B, she kept every egg in reach, but let the crab force one by night 6. She'd have stayed safe by resting the arm on F.",
+  ]
+  expect held(tab) == "CFGHIJ" and tab.texts(css(".tonight")) == ["4"]
+  expect tab.count(css(".bar.safe")) == 10 and tab.count(css(".bar.breakable")) == 1
+  tab.click("Previous move")
+  expect tab.texts(css("#caption")) == ["Night 4: sliding A→C, C→B"]
+  expect held(tab) == "BCFGHIJ"
+    and tab.count(css(".arrow")) == 2
+    and verdict(tab).starts_with("Safe")
+}
+
+test "the best attack takes the egg when the review said, and the safe way hatches" {
+  tab = thin_the_fork()
+  tab.click("Review")
+  tab.click("A safe way")
+  expect tab.count(css(".bar.breakable")) == 0
+  tab.click(css(".bar:last-child"))
+  expect verdict(tab) == "Safe: The defense held for the whole season."
+  tab.click("Best attack")
+  tab.click("Next move")
+  tab.click("Next move")
+  expect verdict(tab) == "Broken: The defense gave way on night 6." and tab.is_disabled("Next move")
+  tab.click("Back to the game")
+  expect held(tab) == "CFGHIJ" and headline(tab) == "The crab is on the prowl"
+}
+
+test "the mistake can be retried" {
+  tab = thin_the_fork()
+  tab.click("Review")
+  tab.click("Retry this move")
+  expect held(tab) == "BCFGHIJ" and headline(tab) == "An arm must rest"
+}
+
+test "a review pauses the page's play, and choosing a cave ends it" {
+  tab = open_as("Watch")
+  wait(1s)
+  tab.click("Review")
+  expect tab.is_visible("Safe so far")
+  wait(20s)
+  tab.click("Back to the game")
+  expect tab.texts(css(".tonight")) == ["1"]
+  tab.click("Review")
+  tab.click(css("#choose-cave"))
+  tab.click(css("#cave-hollow"))
+  expect held(tab) == "ACDEGHJL" and not tab.is_visible("Safe so far")
+}
