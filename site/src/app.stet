@@ -1,20 +1,24 @@
 import icons { Icon }
 import widgets/dialog
+import ./panels/atlas { Atlas }
 import ./panels/calendar { Calendar }
 import ./panels/caves { CavePicker }
+import ./panels/lantern { Lantern }
 import ./panels/review_screen { ReviewScreen }
 import ./panels/setup { Setup }
 import ./panels/turn { PlayBoard, Prompt, Tools }
 import ./panels/verdict { Verdict }
 import ./session
 
-var is_choosing = false
+type Sheet = caves | atlas
+
+var sheet: Sheet? = none
 
 view Page() {
   <div class="app dark">
     <header>
       <h1>"Eight Arms on Watch"</h1>
-      <button id="choose-cave" aria-haspopup="dialog" on.click={@is_choosing = true}>
+      <button id="choose-cave" aria-haspopup="dialog" on.click={@sheet = :caves}>
         {session.level.title}<Icon name={icons.chevron_down}/>
       </button>
     </header>
@@ -25,7 +29,10 @@ view Page() {
         <GameScreen/>
       }
     </main>
-    if @is_choosing { <CavePicker on.close={@is_choosing = false}/> }
+    if @sheet == :caves { <CavePicker on.close={@sheet = none}/> }
+    if @sheet == :atlas and session.solved is some(solved) {
+      <Atlas solved={solved} on.close={@sheet = none}/>
+    }
     <dialog.ConfirmDialog/>
   </div>
 }
@@ -39,6 +46,7 @@ view GameScreen() {
     <Setup/>
     <Prompt/>
     <Verdict position={session.position}/>
-    <Tools/>
+    if session.mode != :watch { <Lantern/> }
+    <Tools on.open_atlas={@sheet = :atlas}/>
   </div>
 }

@@ -92,6 +92,12 @@ pub fn confirm_reply() {
   if @plan.is_ready(@position) { play(:reply(@plan.reply)) }
 }
 
+pub fn suggest_reply() {
+  if @solved is some(solved) and best_move(solved, @position) is some(:reply(best)) {
+    @plan = Draft(reply: best)
+  }
+}
+
 pub fn clear_reply() { @plan = Draft() }
 
 pub fn undo() {

@@ -4,6 +4,7 @@ import ./rules/draft { Draft }
 import ./rules/game { Game }
 import ./rules/ledges { Ledge, Ledges, letter }
 import ./rules/reply { after }
+import ./rules/strategy { winning_ledges }
 import ./rules/survey { Survey }
 
 // Gives "A", "A or B", or "A, B or C".
@@ -86,6 +87,22 @@ pub fn outlook(solved: Survey, position: Game) -> Text {
   }
 
   "She can answer every raid that's left, even with {rests.with_noun("rest", "rests")} still to come."
+}
+
+pub fn hint(solved: Survey, position: Game, plan: Draft) -> Text {
+  winners = listed(winning_ledges(solved, position), "or")
+  match position.phase {
+    :prowling if winners.is_empty() => "No raid forces an egg. Hope that she slips."
+    :prowling => "A raid on {winners} leads to an egg."
+    :tiring if winners.is_empty() => "No arm can safely be spared."
+    :tiring => "It's safe to rest the arm on {winners}."
+    _ if not plan.is_ready(position) => "Answer the raid, to see whether it holds."
+    else => {
+      next = position.then(:reply(plan.reply))
+      if solved.is_safe(next) { return "Holding here is safe." }
+      "Holding here lets the crab force an egg by night {solved.horizon(next) + 1}."
+    }
+  }
 }
 
 expect listed(ledges.ledges_named("ABD"), "or") == "A, B or D"

@@ -5,6 +5,7 @@ import ../rules/ledges { Ledges, no_ledges }
 import ../scene/board { Board, Marks }
 import ../session
 import ../words
+import ./lantern
 
 pub view PlayBoard() {
   live invited: Ledges = match session.position.phase {
@@ -17,6 +18,7 @@ pub view PlayBoard() {
 
   live marks = Marks {
     invited: @invited,
+    starred: lantern.starred,
     chosen: session.plan.held_arm().map(arm => session.plan.reply[arm]),
   }
 
@@ -45,6 +47,9 @@ pub view Prompt() {
           "Hold here"
         </button>
         <button disabled={session.plan == Draft()} on.click={session.clear_reply()}>"Reset"</button>
+        <button class="end" disabled={session.solved is none} on.click={session.suggest_reply()}>
+          <Icon name={icons.lightbulb}/>"Suggest"
+        </button>
       </div>
     } else if session.is_won {
       <div class="row">
@@ -65,7 +70,7 @@ pub view Prompt() {
   </section>
 }
 
-pub view Tools() {
+pub view Tools(on.open_atlas) {
   <div class="tools">
     <button disabled={session.undo_step is none} on.click={session.undo()}>
       <Icon name={icons.undo_2}/>"Undo"
@@ -75,6 +80,9 @@ pub view Tools() {
       on.click={session.open_review()}
     >
       <Icon name={icons.search}/>"Review"
+    </button>
+    <button disabled={session.solved is none} on.click={on.open_atlas()}>
+      <Icon name={icons.layout_grid}/>"Safe formations"
     </button>
     <button on.click={session.start_over()}><Icon name={icons.rotate_ccw}/>"New season"</button>
   </div>

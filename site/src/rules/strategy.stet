@@ -23,6 +23,16 @@ pub fn best_move(survey: Survey, game: Game, roll: Size = 0) -> Move? {
   }
 }
 
+// The raids that lead to an egg, or the arms that it's safe to rest.
+pub fn winning_ledges(survey: Survey, game: Game) -> Ledges {
+  match game.phase {
+    :prowling =>
+      game.cave.bare(game.formation).filter(raid => not survey.is_safe(game.then(:raid(raid))))
+    :tiring => game.formation.filter(arm => survey.is_safe(game.then(:rest(arm))))
+    else => no_ledges
+  }
+}
+
 // The way to each formation in reach that moves the fewest arms, with the calmest of them first.
 pub fn shuffles(game: Game) -> List<Shuffle> {
   var found: List<Shuffle> = [Shuffle { reply: keep_still, landing: no_ledges, slides: 0 }]
@@ -56,7 +66,7 @@ fn best_defense(survey: Survey, game: Game, moves: [Move]) -> Move? {
 // How many of the crab's next raids would be on a path to an egg.
 fn risk(survey: Survey, game: Game) -> Int {
   match game.phase {
-    :prowling => raids(game).count(raid => not survey.is_safe(game.then(:raid(raid))))
+    :prowling => winning_ledges(survey, game).size()
     :tiring => risk(survey, game.then(best_move(survey, game) else panic("an arm is left to rest")))
     else => 0
   }

@@ -20,7 +20,7 @@ table mood(phase: Phase) -> Mood {
 }
 
 // The ledges to draw attention to.
-pub data Marks { invited: Ledges = no_ledges, chosen: Ledge? = none }
+pub data Marks { invited: Ledges = no_ledges, starred: Ledges = no_ledges, chosen: Ledge? = none }
 
 // The arms are drawn where `slides` would take them, with an arrow for each that moves.
 pub view Board(level: Level, game: Game, slides: Reply, marks: Marks = Marks {}, on.tap: Ledge) {
@@ -48,6 +48,7 @@ pub view Board(level: Level, game: Game, slides: Reply, marks: Marks = Marks {},
           phase={game.phase}
           cover={cover_of(game.cave, @held, ledge)}
           is_invited={marks.invited.has(ledge)}
+          is_starred={marks.starred.has(ledge)}
           is_chosen={marks.chosen == ledge}
           transform="translate({place(level, ledge).svg()})"
           on.tap={on.tap(ledge)}

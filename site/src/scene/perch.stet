@@ -20,6 +20,7 @@ pub view Perch(
   phase: Phase,
   cover: Cover,
   is_invited: Bool,
+  is_starred: Bool,
   is_chosen: Bool,
   on.tap,
   ...g,
@@ -31,6 +32,7 @@ pub view Perch(
     class="ledge cover-{cover.name}"
     class.raided={@is_raided}
     class.invited={is_invited}
+    class.starred={is_starred}
     class.hatched={phase == :hatched}
     role="button"
     tabindex="0"
@@ -48,6 +50,9 @@ pub view Perch(
     } else if phase != :robbed(ledge) {
       <Egg/>
       <text y="11">{letter(ledge)}</text>
+    }
+    if is_starred {
+      <path class="star" d="M38-60l6 16l16 6l-16 6l-6 16l-6-16l-16-6l16-6z"/>
     }
   </g>
 }

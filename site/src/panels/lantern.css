@@ -1,0 +1,3 @@
+.lantern { gap: 0.35rem; }
+p { color: var(--faint); font-size: 0.9rem; }
+.lit { color: #ffe066; }
