@@ -68,3 +68,21 @@ test "a game with moves in it isn't thrown away without asking" {
   tab.click("Leave")
   expect held(tab) == "ABCEFHIJ"
 }
+
+test "a bad reply that's on the board but not yet made isn't called safe" {
+  tab = open_as("Two players")
+  helpers.tap(tab, "GFGFE")
+  expect verdict(tab).starts_with("A safe reply exists: If she finds it")
+  tab.click("Hold here")
+  expect verdict(tab)
+    == "Breakable: With the right raids, the crab takes an egg by night 2, whatever she does."
+}
+
+test "a rest that's due counts as still to come until it's taken" {
+  tab = open_as("Two players")
+  answer(tab, "GFG")
+  answer(tab, "FGF")
+  expect verdict(tab).ends_with("4 rests still to come.")
+  helpers.tap(tab, "A")
+  expect verdict(tab).ends_with("3 rests still to come.")
+}

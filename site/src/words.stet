@@ -69,24 +69,37 @@ fn gap_warning(position: Game, formation: Ledges) -> Text {
   "That leaves {listed(gaps, "and")} out of reach. Other arms may still shuffle one link."
 }
 
-pub fn verdict(solved: Survey, position: Game) -> Text {
-  if solved.is_safe(position) { return "Safe" }
-  if position.is_over() { "Broken" } else { "Breakable" }
+pub table Standing | label: Str {
+  safe             | "Safe"
+  answerable       | "A safe reply exists"
+  breakable        | "Breakable"
+  broken           | "Broken"
+}
+
+// During a raid the board shows a reply that may be a bad one, so the page mustn't just say "Safe".
+pub fn standing(solved: Survey, position: Game) -> Standing {
+  if not solved.is_safe(position) {
+    return if position.is_over() { :broken } else { :breakable }
+  }
+
+  if position.phase is :raided(_) { :answerable } else { :safe }
 }
 
 pub fn outlook(solved: Survey, position: Game) -> Text {
-  if position.phase == :hatched { return "The defense held for the whole season." }
-  if position.is_over() { return "The defense gave way on night {position.night}." }
-  if not solved.is_safe(position) {
-    return "With the right raids, the crab takes an egg by night {solved.horizon(position) + 1}, whatever she does."
-  }
-
   rests = position.formation.size() - position.season.arms_on(position.season.nights)
-  if rests == 0 {
-    return "She can answer every raid that's left. No more rests are due."
+  despite = if rests == 0 {
+    "and no more rests are due"
+  } else {
+    "even with {rests.with_noun("rest", "rests")} still to come"
   }
 
-  "She can answer every raid that's left, even with {rests.with_noun("rest", "rests")} still to come."
+  match standing(solved, position) {
+    :safe if position.is_over() => "The defense held for the whole season."
+    :safe => "She can answer every raid that's left, {despite}."
+    :answerable => "If she finds it she can keep every egg, {despite}."
+    :breakable => "With the right raids, the crab takes an egg by night {solved.horizon(position) + 1}, whatever she does."
+    :broken => "The defense gave way on night {position.night}."
+  }
 }
 
 pub fn hint(solved: Survey, position: Game, plan: Draft) -> Text {

@@ -6,9 +6,8 @@ import ../words
 pub view Verdict(position: Game) {
   <section class="verdict panel" aria-label="Outlook" aria-live="polite">
     if session.solved is some(solved) {
-      <h3 class={if solved.is_safe(position) { "safe" } else { "breakable" }}>
-        {words.verdict(solved, position)}
-      </h3>
+      standing = words.standing(solved, position)
+      <h3 class="is-{standing.name}">{standing.label}</h3>
       <p>{words.outlook(solved, position)}</p>
     } else {
       <h3>"Not checked yet"</h3>
