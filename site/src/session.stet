@@ -29,6 +29,7 @@ pub var under_review: Review? = none
 
 pub live position: Game = @record.now()
 pub live turn: Mover = mover(@mode, @position.phase)
+pub live is_replying: Bool = @turn == :person and @position.phase is :raided(_)
 pub live is_won: Bool = has_beaten_the_page(@mode, @position.phase)
 pub live undo_step: Int? = last_choice(@mode, @record)
 
@@ -86,6 +87,10 @@ pub fn tap(ledge: Ledge) {
     :tiring => if @position.formation.has(ledge) { play(:rest(ledge)) }
     :hatched | :robbed(_) => {}
   }
+}
+
+pub fn drag(from: Ledge, to: Ledge) {
+  if @is_replying { @plan.drag(@position, from, to) }
 }
 
 pub fn confirm_reply() {

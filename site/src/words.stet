@@ -46,12 +46,13 @@ fn reply_instruction(position: Game, plan: Draft, raid: Ledge) -> Text {
     :holding(arm) => "Slide the arm on {letter(plan.reply[arm])} to {choices}."
     :too_far(arm) =>
       "Too far. That arm began the night on {letter(arm)}, and can go only one link from there."
+    :taken(to) => "Two arms can't share {letter(to)}. Move the one that's there first."
     :asking_who(to) => "Which arm goes to {letter(to)}: {choices}?"
     :nobody_near(to) => "No arm that's still free to move is next to {letter(to)}."
     :idle if plan.is_ready(position) => gap_warning(position, after(position.formation, plan.reply))
     :idle => {
       near = position.formation.filter(arm => position.cave.is_in_reach(arm, raid))
-      "Slide the arm on {listed(after(near, plan.reply), "or")} onto {letter(raid)}. Tap the arm, then the ledge."
+      "Slide the arm on {listed(after(near, plan.reply), "or")} onto {letter(raid)}. Drag it, or tap the arm and then the ledge."
     }
   }
 }

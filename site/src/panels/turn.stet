@@ -27,7 +27,9 @@ pub view PlayBoard() {
     game={session.position}
     slides={session.plan.reply}
     marks={@marks}
+    can_drag={session.is_replying}
     on.tap={session.tap(value)}
+    on.slide={session.drag(value.0, value.1)}
   />
 }
 
@@ -37,7 +39,7 @@ pub view Prompt() {
       <h2>{words.headline(session.position)}</h2>
       <p id="instruction">{words.instruction(session.position, session.plan, session.turn)}</p>
     </div>
-    if session.turn == :person and session.position.phase is :raided(_) {
+    if session.is_replying {
       <div class="row">
         <button
           class="primary"

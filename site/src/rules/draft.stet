@@ -8,6 +8,7 @@ pub type Gesture =
   | idle
   | holding(arm: Ledge)
   | too_far(arm: Ledge)
+  | taken(to: Ledge)
   | asking_who(to: Ledge)
   | nobody_near(to: Ledge)
 
@@ -39,6 +40,17 @@ pub fn Draft.tap(edit self, game: Game, ledge: Ledge) {
       else => @gesture = :asking_who(ledge)
     }
   }
+}
+
+// Drags the arm that's now on `from`.
+pub fn Draft.drag(edit self, game: Game, from: Ledge, to: Ledge) {
+  claim if is_shuffle(game.cave, game.formation, old @reply) {
+    is_shuffle(game.cave, game.formation, @reply)
+  }
+
+  arm = @arm_on(game, from) else return
+  if from == to or @slide(game, arm, to) { return }
+  @gesture = if game.cave.is_in_reach(arm, to) { :taken(to) } else { :too_far(arm) }
 }
 
 // Returns false, and does nothing, if the ledge is taken or out of the arm's reach.

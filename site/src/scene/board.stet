@@ -1,4 +1,4 @@
-// Draws a position. It keeps no state, and knows nothing of whose turn it is.
+// Draws a position. It reports taps and drags, and knows nothing of whose turn it is.
 import ../levels { Level }
 import ../rules/game { Arms, Game, Phase, moved }
 import ../rules/ledges { Ledge, Ledges, no_ledges }
@@ -10,6 +10,7 @@ import ./point { Point }
 import ./rock { Rock }
 import ./tentacle { coiled_round, curled_up }
 
+const ledge_radius = 60.0
 const crab_lair = Point(70, 70)
 
 table mood(phase: Phase) -> Mood {
@@ -22,10 +23,48 @@ table mood(phase: Phase) -> Mood {
 // The ledges to draw attention to.
 pub data Marks { invited: Ledges = no_ledges, starred: Ledges = no_ledges, chosen: Ledge? = none }
 
+// A pointer that's down on an arm. It has no `tip` until it has left the ledge.
+data Grip { pointer: Int, from: Ledge, tip: Point? = none }
+
 // The arms are drawn where `slides` would take them, with an arrow for each that moves.
-pub view Board(level: Level, game: Game, slides: Reply, marks: Marks = Marks {}, on.tap: Ledge) {
+pub view Board(
+  level: Level,
+  game: Game,
+  slides: Reply,
+  marks: Marks,
+  can_drag: Bool = false,
+  on.tap: Ledge,
+  on.slide: (Ledge, Ledge),
+) {
+  var grip: Grip? = none
+
+  // A browser ends a drag with a click, which mustn't count as a tap.
+  var has_dropped = false
   live crab = crab_place(level, game)
   live held = after(game.formation, slides)
+
+  fn grab(ledge: Ledge, event: PointerEvent) {
+    @has_dropped = false
+    if can_drag and event.button == 0 and @held.has(ledge) {
+      @grip = Grip { pointer: event.id, from: ledge }
+    }
+  }
+
+  fn pull(event: PointerEvent) {
+    pulled = @grip else return
+    tip = Point(event.x * scene_width / event.width, event.y * scene_width / event.width)
+    has_left = pulled.tip is not none or tip.distance_to(place(level, pulled.from)) > ledge_radius
+    if pulled.pointer == event.id and has_left { @grip = Grip { ..pulled, tip } }
+  }
+
+  fn let_go(event: PointerEvent) {
+    if @grip?.pointer != event.id { return }
+    Grip { from, tip: some(tip), .. } = @grip.take() else return
+    @has_dropped = true
+    for to in game.cave.ledges.list() {
+      if tip.distance_to(place(level, to)) <= ledge_radius { on.slide((from, to)) }
+    }
+  }
 
   <div class="board">
     <Rock level={level} key={level.name}/>
@@ -34,8 +73,12 @@ pub view Board(level: Level, game: Game, slides: Reply, marks: Marks = Marks {},
       viewBox="0 0 {scene_width} {scene_height}"
       role="group"
       aria-label="The cave"
+      class.draggable={can_drag}
+      on.pointermove={pull(event)}
+      on.pointerup={let_go(event)}
+      on.pointercancel={@grip = none}
     >
-      <Tentacles level={level} arms={moved(game.arms, slides)}/>
+      <Tentacles level={level} arms={moved(game.arms, slides)} grip={@grip}/>
       <g transform="translate({den.svg()})">
         <Mother mood={mood(game.phase)} gaze={den.angle_to(@crab)}/>
       </g>
@@ -51,7 +94,11 @@ pub view Board(level: Level, game: Game, slides: Reply, marks: Marks = Marks {},
           is_starred={marks.starred.has(ledge)}
           is_chosen={marks.chosen == ledge}
           transform="translate({place(level, ledge).svg()})"
-          on.tap={on.tap(ledge)}
+          on.pointerdown={grab(ledge, event)}
+          on.pointermove={}
+          on.click={if not replace(edit @has_dropped, false) { on.tap(ledge) }}
+          on.keydown.enter={on.tap(ledge)}
+          on.keydown.space.prevent={on.tap(ledge)}
         />
       }
       <g class="raider" transform="translate({@crab.svg()})">
@@ -71,10 +118,11 @@ fn crab_place(level: Level, game: Game) -> Point {
   }
 }
 
-view Tentacles(level: Level, arms: Arms) {
+view Tentacles(level: Level, arms: Arms, grip: Grip?) {
   for i, arm in arms key i {
-    shape = arm.map(ledge => coiled_round(place(level, ledge))) else curled_up(i)
-    <g class="arm" class.resting={arm is none}>
+    pulled_to = if grip is some(held) and arm == held.from { held.tip } else { none }
+    shape = arm.map(ledge => coiled_round(pulled_to else place(level, ledge))) else curled_up(i)
+    <g class="arm" class.resting={arm is none} class.pulled={pulled_to is not none}>
       <path class="flesh" d={shape.outline}/>
       <path class="suckers" d={shape.suckers}/>
     </g>

@@ -22,7 +22,6 @@ pub view Perch(
   is_invited: Bool,
   is_starred: Bool,
   is_chosen: Bool,
-  on.tap,
   ...g,
 ) {
   live is_raided = phase == :raided(ledge)
@@ -38,9 +37,6 @@ pub view Perch(
     tabindex="0"
     aria-label="Ledge {letter(ledge)}, {cover.label}{if @is_raided { ", raided" } else { "" }}"
     aria-pressed={is_chosen}
-    on.click={on.tap()}
-    on.keydown.enter={on.tap()}
-    on.keydown.space.prevent={on.tap()}
     ...
   >
     <circle class="halo" r="56"/>
