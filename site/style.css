@@ -28,7 +28,10 @@
 .app > header, .app > main { max-width: 92rem; margin-inline: auto; }
 .app > header { display: flex; flex-wrap: wrap; align-items: center; gap: 0.5rem; margin-bottom: 0.9rem; }
 .app > main { display: grid; grid-template-columns: minmax(0, 1fr) 24rem; gap: 0.5rem 2rem; align-items: start; }
-h1 { margin-inline-end: auto; color: var(--egg); font-size: clamp(1.3rem, 3vw, 2rem); }
+hgroup { display: flex; flex-flow: row wrap; align-items: baseline; gap: 0 1rem; margin-inline-end: auto; }
+hgroup p { color: var(--faint); }
+h1, h2, h3, p { margin: 0; }
+h1 { color: var(--egg); font-size: clamp(1.3rem, 3vw, 2rem); }
 h2 { color: var(--egg); font-family: var(--font-heading); font-size: 1.5rem; }
 
 .stage, .controls, .panel { display: grid; grid-template-columns: minmax(0, 1fr); gap: 0.75rem; }

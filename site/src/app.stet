@@ -1,26 +1,30 @@
 import icons { Icon }
 import widgets/dialog
+import ./keyboard
 import ./panels/atlas { Atlas }
 import ./panels/calendar { Calendar }
 import ./panels/caves { CavePicker }
+import ./panels/help { Help }
 import ./panels/lantern { Lantern }
 import ./panels/review_screen { ReviewScreen }
 import ./panels/setup { Setup }
 import ./panels/turn { PlayBoard, Prompt, Tools }
 import ./panels/verdict { Verdict }
 import ./session
+import ./words
 
-type Sheet = caves | atlas
+type Sheet = caves | atlas | help
 
 var sheet: Sheet? = none
 
 view Page() {
-  <div class="app dark">
+  <div class="app dark" on.keydown={keyboard.press(event)}>
     <header>
-      <h1>"Eight Arms on Watch"</h1>
+      <hgroup><h1>"Eight Arms on Watch"</h1><p>{words.goal(session.mode)}</p></hgroup>
       <button id="choose-cave" aria-haspopup="dialog" on.click={@sheet = :caves}>
         {session.level.title}<Icon name={icons.chevron_down}/>
       </button>
+      <button aria-haspopup="dialog" on.click={@sheet = :help}>"How to play"</button>
     </header>
     <main>
       if session.under_review is some(review) {
@@ -33,6 +37,7 @@ view Page() {
     if @sheet == :atlas and session.solved is some(solved) {
       <Atlas solved={solved} on.close={@sheet = none}/>
     }
+    if @sheet == :help { <Help on.close={@sheet = none}/> }
     <dialog.ConfirmDialog/>
   </div>
 }

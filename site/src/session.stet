@@ -98,6 +98,7 @@ pub fn confirm_reply() {
 }
 
 pub fn suggest_reply() {
+  if not @is_replying { return }
   if @solved is some(solved) and best_move(solved, @position) is some(:reply(best)) {
     @plan = Draft(reply: best)
   }

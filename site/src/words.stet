@@ -1,5 +1,5 @@
 // What the page says about a position.
-import ./modes { Mover }
+import ./modes { Mode, Mover }
 import ./rules/draft { Draft }
 import ./rules/game { Game }
 import ./rules/ledges { Ledge, Ledges, letter }
@@ -12,6 +12,13 @@ pub fn listed(set: Ledges, conjunction: Str) -> Text {
   var names = set.list().map(letter)
   last = names.pop() else return ""
   if names.is_empty() { last } else { "{names.join(", ")} {conjunction} {last}" }
+}
+
+pub table goal(mode: Mode) -> Str {
+  :octopus => "Answer every raid until your eggs hatch."
+  :crab    => "Find the run of raids that leaves an egg uncovered."
+  :both    => "One of you raids, and the other guards the eggs."
+  :watch   => "The page plays both sides perfectly."
 }
 
 pub fn headline(position: Game) -> Text {

@@ -1,0 +1,39 @@
+import test_tabs { css }
+import ./helpers { headline, held, open_as, tap }
+
+with test_tabs
+
+test "a night can be played by keys alone" {
+  tab = open_as("Two players")
+  for key in ["g", "shift+enter", "i", "g", "escape", "f", "g", "shift+enter", "shift+enter"] {
+    tab.press(key)
+  }
+
+  expect held(tab) == "ABCEGHIJ" and tab.texts(css(".tonight")) == ["2"]
+  tab.press("z")
+  expect held(tab) == "ABCEFHIJ" and headline(tab) == "The crab raids G"
+}
+
+test "holding by key doesn't also press the button that has the focus" {
+  tab = open_as("Two players")
+  tab.press_in(css("#ledge-G"), "g")
+  tap(tab, "FG")
+  tab.press_in("Undo", "shift+enter")
+  expect held(tab) == "ABCEGHIJ" and tab.texts(css(".tonight")) == ["2"]
+}
+
+test "keys can't make the page's move" {
+  tab = open_as("Crab")
+  for key in ["d", "s", "shift+enter"] { tab.press(key) }
+  expect held(tab) == "ABCEFHIJ" and headline(tab) == "The crab raids D"
+}
+
+test "keys leave the game alone behind a review or the rules" {
+  tab = open_as("Two players")
+  tab.press("g")
+  (open, close) = each(("Review", "Back to the game"), ("How to play", "Close"))
+  tab.click(open)
+  tab.press("z")
+  tab.click(close)
+  expect headline(tab) == "The crab raids G"
+}

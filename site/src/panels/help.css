@@ -1,0 +1,2 @@
+.rules { display: grid; grid-template-columns: 4rem 1fr; align-items: center; gap: 0.9rem 1rem; }
+strong { color: var(--egg); }
