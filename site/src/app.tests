@@ -1,4 +1,4 @@
-import test_tabs { css }
+import test_tabs { css, wait }
 import ./helpers { answer, held, instruction, headline, marked, open_as, tap }
 
 with test_tabs
@@ -72,4 +72,47 @@ test "the ledges work from the keyboard, and say what's on them" {
   tab.press_in("Ledge F, held by an arm", "space")
   tab.press_in("Ledge G, bare, raided", "enter")
   expect held(tab) == "ABCEGHIJ"
+}
+
+test "a reply just before a rest says that one is coming" {
+  tab = open_as("Two players")
+  answer(tab, "GFG")
+  tap(tab, "FGF")
+  expect instruction(tab).starts_with("Every egg is within reach, but an arm must rest next.")
+}
+
+test "the last reply may leave gaps, and they aren't flagged" {
+  tab = open_as("Two players")
+  for tired in ["A", "B", "H", "J"] {
+    answer(tab, "GFG")
+    answer(tab, "FGF")
+    tap(tab, tired)
+  }
+
+  answer(tab, "GFG")
+  tap(tab, "ACA")
+  expect instruction(tab).starts_with("That's the last raid.")
+    and tab.count(css(".cover-exposed")) == 0
+  tab.click("Hold here")
+  expect headline(tab) == "The eggs have hatched!"
+}
+
+test "the longest season fits a phone, in play and in review" {
+  set_time_limit(120s)
+  tab = open_as("Crab")
+  tab.resize(360, 740)
+  tab.click("The Nursery")
+  tab.click(css("#cave-dark"))
+  tap(tab, "B")
+  wait(2s)
+  expect not tab.overflows_horizontally(css(".calendar"))
+  expect not tab.overflows_horizontally(css(".controls"))
+  tab.click("Review")
+  expect not tab.overflows_horizontally(css(".controls"))
+}
+
+test "random clicking breaks nothing" {
+  set_time_limit(120s)
+  tab = open_as(each("Octopus", "Crab", "Two players"))
+  tab.run_random_steps(50)
 }

@@ -70,6 +70,10 @@ fn gap_warning(position: Game, formation: Ledges) -> Text {
   }
 
   gaps = position.cave.gaps(formation)
+  if gaps.size() == 0 and position.season.has_rest_after(position.night) {
+    return "Every egg is within reach, but an arm must rest next. Shuffle the others, or hold here."
+  }
+
   if gaps.size() == 0 {
     return "Every egg is within reach. Shuffle other arms one link, or hold here."
   }

@@ -55,10 +55,14 @@ pub fn Cave.gaps(self, formation: Ledges) -> Ledges {
 
 // Every way to put so many arms in the cave.
 pub fn Cave.formations(self, arms: Int) -> List<Ledges> {
-  claim every formation in result { @is_formation(formation, arms) }
+  claim every formation: Ledges { result.has(formation) == @is_formation(formation, arms) }
 
   var found = List<Ledges>()
   for index in 0..=@ledges.index() {
+    invariant every done: Ledges {
+      found.has(done) == (done.index() < index and @is_formation(done, arms))
+    }
+
     formation = Ledges(u16(index))
     if @is_formation(formation, arms) { found.push(formation) }
   }

@@ -102,6 +102,16 @@ pub fn Game.play(self, move: Move) -> Game fails IllegalMove {
     }
   }
 
+  // No night is skipped, and a rest is asked for exactly when it's due.
+  claim if succeeds {
+    if move is :reply(_) {
+      result.nights_survived() == @night
+        and (result.phase == :tiring) == @season.has_rest_after(@night)
+    } else {
+      result.nights_survived() == @nights_survived()
+    }
+  }
+
   // An active arm moves one link at most, and only in a reply. A resting arm never comes back.
   claim if succeeds {
     every i in 0..arm_count {

@@ -49,7 +49,11 @@ pub fn Survey.is_safe(self, game: Game) -> Bool {
 // Every formation that's safe to begin a night with.
 pub fn Survey.safe_formations(self, night: Night) -> List<Ledges> {
   require 1 <= night <= @season.nights
-  claim every formation in result { can_hold(@cave, @season, night, formation, @season.nights) }
+  claim every formation: Ledges {
+    result.has(formation)
+      == (@cave.is_formation(formation, @season.arms_on(night))
+        and can_hold(@cave, @season, night, formation, @season.nights))
+  }
 
   dusk = @charts[@season.nights - night].dusk
   @cave.formations(@season.arms_on(night))

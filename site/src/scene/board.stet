@@ -89,7 +89,7 @@ pub view Board(
         <Perch
           ledge={ledge}
           phase={game.phase}
-          cover={cover_of(game.cave, @held, ledge)}
+          cover={cover_of(game, @held, ledge)}
           is_invited={marks.invited.has(ledge)}
           is_starred={marks.starred.has(ledge)}
           is_chosen={marks.chosen == ledge}

@@ -6,7 +6,7 @@ text { font-size: 25px; font-weight: 700; text-anchor: middle; fill: #4a3a1c; }
 
 .raided .shelf { fill: #a3471a; stroke: var(--crab); }
 .raided:not(.cover-held) .halo { fill: #ff8a4733; }
-.cover-exposed:not(.hatched) .shelf { fill: #93202f; stroke: var(--broken); }
+.cover-exposed .shelf { fill: #93202f; stroke: var(--broken); }
 .invited .halo { stroke: #ffffff88; stroke-dasharray: 7 9; }
 .invited:hover .halo { fill: #ffffff18; stroke: #fff; }
 .ledge[aria-pressed="true"] .halo { fill: #ffffff22; stroke: #fff; stroke-width: 5; }

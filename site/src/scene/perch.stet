@@ -1,6 +1,5 @@
 // One ledge of the board, with its egg. It's a button.
-import ../rules/cave { Cave }
-import ../rules/game { Phase }
+import ../rules/game { Game, Phase }
 import ../rules/ledges { Ledge, Ledges, letter }
 import ./creatures { Egg, Hatchling }
 
@@ -10,9 +9,12 @@ pub table Cover | label: Str {
   exposed       | "out of reach"
 }
 
-pub fn cover_of(cave: Cave, formation: Ledges, ledge: Ledge) -> Cover {
+pub fn cover_of(game: Game, formation: Ledges, ledge: Ledge) -> Cover {
   if formation.has(ledge) { return :held }
-  if cave.gaps(formation).has(ledge) { :exposed } else { :bare }
+
+  // A gap does no harm once there's no raid left to come.
+  if game.night == game.season.nights and game.phase is :raided(_) | :hatched { return :bare }
+  if game.cave.gaps(formation).has(ledge) { :exposed } else { :bare }
 }
 
 pub view Perch(
@@ -32,7 +34,6 @@ pub view Perch(
     class.raided={@is_raided}
     class.invited={is_invited}
     class.starred={is_starred}
-    class.hatched={phase == :hatched}
     role="button"
     tabindex="0"
     aria-label="Ledge {letter(ledge)}, {cover.label}{if @is_raided { ", raided" } else { "" }}"
