@@ -1,15 +1,20 @@
 // A pearl is kept in the browser for each cave and side that someone has beaten the page with.
+import json { Json }
 import storage
 import ./levels { Level }
 import ./modes { Mode }
 
-live saved = storage.slot("pearls", List<Text>())
+// These are saved by name, so that a pearl from a cave that's gone doesn't spoil the others.
+data Pearl { cave: Text, side: Text }
+Pearl is Json
 
-fn pearl_name(level: Level, mode: Mode) -> Text { "{level.name} {mode.name}" }
+live saved = storage.slot("pearls", List<Pearl>())
 
-pub fn has(level: Level, mode: Mode) -> Bool { @saved.value.has(pearl_name(level, mode)) }
+fn pearl_for(level: Level, mode: Mode) -> Pearl { Pearl { cave: level.name, side: mode.name } }
+
+pub fn has(level: Level, mode: Mode) -> Bool { @saved.value.has(pearl_for(level, mode)) }
 
 pub fn award(level: Level, mode: Mode) {
-  name = pearl_name(level, mode)
-  @saved.change(names => if not names.has(name) { names.push(name) })
+  pearl = pearl_for(level, mode)
+  @saved.change(won => if not won.has(pearl) { won.push(pearl) })
 }
