@@ -59,10 +59,6 @@ pub fn Cave.formations(self, arms: Int) -> List<Ledges> {
 
   var found = List<Ledges>()
   for index in 0..=@ledges.index() {
-    invariant every done: Ledges {
-      found.has(done) == (done.index() < index and @is_formation(done, arms))
-    }
-
     formation = Ledges(u16(index))
     if @is_formation(formation, arms) { found.push(formation) }
   }

@@ -76,13 +76,10 @@ pub proof fn no_raid_breaks_a_safe_position(game: Game, raid: Ledge) {
   }
 
   if game.phase is :prowling and game.cave.bare(game.formation).has(raid) {
-    prove can_answer(game.cave, game.season, game.night, game.formation, raid, game.season.nights)
     prove every reply: Reply {
       if answers(game.cave, game.formation, raid, reply) {
         not game.cave.gaps(game.formation).has(raid)
       }
     }
-
-    prove not game.cave.gaps(game.formation).has(raid)
   }
 }

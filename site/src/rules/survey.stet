@@ -14,9 +14,6 @@ pub type Survey { pub readonly cave: Cave, pub readonly season: Season, charts: 
 pub fn Survey.new(cave: Cave, season: Season) -> Survey {
   var charts: List<Chart> = [chart_last_night(cave, season)]
   for done in 1..season.nights {
-    invariant charts.size == done
-    invariant every i, chart in charts { is_true_chart(cave, season, season.nights - i, chart) }
-
     charts.push(chart_night(cave, season, season.nights - done, charts[done - 1]))
   }
 

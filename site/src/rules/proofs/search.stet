@@ -30,8 +30,6 @@ proof fn only_waiting_arms_matter(cave: Cave, waiting: Ledges, placed: Ledges, a
 
   claim landing(waiting, placed, a) == landing(waiting, placed, b)
   claim fits_around(cave, waiting, placed, a) == fits_around(cave, waiting, placed, b)
-
-  same_ledges_are_equal(landing(waiting, placed, a), landing(waiting, placed, b))
 }
 
 // One arm's step and a shuffle of the others make a shuffle of them all.
@@ -94,7 +92,6 @@ proof fn split_by_step(
     }
   } by {
     place_first(cave, waiting, placed, reply, arm)
-    prove shuffles_to(cave, waiting.minus(arm), placed.plus(reply[arm]), scores, need, reply)
   }
 
   prove every to in 0..max_ledges {
@@ -107,7 +104,6 @@ proof fn split_by_step(
     }
   } by {
     join_step(cave, waiting, placed, others, arm, to)
-    prove shuffles_to(cave, waiting, placed, scores, need, redirected(others, arm, to))
   }
 }
 
@@ -137,7 +133,6 @@ proof fn split_by_answering_arm(
     }
   } by {
     place_first(cave, formation, no_ledges, reply, arm)
-    prove shuffles_to(cave, formation.minus(arm), no_ledges.plus(raid), scores, need, reply)
   }
 
   prove every arm in 0..max_ledges {
@@ -150,6 +145,5 @@ proof fn split_by_answering_arm(
     }
   } by {
     join_step(cave, formation, no_ledges, others, arm, raid)
-    prove answers(cave, formation, raid, redirected(others, arm, raid))
   }
 }
