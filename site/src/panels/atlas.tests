@@ -1,5 +1,6 @@
 import test_tabs { css }
 import ../helpers { open_as }
+import ../rules/ledges { letter }
 
 with test_tabs
 
@@ -16,6 +17,10 @@ test "the atlas counts and lists a night's safe formations" {
   expect tab.texts(css("figcaption")).sorted()
     == ["A C G I", "B C G I", "C D G I", "C E G I", "C E H I", "C E I J"]
   expect tab.count(css("figure .held")) == 24
+  for ledge in 0..10 {
+    drawn = tab.count(css("figure:first-child .held:nth-of-type({ledge + 1})")) == 1
+    expect drawn == tab.has_text(css("figure:first-child"), letter(ledge))
+  }
 }
 
 test "in cold water, no opening is safe" {

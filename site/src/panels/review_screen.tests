@@ -67,3 +67,22 @@ test "a review pauses the page's play, and choosing a cave ends it" {
   tab.click(css("#cave-hollow"))
   expect held(tab) == "ACDEGHJL" and not tab.is_visible("Safe so far")
 }
+
+test "in cold water, the review finds the raid that let her off, and one that wouldn't have" {
+  tab = open_as("Two players")
+  tab.click("Cold: 11 nights")
+  wait(100ms)
+  for tired in ["A", "B", "H", "J"] {
+    answer(tab, "GFG")
+    answer(tab, "FGF")
+    tap(tab, tired)
+  }
+
+  // From C, E, G and I, she can answer any raid and still end on C, F and I, which cover the cave.
+  answer(tab, "GFG")
+  tab.click("Review")
+  expect tab.has_text(css(".summary"), "The crab let its chance go on night 9, by raiding G.")
+  expect tab.texts(css("#caption")) == ["Night 9: raiding G"]
+  tab.click("Best attack")
+  expect tab.has_text(css("#caption"), "Night 9: raiding") and tab.count(css(".bar.safe")) == 0
+}

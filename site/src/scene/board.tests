@@ -1,4 +1,4 @@
-import test_tabs { css }
+import test_tabs { BrowserTab, css }
 import ../helpers { held, instruction, open_as, tap }
 
 with test_tabs
@@ -27,4 +27,25 @@ test "an arm goes back if it's dropped too far away, on another arm or on rock" 
   expect tab.count(css(".pulled")) == 1
   tab.pointer_up()
   expect held(tab) == "ABCEFHIJ" and tab.count(css(".pulled")) == 0
+}
+
+// The letter of the ledge that a drawing's first point is beside.
+fn ledge_under(tab: BrowserTab, selector: Str, attribute: Str) -> Text {
+  drawn = tab.attribute(css(selector), attribute) else return ""
+  spaced = drawn.replace("M", " ").replace("L", " ").replace("(", " ").replace(")", " ")
+  [x, y, ..] = spaced.words().list().filter_map(word => word.to_float()) else return ""
+  Level.nursery.cave().ledges
+    .filter(ledge => place(:nursery, ledge).distance_to(Point(x, y)) < 70.0)
+    .letters()
+}
+
+test "each arm's tip, and the crab, are drawn at their ledges" {
+  tab = open_as("Two players")
+  tap(tab, "GFGFE")
+  tips = List.filled_by(8, i => ledge_under(tab, ".arm:nth-of-type({i + 1}) .suckers", "d"))
+  expect tips.join("") == "ABEFGHIJ"
+  expect ledge_under(tab, ".raider", "transform") == "G"
+  tab.click("Hold here")
+  tap(tab, "D")
+  expect ledge_under(tab, ".raider", "transform") == "D"
 }
