@@ -2,23 +2,62 @@ import ./ledges { Ledge, Ledges, ledge_named, max_ledges, no_ledges }
 
 // The ledges that hold eggs, and the links between them.
 pub type Cave { pub readonly ledges: Ledges, links: [Ledges; max_ledges] }
+  // A link goes both ways, and joins two of the cave's own ledges.
+  claim every a in 0..max_ledges {
+    every b in 0..max_ledges {
+      if @links[a].has(b) { @links[b].has(a) and @ledges.has(a) }
+    }
+  }
+
+// Whether a word such as "AB" names these two ledges, in either order.
+spec fn joins(pair: [u8], a: Ledge, b: Ledge) -> Bool {
+  pair.size >= 2
+    and (pair[0] == a + 'A' and pair[1] == b + 'A' or pair[0] == b + 'A' and pair[1] == a + 'A')
+}
 
 // Builds a cave from its links, as in "AB BC BD".
 pub fn Cave.new(pairs: Str) -> Cave {
-  var cave = Cave { ledges: no_ledges, links: [no_ledges; max_ledges] }
-  for pair in pairs.words() {
-    (a, b) = (ledge_named(pair[0]), ledge_named(pair[1]))
-    cave.ledges = cave.ledges.plus(a).plus(b)
-    cave.links[a] = cave.links[a].plus(b)
-    cave.links[b] = cave.links[b].plus(a)
+  // It has the links that are listed and no others, and just the ledges at their ends.
+  claim every a in 0..max_ledges {
+    every b in 0..max_ledges {
+      result.links[a].has(b) == any pair in pairs.words() { joins(pair, a, b) }
+    }
   }
 
-  cave
+  claim every a in 0..max_ledges {
+    result.ledges.has(a) == any b in 0..max_ledges { result.links[a].has(b) }
+  }
+
+  var ends = no_ledges, links = [no_ledges; max_ledges]
+  words = pairs.words().list()
+  for done, pair in words {
+    invariant every from in 0..max_ledges {
+      every to in 0..max_ledges {
+        links[from].has(to) == any earlier in 0..done { joins(words[earlier], from, to) }
+      }
+    }
+
+    (a, b) = (ledge_named(pair[0]), ledge_named(pair[1]))
+    ends = ends.plus(a).plus(b)
+    links[a] = links[a].plus(b)
+    links[b] = links[b].plus(a)
+  }
+
+  Cave { ledges: ends, links }
 }
 
 // Whether an arm can get from one ledge to another in one reply. It may always stay where it is.
 pub fn Cave.is_in_reach(self, from: Ledge, to: Ledge) -> Bool {
   @ledges.has(to) and (from == to or @links[from].has(to))
+}
+
+// An arm can go along a link that's drawn, in either direction, and can't go anywhere else.
+pub proof fn arms_follow_the_drawn_links(cave: Cave, from: Ledge, to: Ledge) {
+  require cave.ledges.has(from)
+
+  claim cave.is_in_reach(from, to)
+    == (from == to or cave.pairs().has((min(from, to), max(from, to))))
+  claim if cave.is_in_reach(from, to) { cave.is_in_reach(to, from) }
 }
 
 // The ledges that are one link away, with the ledge itself.
@@ -29,7 +68,13 @@ pub fn Cave.reach(self, from: Ledge) -> Ledges {
 }
 
 // The ledges with no arm on them, which are the ones that the crab may raid.
-pub fn Cave.bare(self, formation: Ledges) -> Ledges { @ledges.without(formation) }
+pub fn Cave.bare(self, formation: Ledges) -> Ledges {
+  claim every ledge in 0..max_ledges {
+    result.has(ledge) == (@ledges.has(ledge) and not formation.has(ledge))
+  }
+
+  @ledges.without(formation)
+}
 
 // The ledges that no arm is on or next to.
 pub fn Cave.gaps(self, formation: Ledges) -> Ledges {
@@ -79,7 +124,31 @@ pub fn Cave.is_formation(self, formation: Ledges, arms: Int) -> Bool {
 
 // Each link once.
 pub fn Cave.pairs(self) -> List<(Ledge, Ledge)> {
-  @ledges.list().flat_map(a => @links[a].list().filter(b => a < b).map(b => (a, b)))
+  claim every a in 0..max_ledges {
+    every b in 0..max_ledges { result.has((a, b)) == (a < b and @links[a].has(b)) }
+  }
+
+  var found = List<(Ledge, Ledge)>()
+  for a in 0..max_ledges {
+    invariant every from in 0..max_ledges {
+      every to in 0..max_ledges {
+        found.has((from, to)) == (from < a and from < to and @links[from].has(to))
+      }
+    }
+
+    for b in a + 1..max_ledges {
+      invariant every from in 0..max_ledges {
+        every to in 0..max_ledges {
+          found.has((from, to))
+            == ((from < a or from == a and to < b) and from < to and @links[from].has(to))
+        }
+      }
+
+      if @links[a].has(b) { found.push((a, b)) }
+    }
+  }
+
+  found
 }
 
 test "links go both ways, and a gap is two links from every arm" {

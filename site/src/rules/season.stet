@@ -8,6 +8,8 @@ pub data Season { nights: Night, rest_every: Night } where 1 <= nights < 99 and 
 
 // Whether an arm must rest once this night's raid is answered. None does when the eggs hatch.
 pub fn Season.has_rest_after(self, night: Night) -> Bool {
+  claim result == (night < @nights and any rest in 1..=night { night == rest * @rest_every })
+
   0 < night < @nights and night % @rest_every == 0
 }
 
@@ -24,6 +26,14 @@ pub proof fn rests_use_up_arms(season: Season, night: Night) {
 
   claim season.arms_on(night + 1)
     == season.arms_on(night) - (if season.has_rest_after(night) { 1 } else { 0 })
+}
+
+// She's never made to rest early: a full watch of nights comes before each rest.
+pub proof fn rests_are_a_watch_apart(season: Season, earlier: Night, later: Night) {
+  require earlier < later and season.has_rest_after(later)
+  require earlier == 0 or season.has_rest_after(earlier)
+
+  claim later - earlier >= season.rest_every
 }
 
 test "an arm rests every third night, but not after the last" {
