@@ -37,11 +37,13 @@ pub type Game {
   claim if @phase is :raided(ledge) {
     @cave.bare(@formation).has(ledge) and not @cave.gaps(@formation).has(ledge)
   }
-  claim if @phase is :tiring { @season.has_rest_after(@night) }
+  claim if @phase is :tiring { @season.has_rest_after(@night) and @formation.size() > 0 }
   claim if @phase is :hatched { @night == @season.nights }
 
 pub fn Game.new(cave: Cave, season: Season, opening: Ledges) -> Game {
   require opening.size() == arm_count and opening.without(cave.ledges).first() is none
+  claim result.cave == cave and result.season == season and result.formation == opening
+  claim result.night == 1 and result.phase == :prowling
 
   var arms: Arms = [none; arm_count], left = opening
   for i in 0..arm_count {
@@ -112,6 +114,12 @@ pub fn Game.play(self, move: Move) -> Game fails IllegalMove {
     }
   }
 
+  // Only a raid puts the crab on a ledge, and only the last night's reply hatches the eggs.
+  claim if succeeds {
+    (result.raided_ledge() is not none) == (move is :raid(_))
+      and (result.phase == :hatched) == (move is :reply(_) and @night == @season.nights)
+  }
+
   // An active arm moves one link at most, and only in a reply. A resting arm never comes back.
   claim if succeeds {
     every i in 0..arm_count {
@@ -130,8 +138,15 @@ pub fn Game.play(self, move: Move) -> Game fails IllegalMove {
   }
 }
 
+// Whether a move is legal, and `next` is the position after it.
+pub spec fn leads_to(game: Game, move: Move, next: Game) -> Bool {
+  game.play(move) returns found and found == next
+}
+
 // Plays a move that the caller knows to be legal.
 pub fn Game.then(self, move: Move) -> Game {
+  claim leads_to(self, move, result)
+
   @play(move) catch _ { panic("the move is illegal") }
 }
 

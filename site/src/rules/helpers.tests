@@ -1,4 +1,5 @@
 import ./game { Game, Move }
+import ./history { History }
 import ./ledges { ledge_named }
 import ./reply { Reply, keep_still }
 
@@ -23,4 +24,11 @@ pub fn played(start: Game, moves: Str) -> Game {
   var position = start
   for name in moves.split(',') { position = position.play(move_named(name.trim())) }
   position
+}
+
+// The same, keeping every position on the way.
+pub fn recorded(start: Game, moves: Str) -> History {
+  var record = History(start)
+  for name in moves.split(',') { record.add(move_named(name.trim())) }
+  record
 }

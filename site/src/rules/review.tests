@@ -1,9 +1,8 @@
 import ../levels { Level, Water }
-import ./helpers { move_named }
+import ./helpers { recorded }
 
 fn reviewed(water: Water, moves: Str) -> Review {
-  var record = History(Level.nursery.start(water))
-  for name in moves.split(',') { record.add(move_named(name.trim())) }
+  record = recorded(Level.nursery.start(water), moves)
   Review(Survey(record.now().cave, record.now().season), record)
 }
 
