@@ -4,7 +4,8 @@ import ./modes { Mode, mover }
 import ./rules/game { Game, Move }
 import ./rules/ledges { ledge_named, ledges_named, letter }
 import ./rules/reply { Reply, movers }
-import ./rules/strategy { best_move, shuffles }
+import ./rules/shuffles { shuffles }
+import ./rules/strategy { best_move }
 import ./rules/survey { Survey }
 
 // Opens the first cave in one of the modes, and gives the solver time to finish.

@@ -22,6 +22,12 @@ pub fn ledges_named(names: Str) -> Ledges {
 
 pub fn Ledges.has(self, ledge: Ledge) -> Bool { ((u16(self) >> ledge) & 1) == 1 }
 
+pub proof fn same_ledges_are_equal(a: Ledges, b: Ledges) {
+  require every ledge in 0..16 { a.has(ledge) == b.has(ledge) }
+
+  claim a == b
+}
+
 pub fn Ledges.size(self) -> Int { u16(self).count_ones() }
 
 pub fn Ledges.index(self) -> Int { Int(u16(self)) }

@@ -60,6 +60,21 @@ pub spec fn fits_around(cave: Cave, waiting: Ledges, placed: Ledges, reply: Repl
   }
 }
 
+pub proof fn only_waiting_arms_matter(
+  cave: Cave,
+  waiting: Ledges,
+  placed: Ledges,
+  a: Reply,
+  b: Reply,
+) {
+  require every arm in 0..max_ledges {
+    if waiting.has(arm) { a[arm] == b[arm] }
+  }
+
+  claim landing(waiting, placed, a) == landing(waiting, placed, b)
+  claim fits_around(cave, waiting, placed, a) == fits_around(cave, waiting, placed, b)
+}
+
 // A shuffle leaves as many ledges held as there are arms.
 pub proof fn shuffle_keeps_count(cave: Cave, waiting: Ledges, placed: Ledges, reply: Reply) {
   require fits_around(cave, waiting, placed, reply)

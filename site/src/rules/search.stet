@@ -1,8 +1,10 @@
 // Finds how well one raid can be answered, given a score for each formation that a reply might
 // leave. It knows nothing of nights or rests.
 import ./cave { Cave }
-import ./ledges { Ledge, Ledges, max_ledges, no_ledges }
-import ./reply { Reply, answers, fits_around, keep_still, landing, redirected }
+import ./ledges { Ledge, Ledges, max_ledges, no_ledges, same_ledges_are_equal }
+import ./reply {
+  Reply, answers, fits_around, keep_still, landing, only_waiting_arms_matter, redirected,
+}
 import ./season { Night }
 
 part proofs/search

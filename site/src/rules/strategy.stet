@@ -2,13 +2,11 @@
 // the one that gives its opponent the most room to go wrong.
 import ./game { Game, Move }
 import ./ledges { Ledge, Ledges, no_ledges }
-import ./reply { Reply, keep_still, redirected }
+import ./shuffles { Shuffle, shuffles }
 import ./survey { Survey }
 
 // Weighing a move's risk takes a search for each raid, so only so many are weighed.
 const moves_to_weigh = 24
-
-pub data Shuffle { reply: Reply, landing: Ledges, slides: Int }
 
 // Returns none when the game is over. `roll` picks among raids that are equally good.
 pub fn best_move(survey: Survey, game: Game, roll: Size = 0) -> Move? {
@@ -31,31 +29,6 @@ pub fn winning_ledges(survey: Survey, game: Game) -> Ledges {
     :tiring => game.formation.filter(arm => survey.is_safe(game.then(:rest(arm))))
     else => no_ledges
   }
-}
-
-// The way to each formation in reach that moves the fewest arms, with the calmest of them first.
-pub fn shuffles(game: Game) -> List<Shuffle> {
-  var found: List<Shuffle> = [Shuffle { reply: keep_still, landing: no_ledges, slides: 0 }]
-  for arm in game.formation.list() {
-    var calmest = Map<Int, Shuffle>()
-    for to in game.cave.reach(arm).list() {
-      for shuffle in found {
-        if shuffle.landing.has(to) { continue }
-        landing = shuffle.landing.plus(to)
-        slides = if to == arm { shuffle.slides } else { shuffle.slides + 1 }
-        if calmest.get(landing.index()) is some(known) and known.slides <= slides { continue }
-        calmest[landing.index()] = Shuffle {
-          reply: redirected(shuffle.reply, arm, to),
-          landing,
-          slides,
-        }
-      }
-    }
-
-    found = calmest.values()
-  }
-
-  found.sorted_by(shuffle => shuffle.slides)
 }
 
 fn best_defense(survey: Survey, game: Game, moves: [Move]) -> Move? {

@@ -1,11 +1,5 @@
 part of search
 
-proof fn same_ledges_are_equal(a: Ledges, b: Ledges) {
-  require every ledge in 0..16 { a.has(ledge) == b.has(ledge) }
-
-  claim a == b
-}
-
 // The arms of a reply can be put down in any order.
 proof fn place_first(cave: Cave, waiting: Ledges, placed: Ledges, reply: Reply, arm: Ledge) {
   require waiting.has(arm)
@@ -21,15 +15,6 @@ proof fn place_first(cave: Cave, waiting: Ledges, placed: Ledges, reply: Reply, 
     landing(waiting, placed, reply),
     landing(waiting.minus(arm), placed.plus(reply[arm]), reply),
   )
-}
-
-proof fn only_waiting_arms_matter(cave: Cave, waiting: Ledges, placed: Ledges, a: Reply, b: Reply) {
-  require every arm in 0..max_ledges {
-    if waiting.has(arm) { a[arm] == b[arm] }
-  }
-
-  claim landing(waiting, placed, a) == landing(waiting, placed, b)
-  claim fits_around(cave, waiting, placed, a) == fits_around(cave, waiting, placed, b)
 }
 
 // One arm's step and a shuffle of the others make a shuffle of them all.
