@@ -4,7 +4,7 @@ import ./cave { Cave }
 import ./ledges { Ledge, Ledges, max_ledges, no_ledges }
 import ./reply { Reply, answers, landing, shuffle_keeps_count }
 import ./safety { can_answer, can_go_on, can_hold }
-import ./search { best_answer, can_answer_to, score }
+import ./search { best_answer, can_answer_to, score, scores_all }
 import ./season { Night, Season, rests_use_up_arms }
 
 part proofs/chart
@@ -21,7 +21,7 @@ pub spec fn is_true_chart(cave: Cave, season: Season, night: Night, chart: Chart
 }
 
 spec fn is_true_at_dusk(cave: Cave, season: Season, night: Night, horizons: [Night]) -> Bool {
-  every formation: Ledges {
+  scores_all(cave, horizons) and every formation: Ledges {
     if cave.is_formation(formation, season.arms_on(night)) {
       is_dusk_horizon(cave, season, night, formation, score(horizons, formation))
     }
@@ -29,7 +29,7 @@ spec fn is_true_at_dusk(cave: Cave, season: Season, night: Night, horizons: [Nig
 }
 
 spec fn is_true_at_dawn(cave: Cave, season: Season, night: Night, horizons: [Night]) -> Bool {
-  every formation: Ledges {
+  scores_all(cave, horizons) and every formation: Ledges {
     if cave.is_formation(formation, season.arms_on(night)) {
       is_dawn_horizon(cave, season, night, formation, score(horizons, formation))
     }
@@ -43,7 +43,7 @@ spec fn is_dusk_horizon(
   formation: Ledges,
   horizon: Int,
 ) -> Bool {
-  every last in 1..=season.nights {
+  horizon <= season.nights and every last in 1..=season.nights {
     (horizon >= last) == can_hold(cave, season, night, formation, last)
   }
 }
@@ -55,7 +55,7 @@ spec fn is_dawn_horizon(
   formation: Ledges,
   horizon: Int,
 ) -> Bool {
-  every last in 1..=season.nights {
+  horizon <= season.nights and every last in 1..=season.nights {
     (horizon >= last) == can_go_on(cave, season, night, formation, last)
   }
 }
@@ -104,7 +104,7 @@ fn chart_dawn(cave: Cave, season: Season, night: Night, next_dusk: [Night]) -> H
 }
 
 fn chart_dusk(cave: Cave, season: Season, night: Night, dawn: [Night]) -> Horizons {
-  proved require night >= 1 and is_true_at_dawn(cave, season, night, dawn)
+  proved require 1 <= night <= season.nights and is_true_at_dawn(cave, season, night, dawn)
   claim is_true_at_dusk(cave, season, night, result)
 
   arms = season.arms_on(night)
@@ -164,7 +164,7 @@ fn best_rest(
 
 // The crab raids whichever ledge has the poorest answer.
 fn worst_raid(cave: Cave, season: Season, night: Night, formation: Ledges, dawn: [Night]) -> Night {
-  proved require night >= 1 and is_true_at_dawn(cave, season, night, dawn)
+  proved require 1 <= night <= season.nights and is_true_at_dawn(cave, season, night, dawn)
   proved require cave.is_formation(formation, season.arms_on(night))
   claim is_dusk_horizon(cave, season, night, formation, result)
 
@@ -205,6 +205,7 @@ pub fn answer_horizon(
 ) -> Night {
   proved require is_true_at_dawn(cave, season, night, dawn)
   proved require cave.is_formation(formation, season.arms_on(night))
+  claim result <= enough
   claim every last in 1..=season.nights {
     (result >= last) == (enough >= last and can_answer(cave, season, night, formation, raid, last))
   } by {

@@ -91,6 +91,8 @@ pub spec fn is_legal(game: Game, move: Move) -> Bool {
 
 // Returns the position after a move.
 pub fn Game.play(self, move: Move) -> Game fails IllegalMove {
+  claim never panics
+  claim terminates
   claim succeeds == is_legal(self, move)
   claim if succeeds { result.cave == @cave and result.season == @season }
 

@@ -13,6 +13,9 @@ pub spec fn score(scores: [Night], formation: Ledges) -> Int {
   scores.get(formation.index()) else 0
 }
 
+// Whether there's a score for every formation of a cave.
+pub spec fn scores_all(cave: Cave, scores: [Night]) -> Bool { scores.size > cave.ledges.index() }
+
 // Whether some answer to a raid leaves a formation that scores at least `need`.
 pub spec fn can_answer_to(
   cave: Cave,
@@ -58,6 +61,9 @@ pub fn best_answer(
   scores: [Night],
   enough: Night,
 ) -> Night {
+  proved require scores_all(cave, scores)
+  claim never panics except ["deep recursion"]
+  claim terminates
   claim result <= enough
   claim every need in 1..=enough {
     (result >= need) == can_answer_to(cave, formation, raid, scores, need)
@@ -67,6 +73,7 @@ pub fn best_answer(
 
   var best: Night = 0, untried = formation
   while best < enough and untried.first() is some(arm) {
+    decreases untried.size()
     invariant best <= enough and every ledge in 0..max_ledges {
       if untried.has(ledge) { formation.has(ledge) }
     }
@@ -98,6 +105,10 @@ fn best_shuffle(
   scores: [Night],
   enough: Night,
 ) -> Night {
+  proved require scores_all(cave, scores) and cave.is_formation(placed, placed.size())
+  decreases waiting.size()
+  claim never panics except ["deep recursion"]
+  claim terminates
   claim result <= enough
   claim every need in 1..=enough {
     (result >= need) == can_shuffle_to(cave, waiting, placed, scores, need)
@@ -112,6 +123,7 @@ fn best_shuffle(
   arm = waiting.first() else return min(scores[placed.index()], enough)
   var best: Night = 0, untried = cave.reach(arm).without(placed)
   while best < enough and untried.first() is some(first) {
+    decreases untried.size()
     invariant best <= enough and every ledge in 0..max_ledges {
       if untried.has(ledge) { cave.is_in_reach(arm, ledge) and not placed.has(ledge) }
     }

@@ -12,6 +12,10 @@ pub type Survey { pub readonly cave: Cave, pub readonly season: Season, charts: 
   claim every done, chart in @charts { is_true_chart(@cave, @season, @season.nights - done, chart) }
 
 pub fn Survey.new(cave: Cave, season: Season) -> Survey {
+  claim result.cave == cave and result.season == season
+  claim never panics except ["deep recursion"]
+  claim terminates
+
   var charts: List<Chart> = [chart_last_night(cave, season)]
   for done in 1..season.nights {
     charts.push(chart_night(cave, season, season.nights - done, charts[done - 1]))
@@ -20,9 +24,15 @@ pub fn Survey.new(cave: Cave, season: Season) -> Survey {
   Survey { cave, season, charts }
 }
 
+// A survey can judge only the positions of its own cave and season.
+pub fn Survey.is_for(self, game: Game) -> Bool { game.cave == @cave and game.season == @season }
+
 // The last night that the mother is sure to get through, if both sides play perfectly from here.
 pub fn Survey.horizon(self, game: Game) -> Night {
-  require game.cave == @cave and game.season == @season
+  require @is_for(game)
+  claim never panics except ["deep recursion"]
+  claim terminates
+  claim result <= @season.nights
   claim every last in 1..=@season.nights { (result >= last) == can_last(game, last) }
 
   chart = @charts[@season.nights - game.night]
@@ -38,6 +48,7 @@ pub fn Survey.horizon(self, game: Game) -> Night {
 }
 
 pub fn Survey.is_safe(self, game: Game) -> Bool {
+  require @is_for(game)
   claim result == can_last(game, game.season.nights)
 
   @horizon(game) >= @season.nights
