@@ -1,7 +1,7 @@
 // One position of a game. Every move on the page, a person's or its own, goes through `Game.play`.
 import ./cave { Cave }
 import ./ledges { Ledge, Ledges, max_ledges, no_ledges }
-import ./reply { Reply, after, answers, is_answer, shuffle_keeps_count }
+import ./reply { Reply, after, answers, is_answer, keep_still, redirected, shuffle_keeps_count }
 import ./season { Night, Season, arm_count, rests_use_up_arms }
 
 // The crab is choosing, the mother must answer, she must rest an arm, or the game is over.
@@ -31,6 +31,8 @@ pub type Game {
   claim every ledge in 0..max_ledges {
     if @formation.has(ledge) { @cave.ledges.has(ledge) }
   }
+  // The crab always has a bare ledge to raid.
+  claim @cave.ledges.size() > arm_count
   claim 1 <= @night <= @season.nights and @formation.size() == @season.arms_on(@night)
   // An egg is lost only when no active arm can answer, and she's asked to answer only if one can.
   claim if @phase is :robbed(ledge) { @cave.gaps(@formation).has(ledge) }
@@ -42,6 +44,7 @@ pub type Game {
 
 pub fn Game.new(cave: Cave, season: Season, opening: Ledges) -> Game {
   require opening.size() == arm_count and opening.without(cave.ledges).first() is none
+  require cave.ledges.size() > arm_count
   claim result.cave == cave and result.season == season and result.formation == opening
   claim result.night == 1 and result.phase == :prowling
 
@@ -200,5 +203,19 @@ pub proof fn only_unanswerable_raids_succeed(game: Game, ledge: Ledge, reply: Re
   claim not answers(game.cave, game.formation, ledge, reply)
   claim every arm in game.arms {
     if arm is some(from) { not game.cave.is_in_reach(from, ledge) }
+  }
+}
+
+// She's never asked for a reply that doesn't exist.
+pub proof fn she_is_never_stuck(game: Game, raid: Ledge) {
+  require game.phase == :raided(raid)
+
+  claim any reply: Reply { answers(game.cave, game.formation, raid, reply) }
+
+  prove every arm in 0..max_ledges { keep_still[arm] == arm }
+  prove every arm in 0..max_ledges {
+    if game.formation.has(arm) and game.cave.is_in_reach(arm, raid) {
+      answers(game.cave, game.formation, raid, redirected(keep_still, arm, raid))
+    }
   }
 }

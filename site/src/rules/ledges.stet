@@ -51,6 +51,8 @@ pub fn Ledges.without(self, others: Ledges) -> Ledges {
     result.has(ledge) == (@has(ledge) and not others.has(ledge))
   }
 
+  claim result.size() >= @size() - others.size()
+
   Ledges(u16(self) & ~u16(others))
 }
 

@@ -1,7 +1,7 @@
 // What "safe" means. These definitions are never run: they go over every raid, every legal reply
 // and every scheduled rest, and the solver is proved to agree with them.
 import ./cave { Cave }
-import ./game { Game }
+import ./game { Game, Move, leads_to }
 import ./ledges { Ledge, Ledges, max_ledges, no_ledges }
 import ./reply { Reply, answers, landing }
 import ./season { Night, Season }
@@ -67,6 +67,25 @@ pub spec fn can_last(game: Game, last: Night) -> Bool {
   }
 }
 
+// Whether she can keep every egg until they hatch.
+pub spec fn can_hatch(game: Game) -> Bool { can_last(game, game.season.nights) }
+
+// Whether a move is legal, and leaves a position that's safe.
+pub spec fn is_safe_after(game: Game, move: Move) -> Bool {
+  game.play(move) returns next and can_hatch(next)
+}
+
+// Whether a move is legal, and leaves a position from which the crab can force an egg.
+pub spec fn is_breakable_after(game: Game, move: Move) -> Bool {
+  game.play(move) returns next and not can_hatch(next)
+}
+
+// Whether a move is legal and gives nothing away: she's sure of just the same nights as before.
+pub spec fn is_perfect(game: Game, move: Move) -> Bool {
+  game.play(move) returns next
+    and every last in 1..=game.season.nights { can_last(next, last) == can_last(game, last) }
+}
+
 // Whoever trusts the word "safe" isn't let down: no raid takes an egg, or makes her any less safe.
 pub proof fn no_raid_breaks_a_safe_position(game: Game, raid: Ledge) {
   require can_last(game, game.season.nights)
@@ -81,5 +100,28 @@ pub proof fn no_raid_breaks_a_safe_position(game: Game, raid: Ledge) {
         not game.cave.gaps(game.formation).has(raid)
       }
     }
+  }
+}
+
+// A side can only lose ground by its own move.
+pub proof fn no_move_gains_ground(game: Game, move: Move, next: Game, last: Night) {
+  require leads_to(game, move, next) and last <= game.season.nights
+
+  claim if move is :raid(_) and can_last(game, last) { can_last(next, last) }
+  claim if move is not :raid(_) and can_last(next, last) { can_last(game, last) }
+
+  lasting_after(game, move, next, last)
+}
+
+// The game's moves are the very ones that these definitions go over.
+pub proof fn lasting_after(game: Game, move: Move, next: Game, last: Night) {
+  require leads_to(game, move, next) and last <= game.season.nights
+
+  claim can_last(next, last) == match move {
+    :raid(ledge) => last < game.night
+      or can_answer(game.cave, game.season, game.night, game.formation, ledge, last)
+    :reply(reply) =>
+      can_go_on(game.cave, game.season, game.night, landing(game.formation, no_ledges, reply), last)
+    :rest(arm) => can_hold(game.cave, game.season, game.night + 1, game.formation.minus(arm), last)
   }
 }

@@ -13,6 +13,7 @@ pub spec fn are_legal(cave: Cave, arms: Ledges, found: [Shuffle]) -> Bool {
   every shuffle in found {
     is_shuffle(cave, arms, shuffle.reply)
       and shuffle.landing == landing(arms, no_ledges, shuffle.reply)
+      and shuffle.slides <= arms.size()
   }
 }
 

@@ -6,6 +6,7 @@ spec fn is_filed(cave: Cave, arms: Ledges, calmest: Map<Int, Shuffle>) -> Bool {
     index == shuffle.landing.index()
       and is_shuffle(cave, arms, shuffle.reply)
       and shuffle.landing == landing(arms, no_ledges, shuffle.reply)
+      and shuffle.slides <= arms.size()
   }
 }
 
