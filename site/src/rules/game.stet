@@ -46,7 +46,7 @@ pub fn Game.new(cave: Cave, season: Season, opening: Ledges) -> Game {
   require opening.size() == arm_count and opening.without(cave.ledges).first() is none
   require cave.ledges.size() > arm_count
   claim result.cave == cave and result.season == season and result.formation == opening
-  claim result.night == 1 and result.phase == :prowling
+  claim result.is_opening()
 
   var arms: Arms = [none; arm_count], left = opening
   for i in 0..arm_count {
@@ -68,6 +68,8 @@ pub fn Game.new(cave: Cave, season: Season, opening: Ledges) -> Game {
 
   Game { cave, season, night: 1, phase: :prowling, arms, formation: opening }
 }
+
+pub spec fn Game.is_opening(self) -> Bool { @night == 1 and @phase == :prowling }
 
 pub fn Game.is_over(self) -> Bool { @phase is :hatched | :robbed(_) }
 
@@ -218,4 +220,19 @@ pub proof fn she_is_never_stuck(game: Game, raid: Ledge) {
       answers(game.cave, game.formation, raid, redirected(keep_still, arm, raid))
     }
   }
+}
+
+// The most moves that a game can still take: a raid, a reply and a rest for each night.
+pub spec fn Game.moves_left(self) -> Int {
+  later = 3 * (@season.nights - @night)
+  match @phase {
+    :prowling => later + 3
+    :raided(_) => later + 2
+    :tiring => later + 1
+    :hatched | :robbed(_) => 0
+  }
+}
+
+pub proof fn every_game_ends(game: Game, move: Move) {
+  claim if game.play(move) returns next { 0 <= next.moves_left() < game.moves_left() }
 }

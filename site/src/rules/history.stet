@@ -3,6 +3,7 @@ import ./game { Game, Move, leads_to }
 // A game from its opening. Step 0 is the opening, and step n is the position after n moves.
 pub type History { pub readonly positions: List<Game>, pub readonly moves: List<Move> }
   claim @positions.size == @moves.size + 1
+  claim @positions[0].is_opening()
   // Each move was legal, and the next position is the one that it leads to.
   claim every step, move in @moves { leads_to(@positions[step], move, @positions[step + 1]) }
   claim every game in @positions {
@@ -10,6 +11,7 @@ pub type History { pub readonly positions: List<Game>, pub readonly moves: List<
   }
 
 pub fn History.new(opening: Game) -> History {
+  proved require opening.is_opening()
   claim result.positions == [opening]
 
   History { positions: [opening], moves: [] }

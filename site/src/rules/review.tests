@@ -30,3 +30,11 @@ test "a cold season is breakable from the opening, and has no safe way" {
   expect found.lines.map(line => line.kind) == [:played, :attack]
   expect found.line(:attack).record.now().phase is :robbed(_)
 }
+
+test "a game with no moves can be reviewed" {
+  water = each(Water.all)
+  start = Level.nursery.start(water)
+  found = Review(Survey(start.cave, start.season), History(start))
+  steps: List<Int> = if water == :warm { [0] } else { [0, 1] }
+  expect found.lines.map(line => line.key_step) == steps and found.missed_chance is none
+}
