@@ -19,7 +19,7 @@ pub var level = Level.nursery
 pub var mode = Mode.octopus
 pub var water = Water.warm
 pub var record = History(Level.nursery.start(:warm))
-pub var plan = Draft()
+pub var plan = Draft(Level.nursery.start(:warm))
 
 // It's none until the solver has finished with this cave and season.
 pub var solved: Frozen<Survey>? = none
@@ -83,28 +83,29 @@ pub fn tap(ledge: Ledge) {
   if @turn != :person { return }
   match @position.phase {
     :prowling => if not @position.formation.has(ledge) { play(:raid(ledge)) }
-    :raided(_) => @plan.tap(@position, ledge)
+    :raided(_) => @plan.tap(ledge)
     :tiring => if @position.formation.has(ledge) { play(:rest(ledge)) }
     :hatched | :robbed(_) => {}
   }
 }
 
 pub fn drag(from: Ledge, to: Ledge) {
-  if @is_replying { @plan.drag(@position, from, to) }
+  if @is_replying { @plan.drag(from, to) }
 }
 
 pub fn confirm_reply() {
-  if @plan.is_ready(@position) { play(:reply(@plan.reply)) }
+  if @plan.is_ready() { play(:reply(@plan.reply)) }
 }
 
 pub fn suggest_reply() {
   if not @is_replying { return }
-  if @solved is some(solved) and best_move(solved, @position) is some(:reply(best)) {
-    @plan = Draft(reply: best)
+  now = @position
+  if @solved is some(solved) and best_move(solved, now) is some(:reply(best)) {
+    @plan = Draft.from_reply(now, best)
   }
 }
 
-pub fn clear_reply() { @plan = Draft() }
+pub fn clear_reply() { @plan = Draft(@position) }
 
 pub fn undo() {
   if @undo_step is some(step) { resume(@record.up_to(step)) }

@@ -46,7 +46,7 @@ pub fn instruction(position: Game, plan: Draft, turn: Mover) -> Text {
 }
 
 fn reply_instruction(position: Game, plan: Draft, raid: Ledge) -> Text {
-  choices = listed(plan.invited(position), "or")
+  choices = listed(plan.invited(), "or")
   match plan.gesture {
     :holding(arm) if choices.is_empty() =>
       "The arm on {letter(plan.reply[arm])} is boxed in. Move a neighbor out of its way first."
@@ -56,7 +56,7 @@ fn reply_instruction(position: Game, plan: Draft, raid: Ledge) -> Text {
     :taken(to) => "Two arms can't share {letter(to)}. Move the one that's there first."
     :asking_who(to) => "Which arm goes to {letter(to)}: {choices}?"
     :nobody_near(to) => "No arm that's still free to move is next to {letter(to)}."
-    :idle if plan.is_ready(position) => gap_warning(position, after(position.formation, plan.reply))
+    :idle if plan.is_ready() => gap_warning(position, after(position.formation, plan.reply))
     :idle => {
       near = position.formation.filter(arm => position.cave.is_in_reach(arm, raid))
       "Slide the arm on {listed(after(near, plan.reply), "or")} onto {letter(raid)}. Drag it, or tap the arm and then the ledge."
@@ -121,7 +121,7 @@ pub fn hint(solved: Survey, position: Game, plan: Draft) -> Text {
     :prowling => "A raid on {winners} leads to an egg."
     :tiring if winners.is_empty() => "No arm can safely be spared."
     :tiring => "It's safe to rest the arm on {winners}."
-    _ if not plan.is_ready(position) => "Answer the raid, to see whether it holds."
+    _ if not plan.is_ready() => "Answer the raid, to see whether it holds."
     else => {
       next = position.then(:reply(plan.reply))
       if solved.is_safe(next) { return "Holding here is safe." }

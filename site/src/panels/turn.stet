@@ -11,7 +11,7 @@ pub view PlayBoard() {
   live invited: Ledges = match session.position.phase {
     _ if session.turn == :page => no_ledges
     :prowling => session.position.cave.bare(session.position.formation)
-    :raided(_) => session.plan.invited(session.position)
+    :raided(_) => session.plan.invited()
     :tiring => session.position.formation
     :hatched | :robbed(_) => no_ledges
   }
@@ -43,12 +43,14 @@ pub view Prompt() {
       <div class="row">
         <button
           class="primary"
-          disabled={not session.plan.is_ready(session.position)}
+          disabled={not session.plan.is_ready()}
           on.click={session.confirm_reply()}
         >
           "Hold here"
         </button>
-        <button disabled={session.plan == Draft()} on.click={session.clear_reply()}>"Reset"</button>
+        <button disabled={session.plan == Draft(session.position)} on.click={session.clear_reply()}>
+          "Reset"
+        </button>
         <button class="end" disabled={session.solved is none} on.click={session.suggest_reply()}>
           <Icon name={icons.lightbulb}/>"Suggest"
         </button>

@@ -1,31 +1,52 @@
 import ../levels { Level }
 import ./helpers { played, slides }
+import ./reply { movers }
+import ./shuffles { shuffles }
 
 // The arms are on A, B, C, E, F, H, I and J, and the crab is at G, between F and I.
 fn raided() -> Game { played(Level.nursery.start(:warm), "!G") }
 
 fn tapped(names: Str) -> Draft {
-  var draft = Draft()
-  for name in names.bytes { draft.tap(raided(), ledges.ledge_named(name)) }
+  var draft = Draft(raided())
+  for name in names.bytes { draft.tap(ledges.ledge_named(name)) }
   draft
 }
 
 test "an arm and a ledge can be tapped in either order" {
-  expect tapped("FG") == Draft(reply: slides("FG")) and tapped("GF") == tapped("FG")
-  expect tapped("G").invited(raided()).letters() == "F I"
-  expect tapped("C").invited(raided()).letters() == "D"
+  expect tapped("FG") == Draft.from_reply(raided(), slides("FG")) and tapped("GF") == tapped("FG")
+  expect tapped("G").invited().letters() == "F I"
+  expect tapped("C").invited().letters() == "D"
 }
 
 test "a ledge with one free arm beside it needs one tap" {
   expect tapped("FGFE").reply == slides("FG EF CE")
-  expect tapped("FGFE").is_ready(raided()) and not tapped("D").is_ready(raided())
+  expect tapped("FGFE").is_ready() and not tapped("D").is_ready()
 }
 
 test "an arm that has moved can go back, but no further" {
-  expect tapped("FGGF") == Draft()
+  expect tapped("FGGF") == Draft(raided())
   expect tapped("FGFEDEC").reply == slides("FG EF")
   expect tapped("FGGD").gesture == :too_far(5)
   expect tapped("IGHIH").gesture == :nobody_near(7)
 }
 
-test "a second tap lets go of an arm" { expect tapped("FF") == Draft() }
+test "a second tap lets go of an arm" { expect tapped("FF") == Draft(raided()) }
+
+// The solver counts on every legal reply, so "a safe reply exists" would mislead if one were out of
+// a person's reach.
+test "taps and drags can each make every formation that a reply can leave" {
+  game = each(Level.all).start(:warm)
+  for shuffle in shuffles(game) {
+    var by_taps = Draft(game)
+    var by_drags = Draft(game)
+    var waiting = movers(game.formation, shuffle.reply)
+    while waiting.find_where(arm => not waiting.has(shuffle.reply[arm])) is some(i) {
+      from = waiting.remove(i)
+      by_taps.tap(from)
+      by_taps.tap(shuffle.reply[from])
+      by_drags.drag(from, shuffle.reply[from])
+    }
+
+    expect by_taps == by_drags and after(game.formation, by_taps.reply) == shuffle.landing
+  }
+}
