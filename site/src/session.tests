@@ -86,3 +86,33 @@ test "a rest that's due counts as still to come until it's taken" {
   helpers.tap(tab, "A")
   expect verdict(tab).ends_with("3 rests still to come.")
 }
+
+test "after several quick changes of setup, the verdict is the last one's" {
+  tab = open_as("Two players")
+  for control in ["Crab", "Octopus", "Crab", "Two players"] { tab.click(control) }
+  (choice, word) = each(("Warm: 10 nights", "Safe"), ("Cold: 11 nights", "Breakable"))
+  tab.click(choice)
+  expect verdict(tab).starts_with("Not checked yet")
+  wait(100ms)
+  expect verdict(tab).starts_with(word)
+}
+
+test "tapping while the page is thinking doesn't put off its move" {
+  tab = open_as("Crab")
+  helpers.tap(tab, "D")
+  wait(600ms)
+  helpers.tap(tab, "G")
+  wait(400ms)
+  expect held(tab) == "ABDEFHIJ"
+}
+
+test "the page may move while a question is open, and leaving still starts afresh" {
+  tab = open_as("Crab")
+  helpers.tap(tab, "D")
+  tab.click("Two players")
+  wait(1s)
+  (choice, arms) = each(("Keep playing", "ABDEFHIJ"), ("Leave", "ABCEFHIJ"))
+  tab.click(choice)
+  wait(5s)
+  expect held(tab) == arms and headline(tab) == "The crab is on the prowl"
+}

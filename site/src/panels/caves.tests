@@ -1,5 +1,5 @@
 import test_tabs { css, wait }
-import ../helpers { beat_the_page, held, headline, open_as, verdict }
+import ../helpers { answer, beat_the_page, held, headline, open_as, tap, verdict }
 
 with test_tabs
 
@@ -35,6 +35,22 @@ test "watching wins nothing" {
   tab = open_as("Watch")
   wait(40s)
   expect headline(tab) == "The eggs have hatched!" and not tab.is_visible("Next cave")
+  tab.click(css("#choose-cave"))
+  expect tab.count(css(".won")) == 0
+}
+
+test "beating a friend wins nothing" {
+  tab = open_as("Two players")
+  answer(tab, "GFGFE")
+  tap(tab, "D")
+  expect headline(tab) == "The crab takes egg D" and not tab.is_visible("You've won a pearl.")
+  tab.click(css("#choose-cave"))
+  expect tab.count(css(".won")) == 0
+}
+
+test "a game that's only begun wins nothing" {
+  tab = open_as("Crab")
+  tap(tab, "D")
   tab.click(css("#choose-cave"))
   expect tab.count(css(".won")) == 0
 }

@@ -42,11 +42,7 @@ pub view ReviewScreen(review: Review) {
     </section>
     <Verdict position={@record.positions[@step]}/>
     <div class="row">
-      <button
-        class="primary"
-        disabled={@step == 0}
-        on.click={session.resume(@record.up_to(@step - 1))}
-      >
+      <button class="primary" disabled={@step == 0} on.click={session.retry(@kind, @step)}>
         "Retry this move"
       </button>
       <button on.click={session.close_review()}>"Back to the game"</button>

@@ -54,8 +54,10 @@ pub fn Review.new(solved: Survey, record: History) -> Review {
       and is_rescue(record, result.lines[2], step - 1)
   }
 
-  // No line opens on a step that it doesn't have.
-  claim every line in result.lines { 0 <= line.key_step <= line.record.moves.size }
+  // Every line is from the same opening, and none opens on a step that it doesn't have.
+  claim every line in result.lines {
+    line.record.positions[0] == record.positions[0] and 0 <= line.key_step <= line.record.moves.size
+  }
 
   // She isn't blamed for the crab's move, nor the crab for hers.
   claim if result.first_break is some(step) and step > 0 { record.moves[step - 1] is not :raid(_) }

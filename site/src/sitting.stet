@@ -1,0 +1,179 @@
+// All that the page knows about the game in progress. It's one value, so that no handler or task
+// can leave its parts out of step.
+import ./levels { Level, Water }
+import ./modes { Mode, Mover, last_choice, mover }
+import ./rules/draft { Draft }
+import ./rules/game { Move, is_legal }
+import ./rules/history { History }
+import ./rules/ledges { Ledge }
+import ./rules/review { LineKind, Review }
+import ./rules/safety { is_perfect }
+import ./rules/strategy { best_move }
+import ./rules/survey { Survey }
+
+pub type Sitting {
+  pub readonly level: Level,
+  pub readonly mode: Mode,
+  pub readonly water: Water,
+  pub readonly record: History,
+  pub readonly plan: Draft,
+  // It's none until the solver has finished with this cave and season.
+  pub readonly solved: Frozen<Survey>? = none,
+  // The game waits while a review is open.
+  pub readonly under_review: Review? = none,
+}
+  // The game is the one that was chosen, and the reply that's being made is to its latest position.
+  claim @record.positions[0] == @level.start(@water)
+  claim @mode.water is none or @mode.water == @water
+  claim @plan.game == @record.now()
+  // The survey is for the game's own cave and season.
+  claim if @solved is some(solved) { solved.is_for(@record.now()) }
+  // A review is of the game as it stands, and so the survey fits its other lines too.
+  claim if @under_review is some(review) {
+    @solved is some(solved) and review == Review(solved, @record)
+  }
+  claim if @under_review is some(review) {
+    every line in review.lines { line.record.positions[0] == @record.positions[0] }
+  }
+
+pub fn Sitting.new(level: Level, mode: Mode, wanted: Water) -> Sitting {
+  water = mode.water else wanted
+  start = level.start(water)
+  Sitting { level, mode, water, record: History(start), plan: Draft(start) }
+}
+
+pub fn Sitting.turn(self) -> Mover {
+  if @under_review is none { mover(@mode, @record.now().phase) } else { :nobody }
+}
+
+pub fn Sitting.is_replying(self) -> Bool {
+  @turn() == :person and @record.now().phase is :raided(_)
+}
+
+// Begins a game with another setup, and keeps the survey if it still fits.
+pub fn Sitting.choose(edit self, level: Level, mode: Mode, wanted: Water) {
+  claim (@level, @mode, @water) == (level, mode, mode.water else wanted)
+    and @record.moves.is_empty()
+
+  earlier = replace(edit self, Sitting(level, mode, wanted))
+  if earlier.solved is some(solved) { @learn(solved) }
+}
+
+// Takes the solver's answer, unless that's for some other cave or season.
+pub fn Sitting.learn(edit self, solved: Frozen<Survey>) {
+  claim if solved.is_for(@record.now()) { @solved is not none }
+  claim identical(self, Sitting { ..old self, solved: @solved })
+
+  if @solved is none and solved.is_for(@record.now()) { @solved = solved }
+}
+
+// The page moves on its own turn and no other, and its move is a perfect one.
+pub fn Sitting.take_turn(edit self, roll: Size) {
+  claim never panics except ["deep recursion"]
+  claim if old @turn() == :page and old @solved is not none {
+    @record.moves.last() is some(move)
+      and @has_added(old @record, move)
+      and is_perfect((old @record).now(), move)
+  } else {
+    identical(self, old self)
+  }
+
+  if @turn() == :page
+      and @solved is some(solved)
+      and best_move(solved, @record.now(), roll: roll) is some(move) {
+    @play(move)
+  }
+}
+
+// On a person's turn, a tap makes the raid or the rest that's legal there. It makes no other move.
+pub fn Sitting.tap(edit self, ledge: Ledge) {
+  spec meant = if (old @record).now().phase is :tiring {
+    Move.rest(ledge)
+  } else {
+    Move.raid(ledge)
+  }
+
+  claim never panics
+  claim if old @turn() == :person and is_legal((old @record).now(), meant) {
+    @has_added(old @record, meant)
+  } else {
+    @record == old @record
+  }
+
+  if @turn() != :person { return }
+  position = @record.now()
+  match position.phase {
+    :prowling => if position.cave.bare(position.formation).has(ledge) { @play(:raid(ledge)) }
+    :raided(_) => @plan.tap(ledge)
+    :tiring => if position.formation.has(ledge) { @play(:rest(ledge)) }
+    :hatched | :robbed(_) => {}
+  }
+}
+
+pub fn Sitting.drag(edit self, from: Ledge, to: Ledge) {
+  if @is_replying() { @plan.drag(from, to) }
+}
+
+// The reply that's made is the one that was on the board.
+pub fn Sitting.confirm_reply(edit self) {
+  claim never panics
+  claim if old @turn() == :person and (old @plan).is_ready() {
+    @has_added(old @record, :reply((old @plan).reply))
+  } else {
+    identical(self, old self)
+  }
+
+  if @is_replying() and @plan.is_ready() { @play(:reply(@plan.reply)) }
+}
+
+// A suggestion is a perfect reply, and waits to be confirmed.
+pub fn Sitting.suggest_reply(edit self) {
+  claim @record == old @record
+  claim if @is_replying() and @solved is not none { is_perfect(@record.now(), :reply(@plan.reply)) }
+
+  if not @is_replying() { return }
+  position = @record.now()
+  if @solved is some(solved) and best_move(solved, position) is some(:reply(best)) {
+    @plan = Draft.from_reply(position, best)
+  }
+}
+
+pub fn Sitting.clear_reply(edit self) { @plan = Draft(@record.now()) }
+
+pub fn Sitting.undo(edit self) {
+  if last_choice(@mode, @record) is some(step) { @resume(@record.up_to(step)) }
+}
+
+pub fn Sitting.start_over(edit self) { @resume(@record.up_to(0)) }
+
+pub fn Sitting.open_review(edit self) {
+  if @solved is some(solved) { @under_review = Review(solved, @record) }
+}
+
+pub fn Sitting.close_review(edit self) { @under_review = none }
+
+// Goes back to just before the move that led to a step of the review.
+pub fn Sitting.retry(edit self, kind: LineKind, step: Int) {
+  if @under_review is some(review) { @resume(review.line(kind).record.up_to(step - 1)) }
+}
+
+// Replaces the game, and plays on from the end of this one.
+fn Sitting.resume(edit self, take line: History) {
+  proved require line.positions[0] == @record.positions[0]
+
+  @plan = Draft(line.now())
+  @record = line
+  @under_review = none
+}
+
+fn Sitting.play(edit self, move: Move) {
+  proved require is_legal(@record.now(), move) and @under_review is none
+
+  @record.add(move)
+  @plan = Draft(@record.now())
+}
+
+// Whether the game is an earlier one with just this move added.
+pub spec fn Sitting.has_added(self, earlier: History, move: Move) -> Bool {
+  @record.continues(earlier) and @record.moves == earlier.moves + [move]
+}
