@@ -32,20 +32,22 @@ pub fn headline(position: Game) -> Text {
 }
 
 // Tells the person whose turn it is what to do.
-pub fn instruction(position: Game, plan: Draft, turn: Mover) -> Text {
+pub fn instruction(plan: Draft, turn: Mover) -> Text {
+  position = plan.game
   match position.phase {
     :prowling if turn == :page => "It's sizing up the bare ledges…"
     :raided(_) if turn == :page => "The mother is choosing her reply…"
     :tiring if turn == :page => "The mother is choosing which arm to spare…"
     :prowling => "Pick a bare ledge to raid. You win the egg if no arm is one link from it."
-    :raided(ledge) => reply_instruction(position, plan, ledge)
+    :raided(ledge) => reply_instruction(plan, ledge)
     :tiring => "Pick the arm that you can best spare. It rests until the eggs hatch."
     :hatched => "She answered all {position.season.nights} raids, and not one egg was lost."
     :robbed(ledge) => "No active arm was within one link of {letter(ledge)}."
   }
 }
 
-fn reply_instruction(position: Game, plan: Draft, raid: Ledge) -> Text {
+fn reply_instruction(plan: Draft, raid: Ledge) -> Text {
+  position = plan.game
   choices = listed(plan.invited(), "or")
   match plan.gesture {
     :holding(arm) if choices.is_empty() =>
@@ -114,7 +116,8 @@ pub fn outlook(solved: Survey, position: Game) -> Text {
   }
 }
 
-pub fn hint(solved: Survey, position: Game, plan: Draft) -> Text {
+pub fn hint(solved: Survey, plan: Draft) -> Text {
+  position = plan.game
   winners = listed(winning_ledges(solved, position), "or")
   match position.phase {
     :prowling if winners.is_empty() => "No raid forces an egg. Hope that she slips."

@@ -19,7 +19,7 @@ pub view Lantern() {
     <label><input type="checkbox" role="switch" checked={edit @is_lit}/>"Lantern"</label>
     <p id="hint" aria-live="polite">
       if @is_lit and session.turn == :person and session.solved is some(solved) {
-        <span class="lit">{words.hint(solved, session.position, session.plan)}</span>
+        <span class="lit">{words.hint(solved, session.plan)}</span>
       } else {
         "Shows whether a move is good before you make it."
       }

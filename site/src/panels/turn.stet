@@ -37,7 +37,7 @@ pub view Prompt() {
   <section class="prompt panel">
     <div role="status">
       <h2>{words.headline(session.position)}</h2>
-      <p id="instruction">{words.instruction(session.position, session.plan, session.turn)}</p>
+      <p id="instruction">{words.instruction(session.plan, session.turn)}</p>
     </div>
     if session.is_replying {
       <div class="row">

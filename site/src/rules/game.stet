@@ -153,8 +153,9 @@ pub spec fn leads_to(game: Game, move: Move, next: Game) -> Bool {
   game.play(move) returns found and found == next
 }
 
-// Plays a move that the caller knows to be legal.
+// Plays a move that the caller has proved to be legal.
 pub fn Game.then(self, move: Move) -> Game {
+  proved require is_legal(self, move)
   claim leads_to(self, move, result)
 
   @play(move) catch _ { panic("the move is illegal") }

@@ -1,4 +1,4 @@
-import ./game { Game, Move, leads_to }
+import ./game { Game, Move, is_legal, leads_to }
 
 // A game from its opening. Step 0 is the opening, and step n is the position after n moves.
 pub type History { pub readonly positions: List<Game>, pub readonly moves: List<Move> }
@@ -23,8 +23,8 @@ pub fn History.now(self) -> Game {
   @positions[@moves.size]
 }
 
-// The move has to be legal.
 pub fn History.add(edit self, move: Move) {
+  proved require is_legal(@now(), move)
   claim @moves == old @moves + [move] and @continues(old self)
 
   next = @now().then(move)

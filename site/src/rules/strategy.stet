@@ -187,6 +187,12 @@ fn slides_needed(survey: Survey, game: Game, raid: Ledge, replies: [Shuffle]) ->
 
   raided = game.then(:raid(raid))
   horizon = survey.horizon(raided)
+
+  // A raid moves no arm, so the shuffles from before it still serve.
+  prove every shuffle in replies {
+    if shuffle.landing.has(raid) { is_legal(raided, :reply(shuffle.reply)) }
+  }
+
   calmest = replies.first_where(
     shuffle => shuffle.landing.has(raid)
       and survey.horizon(raided.then(:reply(shuffle.reply))) == horizon
