@@ -1,9 +1,13 @@
 // What the page says about a position.
 import ./modes { Mode, Mover }
 import ./rules/draft { Draft }
-import ./rules/game { Game }
-import ./rules/ledges { Ledge, Ledges, letter }
+import ./rules/game { Game, is_legal }
+import ./rules/ledges { Ledge, Ledges, letter, max_ledges, no_ledges }
 import ./rules/reply { after }
+import ./rules/safety {
+  breaks_on, can_hatch, is_breakable_after, is_safe_after, no_raid_breaks_a_safe_position,
+}
+import ./rules/season { Night }
 import ./rules/strategy { winning_ledges }
 import ./rules/survey { Survey }
 
@@ -92,6 +96,29 @@ pub table Standing | label: Str {
 
 // During a raid the board shows a reply that may be a bad one, so the page mustn't just say "Safe".
 pub fn standing(solved: Survey, position: Game) -> Standing {
+  require solved.is_for(position)
+  claim match result {
+    :safe => can_hatch(position) and position.phase is not :raided(_)
+    :answerable => can_hatch(position) and position.phase is :raided(_)
+    :breakable => not can_hatch(position) and not position.is_over()
+    :broken => position.phase is :robbed(_)
+  }
+
+  // Nobody is told "Safe" when the crab has an egg, or can just walk up and take one.
+  claim if result.label == "Safe" {
+    position.phase is not :robbed(_) and every ledge in 0..max_ledges {
+      if position.play(:raid(ledge)) returns next { next.phase is not :robbed(_) }
+    }
+  }
+
+  prove every ledge in 0..max_ledges {
+    if can_hatch(position) and position.play(:raid(ledge)) returns next {
+      next.phase is not :robbed(_)
+    }
+  } by {
+    no_raid_breaks_a_safe_position(position, ledge)
+  }
+
   if not solved.is_safe(position) {
     return if position.is_over() { :broken } else { :breakable }
   }
@@ -100,7 +127,16 @@ pub fn standing(solved: Survey, position: Game) -> Standing {
 }
 
 pub fn outlook(solved: Survey, position: Game) -> Text {
-  rests = position.formation.size() - position.season.arms_on(position.season.nights)
+  require solved.is_for(position)
+
+  // The night that it names is the crab's true deadline.
+  claim if not can_hatch(position) and not position.is_over() {
+    any night in 1..=position.season.nights {
+      breaks_on(position, night) and result == threat(night)
+    }
+  }
+
+  rests = position.rests_to_come()
   despite = if rests == 0 {
     "and no more rests are due"
   } else {
@@ -111,25 +147,69 @@ pub fn outlook(solved: Survey, position: Game) -> Text {
     :safe if position.is_over() => "The defense held for the whole season."
     :safe => "She can answer every raid that's left, {despite}."
     :answerable => "If she finds it she can keep every egg, {despite}."
-    :breakable => "With the right raids, the crab takes an egg by night {solved.horizon(position) + 1}, whatever she does."
+    :breakable => threat(solved.deadline(position) else panic("it's breakable"))
     :broken => "The defense gave way on night {position.night}."
   }
 }
 
-pub fn hint(solved: Survey, plan: Draft) -> Text {
+fn threat(night: Night) -> Text {
+  "With the right raids, the crab takes an egg by night {night}, whatever she does."
+}
+
+// What the lantern has to say about the next move.
+type Advice = raid(Ledges) | rest(Ledges) | unanswered | holds | gives_way(night: Night)
+
+spec fn is_true(advice: Advice, plan: Draft) -> Bool {
   position = plan.game
-  winners = listed(winning_ledges(solved, position), "or")
-  match position.phase {
-    :prowling if winners.is_empty() => "No raid forces an egg. Hope that she slips."
-    :prowling => "A raid on {winners} leads to an egg."
-    :tiring if winners.is_empty() => "No arm can safely be spared."
-    :tiring => "It's safe to rest the arm on {winners}."
-    _ if not plan.is_ready() => "Answer the raid, to see whether it holds."
-    else => {
-      next = position.then(:reply(plan.reply))
-      if solved.is_safe(next) { return "Holding here is safe." }
-      "Holding here lets the crab force an egg by night {solved.horizon(next) + 1}."
+  match advice {
+    :raid(named) => position.phase is :prowling and every ledge in 0..max_ledges {
+      named.has(ledge) == is_breakable_after(position, :raid(ledge))
     }
+    :rest(named) => position.phase is :tiring
+      and every ledge in 0..max_ledges { named.has(ledge) == is_safe_after(position, :rest(ledge)) }
+    :unanswered =>
+      position.phase is not :prowling | :tiring and not is_legal(position, :reply(plan.reply))
+    :holds => is_safe_after(position, :reply(plan.reply))
+    :gives_way(night) => position.play(:reply(plan.reply)) returns next and breaks_on(next, night)
+  }
+}
+
+pub fn hint(solved: Survey, plan: Draft) -> Text {
+  require solved.is_for(plan.game)
+  claim any advice: Advice { is_true(advice, plan) and result == in_words(advice) }
+  claim (result == "Holding here is safe.") == is_safe_after(plan.game, :reply(plan.reply))
+
+  in_words(advise(solved, plan))
+}
+
+fn advise(solved: Survey, plan: Draft) -> Advice {
+  proved require solved.is_for(plan.game)
+  claim is_true(result, plan)
+  claim (result == :holds) == is_safe_after(plan.game, :reply(plan.reply))
+
+  match plan.game.phase {
+    :prowling => :raid(winning_ledges(solved, plan.game))
+    :tiring => :rest(winning_ledges(solved, plan.game))
+    _ if not plan.is_ready() => :unanswered
+    else => if solved.deadline(plan.game.then(:reply(plan.reply))) is some(night) {
+      :gives_way(night)
+    } else {
+      :holds
+    }
+  }
+}
+
+fn in_words(advice: Advice) -> Text {
+  claim (result == "Holding here is safe.") == (advice == :holds)
+
+  match advice {
+    :raid(named) if named == no_ledges => "No raid forces an egg. Hope that she slips."
+    :raid(named) => "A raid on {listed(named, "or")} leads to an egg."
+    :rest(named) if named == no_ledges => "No arm can safely be spared."
+    :rest(named) => "It's safe to rest the arm on {listed(named, "or")}."
+    :unanswered => "Answer the raid, to see whether it holds."
+    :holds => "Holding here is safe."
+    :gives_way(night) => "Holding here lets the crab force an egg by night {night}."
   }
 }
 

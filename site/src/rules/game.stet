@@ -5,7 +5,7 @@ import ./reply {
   Reply, after, answers, is_answer, keep_still, keeping_still_moves_no_arm, redirected,
   shuffle_keeps_count,
 }
-import ./season { Night, Season, arm_count, rests_use_up_arms }
+import ./season { Night, Season, arm_count, rests_add_up, rests_use_up_arms }
 
 // The crab is choosing, the mother must answer, she must rest an arm, or the game is over.
 pub type Phase = prowling | raided(Ledge) | tiring | hatched | robbed(Ledge)
@@ -78,6 +78,13 @@ pub fn Game.is_over(self) -> Bool { @phase is :hatched | :robbed(_) }
 
 pub fn Game.nights_survived(self) -> Night {
   if @phase is :tiring | :hatched { @night } else { @night - 1 }
+}
+
+pub fn Game.rests_to_come(self) -> Int {
+  claim result == @season.rests_from(@night)
+
+  proof rests_add_up(@season, @night)
+  @formation.size() - @season.arms_on(@season.nights)
 }
 
 // The ledge that the crab is on.

@@ -1,7 +1,7 @@
 // Looks back over a game for the moment when its defense first became breakable.
 import ./game { every_game_ends }
 import ./history { History }
-import ./safety { can_hatch, can_last, is_perfect, no_move_gains_ground }
+import ./safety { breaks_on, can_hatch, can_last, is_perfect, no_move_gains_ground }
 import ./strategy { best_move }
 import ./survey { Survey }
 
@@ -117,9 +117,7 @@ pub spec fn is_attack(record: History, line: Line, fork: Int) -> Bool {
   line.kind == :attack
     and branches_at(record, line, fork)
     and end.phase is :robbed(_)
-    and every last in 1..=end.season.nights {
-      can_last(record.positions[fork], last) == (last < end.night)
-    }
+    and breaks_on(record.positions[fork], end.night)
 }
 
 // A safe way is safe at every step from the fork, and hatches the eggs.

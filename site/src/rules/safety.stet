@@ -70,6 +70,12 @@ pub spec fn can_last(game: Game, last: Night) -> Bool {
 // Whether she can keep every egg until they hatch.
 pub spec fn can_hatch(game: Game) -> Bool { can_last(game, game.season.nights) }
 
+// Whether the crab can force an egg by this night, and no sooner.
+pub spec fn breaks_on(game: Game, night: Int) -> Bool {
+  1 <= night <= game.season.nights
+    and every last in 1..=game.season.nights { can_last(game, last) == (last < night) }
+}
+
 // Whether a move is legal, and leaves a position that's safe.
 pub spec fn is_safe_after(game: Game, move: Move) -> Bool {
   game.play(move) returns next and can_hatch(next)

@@ -28,6 +28,23 @@ pub proof fn rests_use_up_arms(season: Season, night: Night) {
     == season.arms_on(night) - (if season.has_rest_after(night) { 1 } else { 0 })
 }
 
+// How many rests fall after this night's raid or a later one.
+pub spec fn Season.rests_from(self, night: Night) -> Int {
+  decreases 99 - night
+
+  if night >= @nights { return 0 }
+  @rests_from(night + 1) + (if @has_rest_after(night) { 1 } else { 0 })
+}
+
+pub proof fn rests_add_up(season: Season, night: Night) {
+  require night <= season.nights
+  decreases 99 - night
+  claim season.rests_from(night) == season.arms_on(night) - season.arms_on(season.nights)
+
+  rests_use_up_arms(season, night)
+  if night < season.nights { rests_add_up(season, night + 1) }
+}
+
 // She's never made to rest early: a full watch of nights comes before each rest.
 pub proof fn rests_are_a_watch_apart(season: Season, earlier: Night, later: Night) {
   require earlier < later and season.has_rest_after(later)

@@ -184,6 +184,7 @@ fn quickest_raids(survey: Survey, game: Game) -> List<Ledge> {
 fn slides_needed(survey: Survey, game: Game, raid: Ledge, replies: [Shuffle]) -> Int {
   proved require survey.is_for(game) and is_legal(game, :raid(raid))
   proved require are_legal(game.cave, game.formation, replies)
+  claim result <= game.formation.size()
 
   raided = game.then(:raid(raid))
   horizon = survey.horizon(raided)

@@ -3,7 +3,7 @@ import ./cave { Cave }
 import ./chart { Chart, answer_horizon, chart_last_night, chart_night, is_true_chart }
 import ./game { Game }
 import ./ledges { Ledges }
-import ./safety { can_hold, can_last }
+import ./safety { breaks_on, can_hatch, can_hold, can_last }
 import ./season { Night, Season }
 
 // The charts are in the order that they're worked out, so the last night's comes first.
@@ -52,6 +52,19 @@ pub fn Survey.is_safe(self, game: Game) -> Bool {
   claim result == can_last(game, game.season.nights)
 
   @horizon(game) >= @season.nights
+}
+
+// The night by which the crab can force an egg, or none if the position is safe.
+pub fn Survey.deadline(self, game: Game) -> Night? {
+  require @is_for(game)
+  claim if result is some(night) {
+    breaks_on(game, night) and not can_hatch(game)
+  } else {
+    can_hatch(game)
+  }
+
+  horizon = @horizon(game)
+  if horizon < @season.nights { horizon + 1 } else { none }
 }
 
 // Every formation that's safe to begin a night with.

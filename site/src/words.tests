@@ -1,0 +1,25 @@
+import ./levels { Level }
+import ./rules/helpers { played }
+import ./rules/ledges { ledges_named }
+
+test in_words {
+  :raid(no_ledges)           => "No raid forces an egg. Hope that she slips."
+  :raid(ledges_named("DG"))  => "A raid on D or G leads to an egg."
+  :rest(no_ledges)           => "No arm can safely be spared."
+  :rest(ledges_named("AEP")) => "It's safe to rest the arm on A, E or P."
+  :unanswered                => "Answer the raid, to see whether it holds."
+  :gives_way(7)              => "Holding here lets the crab force an egg by night 7."
+}
+
+test "a list names its ledges and no others" (set: Ledges) {
+  expect ledges_named(listed(set, "or").replace(" or ", "").replace(", ", "")) == set
+}
+
+test "the outlook counts the rests down to none" {
+  var position = Level.nursery.start(:warm)
+  solved = Survey(position.cave, position.season)
+  for tired in ["A", "B", "H"] { position = played(position, "!G, FG, !F, GF, -{tired}") }
+  expect outlook(solved, position).ends_with("even with 1 rest still to come.")
+  expect outlook(solved, played(position, "!G, FG, !D, CD EC, -J"))
+    == "She can answer every raid that's left, and no more rests are due."
+}
