@@ -130,12 +130,6 @@ pub fn Cave.pairs(self) -> List<(Ledge, Ledge)> {
 
   var found = List<(Ledge, Ledge)>()
   for a in 0..max_ledges {
-    invariant every from in 0..max_ledges {
-      every to in 0..max_ledges {
-        found.has((from, to)) == (from < a and from < to and @links[from].has(to))
-      }
-    }
-
     for b in a + 1..max_ledges {
       invariant every from in 0..max_ledges {
         every to in 0..max_ledges {

@@ -1,9 +1,7 @@
 // A reply that a person is putting together, one slide at a time.
 import ./game { Game, is_legal }
 import ./ledges { Ledge, Ledges, max_ledges, no_ledges }
-import ./reply {
-  Reply, after, is_answer, is_shuffle, keep_still, keeping_still_moves_no_arm, redirected,
-}
+import ./reply { Reply, after, is_answer, is_shuffle, keep_still, redirected }
 
 // What the latest tap has left open. An arm is named by the ledge that it began the night on.
 pub type Gesture =
@@ -22,7 +20,6 @@ pub type Draft { pub readonly game: Game, pub readonly reply: Reply, pub readonl
 pub fn Draft.new(game: Game) -> Draft {
   claim result.game == game and result.reply == keep_still
 
-  proof keeping_still_moves_no_arm()
   Draft { game, reply: keep_still, gesture: :idle }
 }
 

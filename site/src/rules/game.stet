@@ -1,10 +1,7 @@
 // One position of a game. Every move on the page, a person's or its own, goes through `Game.play`.
 import ./cave { Cave }
 import ./ledges { Ledge, Ledges, max_ledges, no_ledges }
-import ./reply {
-  Reply, after, answers, is_answer, keep_still, keeping_still_moves_no_arm, redirected,
-  shuffle_keeps_count,
-}
+import ./reply { Reply, after, answers, is_answer, keep_still, redirected, shuffle_keeps_count }
 import ./season { Night, Season, arm_count, rests_add_up, rests_use_up_arms }
 
 // The crab is choosing, the mother must answer, she must rest an arm, or the game is over.
@@ -225,7 +222,6 @@ pub proof fn she_is_never_stuck(game: Game, raid: Ledge) {
 
   claim any reply: Reply { answers(game.cave, game.formation, raid, reply) }
 
-  keeping_still_moves_no_arm()
   prove every arm in 0..max_ledges {
     if game.formation.has(arm) and game.cave.is_in_reach(arm, raid) {
       answers(game.cave, game.formation, raid, redirected(keep_still, arm, raid))

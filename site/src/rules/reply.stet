@@ -7,10 +7,6 @@ pub type Reply = [Ledge; max_ledges]
 
 pub const keep_still: Reply = [0, 1, 2, 3, 4, 5, 6, 7, 8, 9, 10, 11, 12, 13, 14, 15]
 
-pub proof fn keeping_still_moves_no_arm() {
-  claim every arm in 0..max_ledges { keep_still[arm] == arm }
-}
-
 // The same reply, but with one arm sent somewhere else.
 pub fn redirected(reply: Reply, arm: Ledge, to: Ledge) -> Reply {
   var changed = reply

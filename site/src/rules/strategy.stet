@@ -111,12 +111,6 @@ fn lasting_defenses(survey: Survey, game: Game, moves: [Move]) -> List<Move> {
 
   horizon = survey.horizon(game)
   proof some_defense_keeps_the_horizon(survey, game, moves)
-  prove every move in moves {
-    is_perfect(game, move) == (survey.horizon(game.then(move)) == horizon)
-  } by {
-    horizon_after(survey, game, move)
-  }
-
   lasting = moves.filter(move => survey.horizon(game.then(move)) == horizon)
   lasting[..min(lasting.size, moves_to_weigh)]
 }
@@ -149,7 +143,6 @@ fn raids(game: Game) -> List<Ledge> {
   claim result.size > 0
   claim every ledge in 0..max_ledges { result.has(ledge) == is_legal(game, :raid(ledge)) }
 
-  prove game.cave.bare(game.formation).first() is not none
   game.cave.bare(game.formation).list()
 }
 
@@ -171,12 +164,6 @@ fn quickest_raids(survey: Survey, game: Game) -> List<Ledge> {
 
   (bare, horizon) = (raids(game), survey.horizon(game))
   proof some_raid_keeps_the_horizon(survey, game, bare)
-  prove every raid in bare {
-    is_perfect(game, :raid(raid)) == (survey.horizon(game.then(:raid(raid))) == horizon)
-  } by {
-    horizon_after(survey, game, :raid(raid))
-  }
-
   bare.filter(raid => survey.horizon(game.then(:raid(raid))) == horizon)
 }
 

@@ -45,8 +45,6 @@ proof fn replies_are_all_her_choices(game: Game, raid: Ledge, all: [Shuffle], mo
   } by {
     lasting_after(game, move, game.then(move), last)
   }
-
-  prove every last in 0..game.night { can_last(game.then(moves[0]), last) }
 }
 
 proof fn rests_are_all_her_choices(game: Game, moves: [Move]) {
