@@ -43,6 +43,14 @@ pub fn Sitting.new(level: Level, mode: Mode, wanted: Water) -> Sitting {
 }
 
 pub fn Sitting.turn(self) -> Mover {
+  // The game never stalls with nobody to move, and the page never plays a person's side.
+  claim (result == :nobody) == (@record.now().is_over() or @under_review is not none)
+  claim if result != :nobody {
+    (result == :person)
+      == (@mode == :both
+        or @mode == if @record.now().phase is :prowling { Mode.crab } else { Mode.octopus })
+  }
+
   if @under_review is none { mover(@mode, @record.now().phase) } else { :nobody }
 }
 
@@ -111,6 +119,8 @@ pub fn Sitting.tap(edit self, ledge: Ledge) {
 }
 
 pub fn Sitting.drag(edit self, from: Ledge, to: Ledge) {
+  claim @record == old @record
+
   if @is_replying() { @plan.drag(from, to) }
 }
 
@@ -140,7 +150,11 @@ pub fn Sitting.suggest_reply(edit self) {
 
 pub fn Sitting.clear_reply(edit self) { @plan = Draft(@record.now()) }
 
+// Undo only takes moves back, and stops at a person's turn.
 pub fn Sitting.undo(edit self) {
+  claim (old @record).continues(@record)
+  claim @record == old @record or @turn() == :person
+
   if last_choice(@mode, @record) is some(step) { @resume(@record.up_to(step)) }
 }
 

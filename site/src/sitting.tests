@@ -31,12 +31,16 @@ test "a tap outside the cave does nothing" {
   expect sitting.record.moves.is_empty()
 }
 
+fn moves_after_both_try(edit sitting: Sitting) -> Int {
+  sitting.tap(3)
+  sitting.take_turn(0)
+  sitting.record.moves.size
+}
+
 test "neither side can move while a review is open" {
   var sitting = solved_as(each(Mode.both, Mode.watch))
-  for moves in [0, 1] {
-    if moves == 0 { sitting.open_review() } else { sitting.close_review() }
-    sitting.tap(3)
-    sitting.take_turn(0)
-    expect sitting.record.moves.size == moves
-  }
+  sitting.open_review()
+  expect moves_after_both_try(edit sitting) == 0
+  sitting.close_review()
+  expect moves_after_both_try(edit sitting) == 1
 }
