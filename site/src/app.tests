@@ -58,6 +58,14 @@ test "a held ledge can't be raided, and an arm can't go two links" {
   expect instruction(tab).starts_with("Too far.") and held(tab) == "ABCEFHIJ"
 }
 
+test "a tap on a bare ledge asks which arm, or says that none is free" {
+  tab = open_as("Two players")
+  tap(tab, "GG")
+  expect instruction(tab) == "Which arm goes to G: F or I?"
+  tap(tab, "IHIH")
+  expect instruction(tab) == "No arm that's still free to move is next to H."
+}
+
 test "Reset and Undo both drop a half-made reply" {
   tab = open_as("Two players")
   tap(tab, "GFG")

@@ -86,3 +86,33 @@ test "in cold water, the review finds the raid that let her off, and one that wo
   tab.click("Best attack")
   expect tab.has_text(css("#caption"), "Night 9: raiding") and tab.count(css(".bar.safe")) == 0
 }
+
+test "the review names the gap that a mistake left, and its key opens it" {
+  tab = open_as("Two players")
+  answer(tab, "GFGFE")
+  tab.press("r")
+  expect tab.texts(css(".summary > *")) == [
+    "It cracked on night 1",
+    "By sliding C→E, E→F, F→G, she left D out of reach. She'd have stayed safe by sliding F→G.",
+  ]
+}
+
+test "retrying a move of another line plays on from that line" {
+  tab = thin_the_fork()
+  tab.click("Review")
+  tab.click("A safe way")
+  tab.click("Next move")
+  tab.click("Retry this move")
+  expect held(tab) == "BCGHIJ" and verdict(tab).starts_with("Safe")
+}
+
+test "a season that was held throughout opens on its last move" {
+  set_time_limit(120s)
+  tab = open_as("Watch")
+  wait(40s)
+  tab.click("See what decided it")
+  expect tab.is_visible("Never breakable") and tab.is_disabled("Next move")
+
+  // There's the opening, ten raids, ten replies and four rests.
+  expect tab.count(css(".bar.safe")) == 25 and tab.count(css(".bar.breakable")) == 0
+}

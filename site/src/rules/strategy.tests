@@ -46,3 +46,26 @@ test "the mother moves no more arms than she needs to, and the crab takes an ope
   expect best_move(solved, played(start, "!D, CD, !C, DC, -J, !J")) == move_named("IJ")
   expect best_move(solved, played(start, "!D, CD, !G, FG, -B")) == move_named("!B")
 }
+
+test "of the arms that she can spare, she rests one that leaves the crab fewest ways to win" {
+  set_time_limit(120s)
+  var choices_that_mattered = 0
+  for level in [Level.nursery, Level.hollow, Level.stair] {
+    var position = level.start(:cold)
+    solved = Survey(position.cave, position.season)
+    while best_move(solved, position) is some(best) {
+      if best is :rest(_) {
+        ways = all_moves(position)
+          .map(move => position.play(move))
+          .filter(next => solved.horizon(next) == solved.horizon(position))
+          .map(next => winning_ledges(solved, next).size())
+        expect winning_ledges(solved, position.play(best)).size() == ways.min()
+        if ways.min() != ways.max() { choices_that_mattered += 1 }
+      }
+
+      position = position.play(best)
+    }
+  }
+
+  expect choices_that_mattered > 0
+}
