@@ -1,5 +1,5 @@
 import test_tabs { css }
-import ./helpers { headline, held, open_as, tap }
+import ./helpers { answer, headline, held, open_as, tap }
 
 with test_tabs
 
@@ -36,4 +36,13 @@ test "keys leave the game alone behind a review or the rules" {
   tab.press("z")
   tab.click(close)
   expect headline(tab) == "The crab raids G"
+}
+
+test "holding a key to rest an arm doesn't make the crab's raid too" {
+  tab = open_as("Two players")
+  answer(tab, "GFG")
+  answer(tab, "FGF")
+  tab.key_down("a")
+  tab.key_repeat("a")
+  expect held(tab) == "BCEFHIJ" and headline(tab) == "The crab is on the prowl"
 }
