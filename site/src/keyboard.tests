@@ -46,3 +46,30 @@ test "holding a key to rest an arm doesn't make the crab's raid too" {
   tab.key_repeat("a")
   expect held(tab) == "BCEFHIJ" and headline(tab) == "The crab is on the prowl"
 }
+
+test "a key does no more when it's held down than when it's pressed once" {
+  set_time_limit(120s)
+  tab = open_as("Two players")
+
+  // Each of these taps a ledge: its letter, or Enter or Space with the focus on it.
+  tapping_key = each(none, some("enter"), some("space"))
+
+  // It's two nights with a rest, a third night's raid, and then Undo.
+  for step in "g f g shift+enter f g f escape s shift+enter a g z".words() {
+    var key: Text = step.strip_prefix("shift+") else step
+    if step.starts_with("shift+") { tab.key_down("shift") }
+    if tapping_key is some(other) and step is "a" | "f" | "g" {
+      tab.focus(css("#ledge-{step.upper_ascii()}"))
+      key = other
+    }
+
+    tab.key_down(key)
+    once = tab.screen()
+    tab.key_repeat(key)
+    expect tab.screen() == once
+    tab.key_up(key)
+    if step.starts_with("shift+") { tab.key_up("shift") }
+  }
+
+  expect held(tab) == "BCEFHIJ" and headline(tab) == "The crab is on the prowl"
+}
