@@ -25,6 +25,9 @@ pub fn press(key: KeyEvent) {
   // The game isn't on screen during a review, so a key mustn't change it.
   if session.under_review is not none { return }
   order = @listener.press(key, commands + @ledge_commands) else return
+
+  // A key that's held down acts once, since by its first repeat it may be the other side's turn.
+  if key.repeat { return }
   match order {
     :tap(ledge) => session.tap(ledge)
     :hold => session.confirm_reply()

@@ -97,8 +97,8 @@ pub view Board(
           on.pointerdown={grab(ledge, event)}
           on.pointermove={}
           on.click={if not replace(edit @has_dropped, false) { on.tap(ledge) }}
-          on.keydown.enter={on.tap(ledge)}
-          on.keydown.space.prevent={on.tap(ledge)}
+          on.keydown.enter={if not event.repeat { on.tap(ledge) }}
+          on.keydown.space.prevent={if not event.repeat { on.tap(ledge) }}
         />
       }
       <g class="raider" transform="translate({@crab.svg()})">
