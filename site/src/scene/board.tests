@@ -49,3 +49,20 @@ test "each arm's tip, and the crab, are drawn at their ledges" {
   tap(tab, "D")
   expect ledge_under(tab, ".raider", "transform") == "D"
 }
+
+// The first cave on a phone, with the crab at G.
+fn raided_on_a_phone() -> BrowserTab {
+  tab = open_as("Two players")
+  tab.resize(360, 740)
+  tap(tab, "G")
+  tab
+}
+
+test "a tap on the rim of a ledge picks up its arm, even if the finger slips" {
+  set_time_limit(120s)
+  tab = raided_on_a_phone()
+  tab.finger_down(css(".pieces"), 498, 675)
+  tab.finger_move(css(".pieces"), 507, 675)
+  tab.finger_up()
+  expect instruction(tab) == "Slide the arm on F to G."
+}
