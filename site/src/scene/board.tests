@@ -66,3 +66,40 @@ test "a tap on the rim of a ledge picks up its arm, even if the finger slips" {
   tab.finger_up()
   expect instruction(tab) == "Slide the arm on F to G."
 }
+
+type Pointer = mouse | finger
+
+// Presses at one point of the drawing, and lets go at another.
+fn stroke(tab: BrowserTab, pointer: Pointer, from: Point, to: Point) {
+  match pointer {
+    :mouse => {
+      tab.point_at(css(".pieces"), from.x, from.y)
+      tab.pointer_down()
+      tab.point_at(css(".pieces"), to.x, to.y)
+      tab.pointer_up()
+    }
+    :finger => {
+      tab.finger_down(css(".pieces"), from.x, from.y)
+      tab.finger_move(css(".pieces"), to.x, to.y)
+      tab.finger_up()
+    }
+  }
+}
+
+test "from anywhere on an arm's ledge, a slip is a tap and a pull to the next ledge is a drag" {
+  set_time_limit(120s)
+  pointer = each(Pointer.all)
+  tab = raided_on_a_phone()
+  (arm, raid) = (place(:nursery, 5), place(:nursery, 6))
+  rim = List.filled_by(6, i => arm.ahead(arm.angle_to(raid) + F64(i), 52))
+  for press in rim + [arm] {
+    // That's about six pixels, away from the ledge's middle.
+    stroke(tab, pointer, press, press.ahead(arm.angle_to(press), 17))
+    expect instruction(tab) == "Slide the arm on F to G."
+    tab.press("escape")
+
+    stroke(tab, pointer, press, raid.ahead(raid.angle_to(arm), 52))
+    expect held(tab) == "ABCEGHIJ"
+    tab.press("escape")
+  }
+}
