@@ -13,6 +13,9 @@ import ./tentacle { coiled_round, curled_up }
 const ledge_radius = 60.0
 const crab_lair = Point(70, 70)
 
+// A pointer may slip this many of the screen's pixels, and still be making a tap.
+const tap_slip = 10.0
+
 table mood(phase: Phase) -> Mood {
   :raided(_) => :alarmed
   :robbed(_) => :sad
@@ -23,8 +26,10 @@ table mood(phase: Phase) -> Mood {
 // The ledges to draw attention to.
 pub data Marks { invited: Ledges = no_ledges, starred: Ledges = no_ledges, chosen: Ledge? = none }
 
-// A pointer that's down on an arm. It has no `tip` until it has left the ledge.
-data Grip { pointer: Int, from: Ledge, tip: Point? = none }
+// A pointer that's down on an arm. It has no `tip` until it has been pulled off the ledge.
+data Grip { pointer: Int, from: Ledge, pressed_at: Point, tip: Point? = none }
+
+fn on_screen(event: PointerEvent) -> Point { Point(event.client_x, event.client_y) }
 
 // The arms are drawn where `slides` would take them, with an arrow for each that moves.
 pub view Board(
@@ -46,15 +51,18 @@ pub view Board(
   fn grab(ledge: Ledge, event: PointerEvent) {
     @has_dropped = false
     if can_drag and event.button == 0 and @held.has(ledge) {
-      @grip = Grip { pointer: event.id, from: ledge }
+      @grip = Grip { pointer: event.id, from: ledge, pressed_at: on_screen(event) }
     }
   }
 
   fn pull(event: PointerEvent) {
     pulled = @grip else return
     tip = Point(event.x * scene_width / event.width, event.y * scene_width / event.width)
-    has_left = pulled.tip is not none or tip.distance_to(place(level, pulled.from)) > ledge_radius
-    if pulled.pointer == event.id and has_left { @grip = Grip { ..pulled, tip } }
+    is_pulled_off = tip.distance_to(place(level, pulled.from)) > ledge_radius
+      and on_screen(event).distance_to(pulled.pressed_at) > tap_slip
+    if pulled.pointer == event.id and (pulled.tip is not none or is_pulled_off) {
+      @grip = Grip { ..pulled, tip }
+    }
   }
 
   fn let_go(event: PointerEvent) {
