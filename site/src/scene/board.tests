@@ -1,5 +1,5 @@
 import test_tabs { BrowserTab, css }
-import ../helpers { held, instruction, open_as, tap }
+import ../helpers { headline, held, instruction, open_as, tap }
 
 with test_tabs
 
@@ -102,4 +102,28 @@ test "from anywhere on an arm's ledge, a slip is a tap and a pull to the next le
     expect held(tab) == "ABCEGHIJ"
     tab.press("escape")
   }
+}
+
+// The largest cave, with the crab at A and the mouse's button down on an arm.
+fn gripping(arm: Str) -> BrowserTab {
+  tab = open_as("Two players")
+  tab.click(css("#choose-cave"))
+  tab.click(css("#cave-cathedral"))
+  tap(tab, "A")
+  tab.hover(css("#ledge-{arm}"))
+  tab.pointer_down()
+  tab
+}
+
+test "the cave can be changed while the mouse is down on a ledge that the next one lacks" {
+  set_time_limit(120s)
+  tab = gripping("P")
+  for control in [css("#choose-cave"), css("#cave-nursery"), "Leave"] {
+    tab.press_in(control, "enter")
+  }
+
+  tab.point_at(css("h1"), 5, 5)
+  tab.pointer_up()
+  tap(tab, "G")
+  expect headline(tab) == "The crab raids G"
 }
