@@ -127,3 +127,22 @@ test "the cave can be changed while the mouse is down on a ledge that the next o
   tap(tab, "G")
   expect headline(tab) == "The crab raids G"
 }
+
+test "whatever takes back the raid during a drag, no arm is left hanging and the next tap counts" {
+  set_time_limit(120s)
+  controls: List<Text> = each(
+    [css("#choose-cave"), css("#cave-nursery"), "Leave"],
+    ["Crab", "Leave"],
+    ["New season", "Leave"],
+    ["Review", "Retry this move"],
+    ["Undo"],
+  )
+  tab = gripping("P")
+  tab.point_at(css("h1"), 5, 5)
+  expect tab.count(css(".pulled")) == 1
+  for control in controls { tab.press_in(control, "enter") }
+  tab.pointer_up()
+  expect tab.count(css(".pulled")) == 0
+  tap(tab, "G")
+  expect headline(tab) == "The crab raids G"
+}
