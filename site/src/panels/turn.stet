@@ -22,7 +22,9 @@ pub view PlayBoard() {
     chosen: session.plan.held_arm().map(arm => session.plan.reply[arm]),
   }
 
+  // Each cave gets a board of its own, so that a drag can't outlive the ledge that it began on.
   <Board
+    key={session.level.name}
     level={session.level}
     game={session.position}
     slides={session.plan.reply}
