@@ -104,20 +104,20 @@ test "from anywhere on an arm's ledge, a slip is a tap and a pull to the next le
   }
 }
 
-// The largest cave, with the crab at A and the mouse's button down on an arm.
-fn gripping(arm: Str) -> BrowserTab {
+// Urchin Stair, with the crab at A. The mouse is down on M, a ledge that the first cave lacks.
+fn gripping() -> BrowserTab {
   tab = open_as("Two players")
   tab.click(css("#choose-cave"))
-  tab.click(css("#cave-cathedral"))
+  tab.click(css("#cave-stair"))
   tap(tab, "A")
-  tab.hover(css("#ledge-{arm}"))
+  tab.hover(css("#ledge-M"))
   tab.pointer_down()
   tab
 }
 
 test "the cave can be changed while the mouse is down on a ledge that the next one lacks" {
   set_time_limit(120s)
-  tab = gripping("P")
+  tab = gripping()
   for control in [css("#choose-cave"), css("#cave-nursery"), "Leave"] {
     tab.press_in(control, "enter")
   }
@@ -137,7 +137,7 @@ test "whatever takes back the raid during a drag, no arm is left hanging and the
     ["Review", "Retry this move"],
     ["Undo"],
   )
-  tab = gripping("P")
+  tab = gripping()
   tab.point_at(css("h1"), 5, 5)
   expect tab.count(css(".pulled")) == 1
   for control in controls { tab.press_in(control, "enter") }
