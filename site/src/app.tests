@@ -124,3 +124,11 @@ test "random clicking breaks nothing" {
   tab = open_as(each("Octopus", "Crab", "Two players"))
   tab.run_random_steps(50)
 }
+
+const style_sheet: Str = embed "../style.css"
+
+// Stet draws its notices outside .app, in colors of their own. No test can see a color, so this
+// reads the rules.
+test "the color of the page's buttons doesn't reach a notice's" {
+  expect style_sheet.lines().count(line => line.starts_with("button")) == 0
+}
