@@ -129,6 +129,6 @@ const style_sheet: Str = embed "../style.css"
 
 // Stet draws its notices outside .app, in colors of their own. No test can see a color, so this
 // reads the rules.
-test "the color of the page's buttons doesn't reach a notice's" {
-  expect style_sheet.lines().count(line => line.starts_with("button")) == 0
+test "the page styles no plain tag outside its own frame" {
+  expect style_sheet.lines().filter(line => line.bytes.first() is some('a'..='z' | '*')) == []
 }
