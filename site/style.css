@@ -28,20 +28,25 @@
 .app > header, .app > main { max-width: 92rem; margin-inline: auto; }
 .app > header { display: flex; flex-wrap: wrap; align-items: center; gap: 0.5rem; margin-bottom: 0.9rem; }
 .app > main { display: grid; grid-template-columns: minmax(0, 1fr) 24rem; gap: 0.5rem 2rem; align-items: start; }
-hgroup { display: flex; flex-flow: row wrap; align-items: baseline; gap: 0 1rem; margin-inline-end: auto; }
-hgroup p { color: var(--faint); }
-h1, h2, h3, p { margin: 0; }
-h1 { color: var(--egg); font-size: clamp(1.3rem, 3vw, 2rem); }
-h2 { color: var(--egg); font-family: var(--font-heading); font-size: 1.5rem; }
 
 .stage, .controls, .panel { display: grid; grid-template-columns: minmax(0, 1fr); gap: 0.75rem; }
 .controls { position: relative; }
 .panel { padding: 1rem; border: 1px solid var(--edge); border-radius: 14px; background: var(--panel); }
 
-button:where(:not(.primary, .plain, .ghost, .danger, [role="tab"])) {
-  background: #17344b;
+/* Stet's notices are drawn outside .app, and keep their own look. */
+:where(.app) {
+  hgroup { display: flex; flex-flow: row wrap; align-items: baseline; gap: 0 1rem; margin-inline-end: auto; }
+  hgroup p { color: var(--faint); }
+  h1, h2, h3, p { margin: 0; }
+  h1 { color: var(--egg); font-size: clamp(1.3rem, 3vw, 2rem); }
+  h2 { color: var(--egg); font-family: var(--font-heading); font-size: 1.5rem; }
+  dialog { border: 1px solid var(--edge); background: var(--panel); }
 
-  &:enabled:hover { background: #214763; }
+  button:where(:not(.primary, .plain, .ghost, .danger, [role="tab"])) {
+    background: #17344b;
+
+    &:enabled:hover { background: #214763; }
+  }
 }
 
 .choices { display: flex; gap: 2px; padding: 3px; border: 1px solid var(--edge); border-radius: 13px; background: var(--panel); }
@@ -50,8 +55,6 @@ button:where(:not(.primary, .plain, .ghost, .danger, [role="tab"])) {
 
 .safe { color: var(--safe); }
 .breakable { color: var(--broken); }
-
-dialog { border: 1px solid var(--edge); background: var(--panel); }
 
 @media (max-width: 860px) {
   .app > main { grid-template-columns: minmax(0, 1fr); }
