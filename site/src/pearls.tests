@@ -1,0 +1,36 @@
+import test_tabs { BrowserTab, css, wait }
+import ./helpers { headline, open_as, tap }
+
+with test_tabs
+
+// The pearls that the list of caves shows.
+fn won(tab: BrowserTab) -> List<Text> {
+  tab.click(css("#choose-cave"))
+  found = tab.texts(css(".won"))
+  tab.click("Close")
+  found
+}
+
+// The crab raids once, and then makes only the last raid of the review's best attack.
+fn finish_the_best_attack(tab: BrowserTab) {
+  tap(tab, "D")
+  wait(1s)
+  for control in ["Review", "Best attack", css(".bar:last-child")] { tab.click(control) }
+  last_raid = tab.texts(css("#caption"))[0].strip_prefix("Night 11: raiding ")
+    else panic("the attack ends on night 11")
+  tab.click("Retry this move")
+  tap(tab, last_raid)
+}
+
+test "finishing the review's best attack wins no pearl, and the page says why" {
+  set_time_limit(120s)
+  tab = open_as("Crab")
+  finish_the_best_attack(tab)
+  expect headline(tab).starts_with("The crab takes egg") and tab.texts(css(".tonight")) == ["11"]
+  expect won(tab) == []
+  expect tab.texts(css("#reward")) == ["No pearl this time, since a review's line moved for you."]
+  tab.click("Next cave")
+  expect tab.texts(css("#choose-cave")) == ["Limpet Hollow"]
+  tab.reload()
+  expect won(tab) == []
+}
