@@ -2,7 +2,7 @@
 import worker
 import widgets/dialog
 import ./levels { Level, Water }
-import ./modes { Mode, Mover, has_beaten_the_page, last_choice }
+import ./modes { Mode, Mover, last_choice }
 import ./pearls
 import ./rules/draft { Draft }
 import ./rules/game { Game }
@@ -28,7 +28,7 @@ pub live under_review: Review? = @current.under_review
 pub live position: Game = @record.now()
 pub live turn: Mover = @current.turn()
 pub live is_replying: Bool = @current.is_replying()
-pub live is_won: Bool = has_beaten_the_page(@mode, @position.phase)
+pub live is_won: Bool = @current.is_won()
 pub live undo_step: Int? = last_choice(@mode, @record)
 
 task solve {
@@ -79,7 +79,7 @@ pub fn confirm_reply() {
 }
 
 fn reward_a_win() {
-  if @is_won { pearls.award(@level, @mode) }
+  if @current.earns_pearl() { pearls.award(@current) }
 }
 
 pub fn drag(from: Ledge, to: Ledge) { @current.drag(from, to) }

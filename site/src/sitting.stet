@@ -1,7 +1,7 @@
 // All that the page knows about the game in progress. It's one value, so that no handler or task
 // can leave its parts out of step.
 import ./levels { Level, Water }
-import ./modes { Mode, Mover, last_choice, mover }
+import ./modes { Mode, Mover, has_beaten_the_page, last_choice, mover }
 import ./rules/draft { Draft }
 import ./rules/game { Move, is_legal }
 import ./rules/history { History }
@@ -11,11 +11,16 @@ import ./rules/safety { is_perfect }
 import ./rules/strategy { best_move }
 import ./rules/survey { Survey }
 
+// Who made a move. One that Retry brought in from a review's line is the review's, whichever side
+// it was for.
+pub type Author = person | page | review
+
 pub type Sitting {
   pub readonly level: Level,
   pub readonly mode: Mode,
   pub readonly water: Water,
   pub readonly record: History,
+  pub readonly authors: List<Author> = [],
   pub readonly plan: Draft,
   // It's none until the solver has finished with this cave and season.
   pub readonly solved: Frozen<Survey>? = none,
@@ -26,6 +31,11 @@ pub type Sitting {
   claim @record.positions[0] == @level.start(@water)
   claim @mode.water is none or @mode.water == @water
   claim @plan.game == @record.now()
+  // Each move has an author, and the page never made one for a person's side.
+  claim @authors.size == @record.moves.size
+  claim every step, author in @authors {
+    if author == :page { mover(@mode, @record.positions[step].phase) == :page }
+  }
   // The survey is for the game's own cave and season.
   claim if @solved is some(solved) { solved.is_for(@record.now()) }
   // A review is of the game as it stands, and so the survey fits its other lines too.
@@ -58,6 +68,20 @@ pub fn Sitting.is_replying(self) -> Bool {
   @turn() == :person and @record.now().phase is :raided(_)
 }
 
+pub fn Sitting.is_won(self) -> Bool { has_beaten_the_page(@mode, @record.now().phase) }
+
+// A pearl is for beating the page, in a game where the player made every move of the winning side.
+pub fn Sitting.earns_pearl(self) -> Bool {
+  spec is_crab = @mode == :crab and @record.now().phase is :robbed(_)
+  spec is_octopus = @mode == :octopus and @record.now().phase is :hatched
+  claim result
+    == ((is_crab or is_octopus) and every step, move in @record.moves {
+      if (move is :raid(_)) == is_crab { @authors[step] == :person }
+    })
+
+  @is_won()
+}
+
 // Begins a game with another setup, and keeps the survey if it still fits.
 pub fn Sitting.choose(edit self, level: Level, mode: Mode, wanted: Water) {
   claim (@level, @mode, @water) == (level, mode, mode.water else wanted)
@@ -80,7 +104,7 @@ pub fn Sitting.take_turn(edit self, roll: Size) {
   claim never panics except ["deep recursion"]
   claim if old @turn() == :page and old @solved is not none {
     @record.moves.last() is some(move)
-      and @has_added(old @record, move)
+      and @has_added(old self, move, :page)
       and is_perfect((old @record).now(), move)
   } else {
     identical(self, old self)
@@ -89,7 +113,7 @@ pub fn Sitting.take_turn(edit self, roll: Size) {
   if @turn() == :page
       and @solved is some(solved)
       and best_move(solved, @record.now(), roll: roll) is some(move) {
-    @play(move)
+    @play(move, :page)
   }
 }
 
@@ -103,17 +127,19 @@ pub fn Sitting.tap(edit self, ledge: Ledge) {
 
   claim never panics
   claim if old @turn() == :person and is_legal((old @record).now(), meant) {
-    @has_added(old @record, meant)
+    @has_added(old self, meant, :person)
   } else {
-    @record == old @record
+    @record == old @record and @authors == old @authors
   }
 
   if @turn() != :person { return }
   position = @record.now()
   match position.phase {
-    :prowling => if position.cave.bare(position.formation).has(ledge) { @play(:raid(ledge)) }
+    :prowling => if position.cave.bare(position.formation).has(ledge) {
+      @play(:raid(ledge), :person)
+    }
     :raided(_) => @plan.tap(ledge)
-    :tiring => if position.formation.has(ledge) { @play(:rest(ledge)) }
+    :tiring => if position.formation.has(ledge) { @play(:rest(ledge), :person) }
     :hatched | :robbed(_) => {}
   }
 }
@@ -128,12 +154,12 @@ pub fn Sitting.drag(edit self, from: Ledge, to: Ledge) {
 pub fn Sitting.confirm_reply(edit self) {
   claim never panics
   claim if old @turn() == :person and (old @plan).is_ready() {
-    @has_added(old @record, :reply((old @plan).reply))
+    @has_added(old self, :reply((old @plan).reply), :person)
   } else {
     identical(self, old self)
   }
 
-  if @is_replying() and @plan.is_ready() { @play(:reply(@plan.reply)) }
+  if @is_replying() and @plan.is_ready() { @play(:reply(@plan.reply), :person) }
 }
 
 // A suggestion is a perfect reply, and waits to be confirmed.
@@ -154,6 +180,7 @@ pub fn Sitting.clear_reply(edit self) { @plan = Draft(@record.now()) }
 pub fn Sitting.undo(edit self) {
   claim (old @record).continues(@record)
   claim @record == old @record or @turn() == :person
+  claim @authors.is_prefix_of(old @authors)
 
   if last_choice(@mode, @record) is some(step) { @resume(@record.up_to(step)) }
 }
@@ -168,6 +195,11 @@ pub fn Sitting.close_review(edit self) { @under_review = none }
 
 // Goes back to just before the move that led to a step of the review.
 pub fn Sitting.retry(edit self, kind: LineKind, step: Int) {
+  // The moves that both games begin with keep their authors, and all the rest are the review's.
+  claim every i, author in @authors {
+    author == if i < @record.moves_shared_with(old @record) { (old @authors)[i] } else { :review }
+  }
+
   if @under_review is some(review) { @resume(review.line(kind).record.up_to(step - 1)) }
 }
 
@@ -175,19 +207,26 @@ pub fn Sitting.retry(edit self, kind: LineKind, step: Int) {
 fn Sitting.resume(edit self, take line: History) {
   proved require line.positions[0] == @record.positions[0]
 
+  kept = line.moves_shared_with(@record)
+  @authors.truncate(kept)
+  @authors.grow_by(line.moves.size - kept, :review)
   @plan = Draft(line.now())
   @record = line
   @under_review = none
 }
 
-fn Sitting.play(edit self, move: Move) {
+fn Sitting.play(edit self, move: Move, author: Author) {
   proved require is_legal(@record.now(), move) and @under_review is none
+  proved require if author == :page { @turn() == :page }
 
   @record.add(move)
+  @authors.push(author)
   @plan = Draft(@record.now())
 }
 
 // Whether the game is an earlier one with just this move added.
-pub spec fn Sitting.has_added(self, earlier: History, move: Move) -> Bool {
-  @record.continues(earlier) and @record.moves == earlier.moves + [move]
+pub spec fn Sitting.has_added(self, earlier: Sitting, move: Move, author: Author) -> Bool {
+  @record.continues(earlier.record)
+    and @record.moves == earlier.record.moves + [move]
+    and @authors == earlier.authors + [author]
 }

@@ -39,6 +39,20 @@ pub fn History.up_to(self, step: Int) -> History {
   History { positions: @positions[..step + 1], moves: @moves[..step] }
 }
 
+// How many moves two games have in common, before they part.
+pub fn History.moves_shared_with(self, other: History) -> Size {
+  claim result <= @moves.size and result <= other.moves.size
+  claim every step in 0..result { @moves[step] == other.moves[step] }
+  claim result == @moves.size or result == other.moves.size or @moves[result] != other.moves[result]
+
+  most = min(@moves.size, other.moves.size)
+  for step in 0..most {
+    if @moves[step] != other.moves[step] { return step }
+  }
+
+  most
+}
+
 // Whether this is the same game as an earlier one, perhaps with more moves.
 pub spec fn History.continues(self, earlier: History) -> Bool {
   earlier.positions.is_prefix_of(@positions) and earlier.moves.is_prefix_of(@moves)
