@@ -1,5 +1,5 @@
 import test_tabs { BrowserTab, css, wait }
-import ./helpers { headline, open_as, tap }
+import ./helpers { headline, marked, open_as, tap }
 
 with test_tabs
 
@@ -33,4 +33,29 @@ test "finishing the review's best attack wins no pearl, and the page says why" {
   expect tab.texts(css("#choose-cave")) == ["Limpet Hollow"]
   tab.reload()
   expect won(tab) == []
+}
+
+// Raids a ledge that the lantern stars, and waits for her reply and any rest.
+fn raid_a_star(tab: BrowserTab) {
+  tap(tab, marked(tab, css(".starred")).first_bytes(1))
+  wait(2s)
+}
+
+test "a new season can win the pearl, even with the lantern, Undo and Retry" {
+  set_time_limit(120s)
+  tab = open_as("Crab")
+  finish_the_best_attack(tab)
+  tab.click("New season")
+  tab.click("Lantern")
+  for _ in 0..3 { raid_a_star(tab) }
+  tab.click("Undo")
+  for control in ["Review", css(".bar:last-child"), "Retry this move"] { tab.click(control) }
+  wait(2s)
+  while headline(tab) == "The crab is on the prowl" { raid_a_star(tab) }
+  expect tab.texts(css("#reward")) == ["You've won a pearl."] and won(tab) == ["Crab won"]
+
+  // It stays won, after a win that earns none.
+  tab.click("New season")
+  finish_the_best_attack(tab)
+  expect tab.has_text(css("#reward"), "No pearl") and won(tab) == ["Crab won"]
 }

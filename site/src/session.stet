@@ -29,6 +29,7 @@ pub live position: Game = @record.now()
 pub live turn: Mover = @current.turn()
 pub live is_replying: Bool = @current.is_replying()
 pub live is_won: Bool = @current.is_won()
+pub live earns_pearl: Bool = @current.earns_pearl()
 pub live undo_step: Int? = last_choice(@mode, @record)
 
 task solve {

@@ -79,6 +79,10 @@ pub fn Sitting.earns_pearl(self) -> Bool {
       if (move is :raid(_)) == is_crab { @authors[step] == :person }
     })
 
+  for step, author in @authors {
+    if author == :review and mover(@mode, @record.positions[step].phase) == :person { return false }
+  }
+
   @is_won()
 }
 

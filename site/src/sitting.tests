@@ -1,3 +1,5 @@
+import ./rules/strategy { winning_ledges }
+
 fn survey_of(level: Level, water: Water) -> Frozen<Survey> {
   Frozen.of(Survey(level.cave(), level.season(water)))
 }
@@ -43,4 +45,80 @@ test "neither side can move while a review is open" {
   expect moves_after_both_try(edit sitting) == 0
   sitting.close_review()
   expect moves_after_both_try(edit sitting) == 1
+}
+
+// Makes the next move, which is a perfect one, in the way that its side would.
+fn play_well(edit sitting: Sitting) {
+  solved = sitting.solved else panic("it's solved")
+  match best_move(solved, sitting.record.now()) {
+    _ if sitting.turn() == :page => sitting.take_turn(0)
+    some(:raid(ledge) | :rest(ledge)) => sitting.tap(ledge)
+    else => {
+      sitting.suggest_reply()
+      sitting.confirm_reply()
+    }
+  }
+}
+
+fn play_to_the_end(edit sitting: Sitting) {
+  while sitting.turn() != :nobody { play_well(edit sitting) }
+}
+
+// Plays well until a raid or a rest can throw the game away, and then makes that move.
+fn slip(edit sitting: Sitting) {
+  solved = sitting.solved else panic("it's solved")
+  loop {
+    position = sitting.record.now()
+    choices = if position.phase is :tiring {
+      position.formation
+    } else {
+      position.cave.bare(position.formation)
+    }
+
+    if sitting.turn() == :person
+        and not sitting.is_replying()
+        and choices.without(winning_ledges(solved, position)).first() is some(ledge) {
+      sitting.tap(ledge)
+      return
+    }
+
+    play_well(edit sitting)
+  }
+}
+
+fn retry_from(edit sitting: Sitting, kind: LineKind, step: Int) {
+  sitting.open_review()
+  sitting.retry(kind, step)
+}
+
+type WayBack = undo | retry
+
+test "a line's move costs either side the pearl, for just as long as it's in the game" {
+  set_time_limit(120s)
+  (mode, kind) = each((Mode.octopus, LineKind.rescue), (Mode.crab, LineKind.attack))
+  var sitting = solved_as(mode)
+  slip(edit sitting)
+
+  // This keeps the one move of the line that replaces the slip.
+  fork = sitting.record.moves.size - 1
+  retry_from(edit sitting, kind, fork + 2)
+  play_to_the_end(edit sitting)
+  expect sitting.is_won() and not sitting.earns_pearl()
+
+  (way, kept) = (each(WayBack.all), each(fork, fork + 4))
+  match way {
+    :undo => while sitting.record.moves.size > kept { sitting.undo() }
+    :retry => retry_from(edit sitting, :played, kept + 1)
+  }
+
+  play_to_the_end(edit sitting)
+  expect sitting.is_won() and sitting.earns_pearl() == (kept == fork)
+}
+
+test "moves that the player made stay theirs, even if a line makes them too" {
+  var sitting = solved_as(:crab)
+  play_to_the_end(edit sitting)
+  retry_from(edit sitting, :attack, sitting.record.moves.size)
+  play_well(edit sitting)
+  expect sitting.earns_pearl()
 }

@@ -64,7 +64,13 @@ pub view Prompt() {
             "Next cave"
           </button>
         }
-        <span class="safe">"You've won a pearl."</span>
+        <span id="reward" class.safe={session.earns_pearl}>
+          if session.earns_pearl {
+            "You've won a pearl."
+          } else {
+            "No pearl this time, since a review's line moved for you."
+          }
+        </span>
       </div>
     } else if session.position.is_over() {
       <div class="row">
