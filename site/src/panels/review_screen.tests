@@ -116,3 +116,25 @@ test "a season that was held throughout opens on its last move" {
   // There's the opening, ten raids, ten replies and four rests.
   expect tab.count(css(".bar.safe")) == 25 and tab.count(css(".bar.breakable")) == 0
 }
+
+test "Retry asks before it throws away the crab's nights, and a no changes nothing" {
+  tab = open_as("Crab")
+  for raid in ["D", "G"] {
+    tap(tab, raid)
+    wait(2s)
+  }
+
+  tab.click("Review")
+  tab.click("Best attack")
+  expect tab.has_text(css("#caption"), "Night 1: raiding")
+  before = tab.screen()
+  tab.click("Retry this move")
+  expect tab.is_visible("Go back, and lose the moves made since?")
+  if each(true, false) { tab.click("Keep them") } else { tab.press("escape") }
+  expect tab.screen() == before
+  tab.click("Back to the game")
+  expect tab.texts(css(".tonight")) == ["3"]
+
+  for control in ["Review", "Best attack", "Retry this move", "Go back"] { tab.click(control) }
+  expect tab.texts(css(".tonight")) == ["1"] and held(tab) == "ABCEFHIJ"
+}
