@@ -11,7 +11,13 @@ import ./panels/setup { Setup }
 import ./panels/turn { PlayBoard, Prompt, Tools }
 import ./panels/verdict { Verdict }
 import ./session
+import ./sitting { Sitting }
 import ./words
+
+// Retry has someone's consent only if they were asked, and said yes.
+claim before Sitting.retry(_, _, _, has_consent) {
+  if has_consent { dialog.confirm returned true }
+}
 
 type Sheet = caves | atlas | help
 

@@ -95,4 +95,4 @@ pub fn open_review() { @current.open_review() }
 
 pub fn close_review() { @current.close_review() }
 
-pub fn retry(kind: LineKind, step: Int) { @current.retry(kind, step) }
+pub fn retry(kind: LineKind, step: Int) { @current.retry(kind, step, false) }

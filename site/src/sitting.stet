@@ -198,7 +198,14 @@ pub fn Sitting.open_review(edit self) {
 pub fn Sitting.close_review(edit self) { @under_review = none }
 
 // Goes back to just before the move that led to a step of the review.
-pub fn Sitting.retry(edit self, kind: LineKind, step: Int) {
+pub fn Sitting.retry(edit self, kind: LineKind, step: Int, has_consent: Bool) {
+  // An unfinished season loses no move that a person made, without their say.
+  claim if not has_consent and not (old @record).now().is_over() {
+    every i, author in old @authors {
+      if author == :person { (old @record).moves[..i + 1].is_prefix_of(@record.moves) }
+    }
+  }
+
   // The moves that both games begin with keep their authors, and all the rest are the review's.
   claim every i, author in @authors {
     author == if i < @record.moves_shared_with(old @record) { (old @authors)[i] } else { :review }

@@ -88,7 +88,7 @@ fn slip(edit sitting: Sitting) {
 
 fn retry_from(edit sitting: Sitting, kind: LineKind, step: Int) {
   sitting.open_review()
-  sitting.retry(kind, step)
+  sitting.retry(kind, step, true)
 }
 
 type WayBack = undo | retry
