@@ -49,8 +49,15 @@ test "a new season can win the pearl, even with the lantern, Undo and Retry" {
   tab.click("Lantern")
   for _ in 0..3 { raid_a_star(tab) }
   tab.click("Undo")
-  for control in ["Review", css(".bar:last-child"), "Retry this move"] { tab.click(control) }
-  wait(2s)
+  for control in [
+    "Review",
+    css(`.bar[aria-label^="Night 2: raiding"]`),
+    "Retry this move",
+    "Go back",
+  ] {
+    tab.click(control)
+  }
+
   while headline(tab) == "The crab is on the prowl" { raid_a_star(tab) }
   expect tab.texts(css("#reward")) == ["You've won a pearl."] and won(tab) == ["Crab won"]
 

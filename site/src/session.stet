@@ -95,4 +95,12 @@ pub fn open_review() { @current.open_review() }
 
 pub fn close_review() { @current.close_review() }
 
-pub fn retry(kind: LineKind, step: Int) { @current.retry(kind, step, false) }
+pub action retry(kind: LineKind, step: Int) {
+  skip if running
+
+  if @current.retry(kind, step, false) { return }
+  question = "Go back, and lose the moves made since?"
+  if await dialog.confirm(question, accept: "Go back", decline: "Keep them") {
+    _ = @current.retry(kind, step, true)
+  }
+}

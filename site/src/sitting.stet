@@ -197,8 +197,9 @@ pub fn Sitting.open_review(edit self) {
 
 pub fn Sitting.close_review(edit self) { @under_review = none }
 
-// Goes back to just before the move that led to a step of the review.
-pub fn Sitting.retry(edit self, kind: LineKind, step: Int, has_consent: Bool) {
+// Goes back to just before the move that led to a step of the review. Returns false, with nothing
+// changed, if that takes someone's consent and it hasn't been given.
+pub fn Sitting.retry(edit self, kind: LineKind, step: Int, has_consent: Bool) -> Bool {
   // An unfinished season loses no move that a person made, without their say.
   claim if not has_consent and not (old @record).now().is_over() {
     every i, author in old @authors {
@@ -206,12 +207,20 @@ pub fn Sitting.retry(edit self, kind: LineKind, step: Int, has_consent: Bool) {
     }
   }
 
+  claim result or identical(self, old self)
+
   // The moves that both games begin with keep their authors, and all the rest are the review's.
   claim every i, author in @authors {
     author == if i < @record.moves_shared_with(old @record) { (old @authors)[i] } else { :review }
   }
 
-  if @under_review is some(review) { @resume(review.line(kind).record.up_to(step - 1)) }
+  review = @under_review else return true
+  line = review.line(kind).record.up_to(step - 1)
+  is_a_loss =
+    not @record.now().is_over() and @authors[line.moves_shared_with(@record)..].has(:person)
+  if is_a_loss and not has_consent { return false }
+  @resume(line)
+  true
 }
 
 // Replaces the game, and plays on from the end of this one.

@@ -88,7 +88,7 @@ fn slip(edit sitting: Sitting) {
 
 fn retry_from(edit sitting: Sitting, kind: LineKind, step: Int) {
   sitting.open_review()
-  sitting.retry(kind, step, true)
+  expect sitting.retry(kind, step, true)
 }
 
 type WayBack = undo | retry
@@ -121,4 +121,28 @@ test "moves that the player made stay theirs, even if a line makes them too" {
   retry_from(edit sitting, :attack, sitting.record.moves.size)
   play_well(edit sitting)
   expect sitting.earns_pearl()
+}
+
+fn asks(sitting: Sitting, kind: LineKind, step: Int) -> Bool {
+  var trial = copy sitting
+  trial.open_review()
+  not trial.retry(kind, step, false)
+}
+
+test "Retry asks only if the season is unfinished, and a move that would go was a person's" {
+  var sitting = solved_as(:crab)
+  for _ in 0..2 { play_well(edit sitting) }
+  expect asks(sitting, :played, 1)
+
+  // The reply was the page's, and the best attack begins with this very raid.
+  expect not asks(sitting, :played, 2) and not asks(sitting, :attack, 8)
+
+  // After that raid, all these moves are the line's.
+  retry_from(edit sitting, :attack, 8)
+  expect asks(sitting, :played, 1) and not asks(sitting, :played, 3)
+  play_well(edit sitting)
+  expect asks(sitting, :played, 3)
+
+  play_to_the_end(edit sitting)
+  expect not asks(sitting, :played, 1)
 }

@@ -51,6 +51,7 @@ test "the mistake can be retried" {
   tab = thin_the_fork()
   tab.click("Review")
   tab.click("Retry this move")
+  tab.click("Go back")
   expect held(tab) == "BCFGHIJ" and headline(tab) == "An arm must rest"
 }
 
@@ -103,6 +104,7 @@ test "retrying a move of another line plays on from that line" {
   tab.click("A safe way")
   tab.click("Next move")
   tab.click("Retry this move")
+  tab.click("Go back")
   expect held(tab) == "BCGHIJ" and verdict(tab).starts_with("Safe")
 }
 
