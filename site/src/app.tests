@@ -97,6 +97,7 @@ test "the last reply may leave gaps, and they aren't flagged" {
     tap(tab, tired)
   }
 
+  wait(500ms)
   answer(tab, "GFG")
   tap(tab, "ACA")
   expect instruction(tab).starts_with("That's the last raid.")

@@ -15,7 +15,13 @@ import ./sitting { Sitting }
 // The page waits this long before it moves, so that the move before can be seen.
 const pause = 900ms
 
+// After a click rests an arm, another on that ledge within this time is half of a double click.
+const double_click_time = 500ms
+
 var current = Sitting(:nursery, :octopus, :warm)
+
+// When a click last rested the arm on each ledge.
+var rested_at = Map<Ledge, MonotonicTime>()
 
 pub live level: Level = @current.level
 pub live mode: Mode = @current.mode
@@ -72,6 +78,16 @@ fn may_abandon() -> Bool {
 pub fn tap(ledge: Ledge) {
   @current.tap(ledge)
   reward_a_win()
+}
+
+// A tap by the mouse or a finger. With two players, a double click would raid the ledge that its
+// first click had just left bare.
+pub fn click(ledge: Ledge) {
+  now = Clock.monotonic()
+  if @rested_at.get(ledge) is some(earlier) and now - earlier < double_click_time { return }
+  was_tiring = @position.phase is :tiring
+  tap(ledge)
+  if was_tiring and @position.phase is not :tiring { @rested_at[ledge] = now }
 }
 
 pub fn confirm_reply() {

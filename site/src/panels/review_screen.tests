@@ -10,6 +10,7 @@ fn thin_the_fork() -> BrowserTab {
   answer(tab, "GFGEF")
   answer(tab, "DCDAC")
   tap(tab, "B")
+  wait(500ms)
   answer(tab, "ACADC")
   answer(tab, "BCBAC")
   tap(tab, "B")

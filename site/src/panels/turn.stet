@@ -30,7 +30,8 @@ pub view PlayBoard() {
     slides={session.plan.reply}
     marks={@marks}
     can_drag={session.is_replying}
-    on.tap={session.tap(value)}
+    on.tap={session.click(value)}
+    on.press={session.tap(value)}
     on.slide={session.drag(value.0, value.1)}
   />
 }

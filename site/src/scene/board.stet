@@ -1,4 +1,4 @@
-// Draws a position. It reports taps and drags, and knows nothing of whose turn it is.
+// Draws a position. It reports taps, key presses and drags, and knows nothing of whose turn it is.
 import ../levels { Level }
 import ../rules/game { Arms, Game, Phase, moved }
 import ../rules/ledges { Ledge, Ledges, no_ledges }
@@ -39,6 +39,7 @@ pub view Board(
   marks: Marks,
   can_drag: Bool = false,
   on.tap: Ledge,
+  on.press: Ledge,
   on.slide: (Ledge, Ledge),
 ) {
   var grip: Grip? = none
@@ -105,8 +106,8 @@ pub view Board(
           on.pointerdown={grab(ledge, event)}
           on.pointermove={}
           on.click={if not replace(edit @has_dropped, false) { on.tap(ledge) }}
-          on.keydown.enter={if not event.repeat { on.tap(ledge) }}
-          on.keydown.space.prevent={if not event.repeat { on.tap(ledge) }}
+          on.keydown.enter={if not event.repeat { on.press(ledge) }}
+          on.keydown.space.prevent={if not event.repeat { on.press(ledge) }}
         />
       }
       <g class="raider" transform="translate({@crab.svg()})">
