@@ -141,3 +141,41 @@ test "Retry asks before it throws away the crab's nights, and a no changes nothi
   for control in ["Review", "Best attack", "Retry this move", "Go back"] { tab.click(control) }
   expect tab.texts(css(".tonight")) == ["1"] and held(tab) == "ABCEFHIJ"
 }
+
+// Two players in Urchin Stair. Her first reply leaves C out of reach.
+fn slip_on_the_stair() -> BrowserTab {
+  tab = open_as("Two players")
+  tab.click(css("#choose-cave"))
+  tab.click(css("#cave-stair"))
+  wait(100ms)
+  answer(tab, "ABA")
+  tab
+}
+
+test "when she was let off and slipped again, the review also names the slip that lost the egg" {
+  set_time_limit(120s)
+  tab = slip_on_the_stair()
+  answer(tab, "BMB")
+  answer(tab, "GHG")
+  tap(tab, "AI")
+  expect headline(tab) == "The crab takes egg I" and tab.texts(css(".tonight")) == ["4"]
+  tab.click("See what decided it")
+  expect tab.texts(css(".summary > *")) == [
+    "It cracked on night 1",
+    "By sliding B→A, she left C out of reach. She'd have stayed safe by sliding B→A, M→B. The crab let its chance go on night 2, by raiding B. What decided it came later: on night 3, by sliding H→G, she left I out of reach. She'd have stayed safe by sliding F→G.",
+  ]
+  expect tab.texts(css("#caption")) == ["Night 1: sliding B→A"]
+  tab.click("Retry this move")
+  expect headline(tab) == "The crab raids A"
+}
+
+test "a slip that lost the egg at once is named once" {
+  set_time_limit(120s)
+  tab = slip_on_the_stair()
+  tap(tab, "C")
+  tab.click("See what decided it")
+  expect tab.texts(css(".summary > *")) == [
+    "It cracked on night 1",
+    "By sliding B→A, she left C out of reach. She'd have stayed safe by sliding B→A, M→B.",
+  ]
+}
