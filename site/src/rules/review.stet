@@ -1,7 +1,8 @@
 // Looks back over a game for the moment when its defense first became breakable.
-import ./game { every_game_ends }
+import ./game { Move, every_game_ends }
 import ./history { History }
-import ./safety { breaks_on, can_hatch, can_last, is_perfect, no_move_gains_ground }
+import ./safety { breaks_on, can_hatch, can_last, is_perfect, is_safe_after, no_move_gains_ground }
+import ./season { Night }
 import ./strategy { best_move }
 import ./survey { Survey }
 
@@ -16,9 +17,14 @@ pub table LineKind | label: Str {
 // One way that the game went or could have gone, and the step of it to look at first.
 pub data Line { kind: LineKind, record: History, key_step: Int }
 
+// A move of hers that made a safe defense breakable: the step that it led to, the night by which
+// the crab could then force an egg, and a move that would have been safe.
+pub data Slip { step: Int, deadline: Night, safe_move: Move }
+
 pub type Review {
   pub readonly first_break: Int?,
   pub readonly missed_chance: Int?,
+  pub readonly last_slip: Slip?,
   pub readonly lines: List<Line>,
 }
 
@@ -30,6 +36,11 @@ pub fn Review.new(solved: Survey, record: History) -> Review {
   // The turning point is the first position that isn't safe.
   claim is_first_break(record, result.first_break)
   claim is_missed_chance(record, result.first_break, result.missed_chance)
+
+  // If she was let off and still lost an egg, it also finds the slip that she never recovered from.
+  claim (result.last_slip is not none)
+    == (record.now().phase is :robbed(_) and result.missed_chance is not none)
+  claim if result.last_slip is some(slip) { is_last_slip(record, slip) }
 
   // It opens on her mistake, or if she made none on the crab's. With no mistake at all, it opens on
   // the last move of a safe game, and the opening of a breakable one.
@@ -61,6 +72,7 @@ pub fn Review.new(solved: Survey, record: History) -> Review {
 
   // She isn't blamed for the crab's move, nor the crab for hers.
   claim if result.first_break is some(step) and step > 0 { record.moves[step - 1] is not :raid(_) }
+  claim if result.last_slip is some(slip) { record.moves[slip.step - 1] is not :raid(_) }
   claim if result.missed_chance is some(step) { record.moves[step - 1] is :raid(_) }
 
   broke = first_break(solved, record)
@@ -79,7 +91,7 @@ pub fn Review.new(solved: Survey, record: History) -> Review {
     none => {}
   }
 
-  Review { first_break: broke, missed_chance: missed, lines }
+  Review { first_break: broke, missed_chance: missed, last_slip: none, lines }
 }
 
 // Whether this step is breakable and all before it are safe. None says that they're all safe.
@@ -96,6 +108,16 @@ pub spec fn is_missed_chance(record: History, broke: Int?, found: Int?) -> Bool 
   0 <= start
     and (found is none or start < end < record.positions.size and can_hatch(record.positions[end]))
     and every step in start..end { not can_hatch(record.positions[step]) }
+}
+
+// Whether the defense was safe just before this slip and never after it, and the slip's deadline
+// and safe move are true ones.
+pub spec fn is_last_slip(record: History, slip: Slip) -> Bool {
+  0 < slip.step < record.positions.size
+    and can_hatch(record.positions[slip.step - 1])
+    and (every step in slip.step..record.positions.size { not can_hatch(record.positions[step]) })
+    and breaks_on(record.positions[slip.step], slip.deadline)
+    and is_safe_after(record.positions[slip.step - 1], slip.safe_move)
 }
 
 // Whether a line follows the game as far as a step, opens on the move after that, and goes on with
