@@ -1,8 +1,9 @@
 // What the page says in a review.
+import ./rules/game { Game, Move }
 import ./rules/history { History }
 import ./rules/ledges { letter }
 import ./rules/reply { notation }
-import ./rules/review { Review }
+import ./rules/review { Review, Slip }
 import ./words { listed }
 
 pub fn title(review: Review) -> Text {
@@ -16,27 +17,44 @@ pub fn title(review: Review) -> Text {
 
 pub fn summary(review: Review) -> Text {
   record = review.line(:played).record
-  cause = match review.first_break {
+  var text = match review.first_break {
     none => "After every move, she had an answer to any run of raids."
     some(0) => "In cold water, no defense lasts against the right raids."
-    some(step) => mistake(review, step)
+    some(step) => "By {mistake(record, first_slip(review, step))}"
   }
 
-  step = review.missed_chance else return cause
-  "{cause} The crab let its chance go on night {night_of(record, step)}, by {deed(record, step)}."
+  if review.missed_chance is some(step) {
+    text += " The crab let its chance go on night {night_of(record, step)}, by {deed(record, step)}."
+  }
+
+  if review.last_slip is some(slip) {
+    night = night_of(record, slip.step)
+    text += " What decided it came later: on night {night}, by {mistake(record, slip)}"
+  }
+
+  text
 }
 
-fn mistake(review: Review, step: Int) -> Text {
-  record = review.line(:played).record
-  position = record.positions[step]
+// The first slip's deadline and safe move are the ones that the review's lines play out.
+fn first_slip(review: Review, step: Int) -> Slip {
+  Slip {
+    step,
+    deadline: review.line(:attack).record.now().night,
+    safe_move: review.line(:rescue).record.moves[step - 1],
+  }
+}
+
+// Follows the word "by".
+fn mistake(record: History, slip: Slip) -> Text {
+  (before, position) = (record.positions[slip.step - 1], record.positions[slip.step])
   gaps = position.cave.gaps(position.formation)
   harm = if gaps.size() > 0 {
     "left {listed(gaps, "and")} out of reach"
   } else {
-    "kept every egg in reach, but let the crab force one by night {review.line(:attack).record.now().night}"
+    "kept every egg in reach, but let the crab force one by night {slip.deadline}"
   }
 
-  "By {deed(record, step)}, she {harm}. She'd have stayed safe by {deed(review.line(:rescue).record, step)}."
+  "{deed(record, slip.step)}, she {harm}. She'd have stayed safe by {doing(before, slip.safe_move)}."
 }
 
 pub fn caption(record: History, step: Int) -> Text {
@@ -45,9 +63,13 @@ pub fn caption(record: History, step: Int) -> Text {
 
 // The move that led to a step.
 fn deed(record: History, step: Int) -> Text {
-  match record.moves[step - 1] {
+  doing(record.positions[step - 1], record.moves[step - 1])
+}
+
+fn doing(position: Game, move: Move) -> Text {
+  match move {
     :raid(ledge) => "raiding {letter(ledge)}"
-    :reply(slides) => "sliding {notation(record.positions[step - 1].formation, slides)}"
+    :reply(slides) => "sliding {notation(position.formation, slides)}"
     :rest(ledge) => "resting the arm on {letter(ledge)}"
   }
 }

@@ -78,6 +78,11 @@ pub fn Review.new(solved: Survey, record: History) -> Review {
   broke = first_break(solved, record)
   missed = missed_chance(solved, record, broke)
   proof only_mistakes_turn_a_game(record)
+  slip = if record.now().phase is :robbed(_) and missed is not none {
+    last_slip(solved, record)
+  } else {
+    none
+  }
 
   // If the opening was breakable then she made no mistake, and the crab's is the one to look at.
   key_step = if broke == 0 { missed else 0 } else { broke else record.moves.size }
@@ -91,7 +96,7 @@ pub fn Review.new(solved: Survey, record: History) -> Review {
     none => {}
   }
 
-  Review { first_break: broke, missed_chance: missed, last_slip: none, lines }
+  Review { first_break: broke, missed_chance: missed, last_slip: slip, lines }
 }
 
 // Whether this step is breakable and all before it are safe. None says that they're all safe.
@@ -171,6 +176,22 @@ fn missed_chance(solved: Survey, record: History, broke: Int?) -> Int? {
 
   start = try broke
   start + (try record.positions[start..].find_where(game => solved.is_safe(game)))
+}
+
+// The move that left the last safe position of a lost game, if it had a safe position.
+fn last_slip(solved: Survey, record: History) -> Slip? {
+  proved require solved.is_for(record.now()) and not can_hatch(record.now())
+  claim if result is some(slip) { is_last_slip(record, slip) }
+  claim if result is none {
+    every game in record.positions { not can_hatch(game) }
+  }
+
+  safe = try record.positions.find_last_where(game => solved.is_safe(game))
+  Slip {
+    step: safe + 1,
+    deadline: solved.deadline(record.positions[safe + 1]) else panic("it's breakable"),
+    safe_move: best_move(solved, record.positions[safe]) else panic("the game went on"),
+  }
 }
 
 // Plays a game out from one of its steps, with the best moves for both sides.
