@@ -73,3 +73,12 @@ test "a key does no more when it's held down than when it's pressed once" {
 
   expect held(tab) == "BCEFHIJ" and headline(tab) == "The crab is on the prowl"
 }
+
+test "R opens no review before the first move" {
+  tab = open_as("Two players")
+  tab.press("r")
+  expect tab.is_disabled("Review") and not tab.is_visible("Back to the game")
+  tap(tab, "D")
+  tab.press("r")
+  expect tab.is_visible("Back to the game")
+}
