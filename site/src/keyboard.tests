@@ -1,4 +1,4 @@
-import test_tabs { css }
+import test_tabs { css, open_tab, wait }
 import ./helpers { answer, headline, held, open_as, tap }
 
 with test_tabs
@@ -81,4 +81,36 @@ test "R opens no review before the first move" {
   tap(tab, "D")
   tab.press("r")
   expect tab.is_visible("Back to the game")
+}
+
+table button_for(order: Order) -> Str {
+  :hold    => "Hold here"
+  :reset   => "Reset"
+  :suggest => "Suggest"
+  :undo    => "Undo"
+  :review  => "Review"
+  :tap(_)  => ""
+}
+
+test "a key does nothing while its button is disabled or gone" {
+  set_time_limit(120s)
+  tab = open_tab("/")
+  tab.click(each("Octopus", "Crab", "Two players", "Watch"))
+
+  // It's the opening, a raid, a reply on the board, a reply that's made, and back to the opening.
+  // All of that comes before the solver's answer, and again after it.
+  for delay in [0ms, 100ms] {
+    wait(delay)
+    for step in ["g", "f", "g", "shift+enter", "z", "z", "z"] {
+      for command in commands {
+        button = css("button", text: button_for(command.id))
+        if tab.is_visible(button) and tab.is_enabled(button) { continue }
+        before = tab.screen()
+        tab.press(command.keys)
+        expect tab.screen() == before
+      }
+
+      tab.press(step)
+    }
+  }
 }
