@@ -26,7 +26,7 @@ var rested_at = Map<Ledge, MonotonicTime>()
 pub live level: Level = @current.level
 pub live mode: Mode = @current.mode
 pub live water: Water = @current.water
-pub live record: History = @current.record
+live record: History = @current.record
 pub live plan: Draft = @current.plan
 pub live solved: Frozen<Survey>? = @current.solved
 pub live under_review: Review? = @current.under_review
@@ -36,6 +36,7 @@ pub live turn: Mover = @current.turn()
 pub live is_replying: Bool = @current.is_replying()
 pub live is_won: Bool = @current.is_won()
 pub live earns_pearl: Bool = @current.earns_pearl()
+pub live can_review: Bool = @current.can_review()
 pub live undo_step: Int? = last_choice(@mode, @record)
 
 task solve {

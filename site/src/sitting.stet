@@ -191,8 +191,10 @@ pub fn Sitting.undo(edit self) {
 
 pub fn Sitting.start_over(edit self) { @resume(@record.up_to(0)) }
 
+pub fn Sitting.can_review(self) -> Bool { @solved is not none and not @record.moves.is_empty() }
+
 pub fn Sitting.open_review(edit self) {
-  if @solved is some(solved) { @under_review = Review(solved, @record) }
+  if @can_review() and @solved is some(solved) { @under_review = Review(solved, @record) }
 }
 
 pub fn Sitting.close_review(edit self) { @under_review = none }

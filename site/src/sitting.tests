@@ -34,17 +34,18 @@ test "a tap outside the cave does nothing" {
 }
 
 fn moves_after_both_try(edit sitting: Sitting) -> Int {
-  sitting.tap(3)
+  sitting.tap(6)
   sitting.take_turn(0)
   sitting.record.moves.size
 }
 
 test "neither side can move while a review is open" {
   var sitting = solved_as(each(Mode.both, Mode.watch))
+  for _ in 0..2 { play_well(edit sitting) }
   sitting.open_review()
-  expect moves_after_both_try(edit sitting) == 0
+  expect moves_after_both_try(edit sitting) == 2
   sitting.close_review()
-  expect moves_after_both_try(edit sitting) == 1
+  expect moves_after_both_try(edit sitting) == 3
 }
 
 // Makes the next move, which is a perfect one, in the way that its side would.

@@ -75,7 +75,7 @@ pub view Prompt() {
       </div>
     } else if session.position.is_over() {
       <div class="row">
-        <button class="primary" disabled={session.solved is none} on.click={session.open_review()}>
+        <button class="primary" disabled={not session.can_review} on.click={session.open_review()}>
           "See what decided it"
         </button>
       </div>
@@ -88,10 +88,7 @@ pub view Tools(on.open_atlas) {
     <button disabled={session.undo_step is none} on.click={session.undo()}>
       <Icon name={icons.undo_2}/>"Undo"
     </button>
-    <button
-      disabled={session.solved is none or session.record.moves.is_empty()}
-      on.click={session.open_review()}
-    >
+    <button disabled={not session.can_review} on.click={session.open_review()}>
       <Icon name={icons.search}/>"Review"
     </button>
     <button disabled={session.solved is none} on.click={on.open_atlas()}>
