@@ -53,7 +53,7 @@ test "a new season can win the pearl, even with the lantern, Undo and Retry" {
     "Review",
     css(`.bar[aria-label^="Night 2: raiding"]`),
     "Retry this move",
-    "Go back",
+    "Retry",
   ] {
     tab.click(control)
   }

@@ -115,9 +115,9 @@ pub fn close_review() { @current.close_review() }
 pub action retry(kind: LineKind, step: Int) {
   skip if running
 
-  if @current.retry(kind, step, false) { return }
-  question = "Go back, and lose the moves made since?"
-  if await dialog.confirm(question, accept: "Go back", decline: "Keep them") {
-    _ = @current.retry(kind, step, true)
+  if @current.retry(kind, step) { return }
+  question = "Retry, and lose moves that were played?"
+  if await dialog.confirm(question, accept: "Retry", decline: "Keep the game") {
+    _ = @current.retry(kind, step, has_consent: true)
   }
 }

@@ -11,8 +11,7 @@ import ./rules/safety { is_perfect }
 import ./rules/strategy { best_move }
 import ./rules/survey { Survey }
 
-// Who made a move. One that Retry brought in from a review's line is the review's, whichever side
-// it was for.
+// A move that Retry brought in from a review's line is the review's, whichever side it was for.
 pub type Author = person | page | review
 
 pub type Sitting {
@@ -20,6 +19,7 @@ pub type Sitting {
   pub readonly mode: Mode,
   pub readonly water: Water,
   pub readonly record: History,
+  // Who made each of the record's moves.
   pub readonly authors: List<Author> = [],
   pub readonly plan: Draft,
   // It's none until the solver has finished with this cave and season.
@@ -201,7 +201,7 @@ pub fn Sitting.close_review(edit self) { @under_review = none }
 
 // Goes back to just before the move that led to a step of the review. Returns false, with nothing
 // changed, if that takes someone's consent and it hasn't been given.
-pub fn Sitting.retry(edit self, kind: LineKind, step: Int, has_consent: Bool) -> Bool {
+pub fn Sitting.retry(edit self, kind: LineKind, step: Int, has_consent: Bool = false) -> Bool {
   // An unfinished season loses no move that a person made, without their say.
   claim if not has_consent and not (old @record).now().is_over() {
     every i, author in old @authors {

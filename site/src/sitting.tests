@@ -89,7 +89,7 @@ fn slip(edit sitting: Sitting) {
 
 fn retry_from(edit sitting: Sitting, kind: LineKind, step: Int) {
   sitting.open_review()
-  expect sitting.retry(kind, step, true)
+  expect sitting.retry(kind, step, has_consent: true)
 }
 
 type WayBack = undo | retry
@@ -127,7 +127,7 @@ test "moves that the player made stay theirs, even if a line makes them too" {
 fn asks(sitting: Sitting, kind: LineKind, step: Int) -> Bool {
   var trial = copy sitting
   trial.open_review()
-  not trial.retry(kind, step, false)
+  not trial.retry(kind, step)
 }
 
 test "Retry asks only if the season is unfinished, and a move that would go was a person's" {

@@ -52,7 +52,7 @@ test "the mistake can be retried" {
   tab = thin_the_fork()
   tab.click("Review")
   tab.click("Retry this move")
-  tab.click("Go back")
+  tab.click("Retry")
   expect held(tab) == "BCFGHIJ" and headline(tab) == "An arm must rest"
 }
 
@@ -105,7 +105,7 @@ test "retrying a move of another line plays on from that line" {
   tab.click("A safe way")
   tab.click("Next move")
   tab.click("Retry this move")
-  tab.click("Go back")
+  tab.click("Retry")
   expect held(tab) == "BCGHIJ" and verdict(tab).starts_with("Safe")
 }
 
@@ -132,13 +132,16 @@ test "Retry asks before it throws away the crab's nights, and a no changes nothi
   expect tab.has_text(css("#caption"), "Night 1: raiding")
   before = tab.screen()
   tab.click("Retry this move")
-  expect tab.is_visible("Go back, and lose the moves made since?")
-  if each(true, false) { tab.click("Keep them") } else { tab.press("escape") }
+  expect tab.is_visible("Retry, and lose moves that were played?")
+
+  // So holding Enter on the button can't give the answer too.
+  expect not tab.is_focused("Retry")
+  if each(true, false) { tab.click("Keep the game") } else { tab.press("escape") }
   expect tab.screen() == before
   tab.click("Back to the game")
   expect tab.texts(css(".tonight")) == ["3"]
 
-  for control in ["Review", "Best attack", "Retry this move", "Go back"] { tab.click(control) }
+  for control in ["Review", "Best attack", "Retry this move", "Retry"] { tab.click(control) }
   expect tab.texts(css(".tonight")) == ["1"] and held(tab) == "ABCEFHIJ"
 }
 

@@ -134,7 +134,7 @@ test "whatever takes back the raid during a drag, no arm is left hanging and the
     [css("#choose-cave"), css("#cave-nursery"), "Leave"],
     ["Crab", "Leave"],
     ["New season", "Leave"],
-    ["Review", "Retry this move", "Go back"],
+    ["Review", "Retry this move", "Retry"],
     ["Undo"],
   )
   tab = gripping()
