@@ -108,6 +108,7 @@ fn chart_dusk(cave: Cave, season: Season, night: Night, dawn: [Night]) -> Horizo
   claim is_true_at_dusk(cave, season, night, result)
 
   arms = season.arms_on(night)
+  ceiling = dawn.max() else panic("there's a horizon for every formation")
   var horizons = Horizons()
   for index in 0..=cave.ledges.index() {
     invariant horizons.size == index and every done: Ledges {
@@ -119,7 +120,7 @@ fn chart_dusk(cave: Cave, season: Season, night: Night, dawn: [Night]) -> Horizo
     formation = Ledges(u16(index))
     horizons.push(
       if cave.is_formation(formation, arms) {
-        worst_raid(cave, season, night, formation, dawn)
+        worst_raid(cave, season, night, formation, dawn, ceiling)
       } else {
         0
       }
@@ -162,8 +163,17 @@ fn best_rest(
   best
 }
 
-// The crab raids whichever ledge has the poorest answer.
-fn worst_raid(cave: Cave, season: Season, night: Night, formation: Ledges, dawn: [Night]) -> Night {
+// The crab raids whichever ledge has the poorest answer. No answer can beat the `ceiling`, so a
+// search stops there, and doesn't try every reply when the season is too long for any of them.
+fn worst_raid(
+  cave: Cave,
+  season: Season,
+  night: Night,
+  formation: Ledges,
+  dawn: [Night],
+  ceiling: Night,
+) -> Night {
+  proved require every horizon in dawn { horizon <= ceiling }
   proved require 1 <= night <= season.nights and is_true_at_dawn(cave, season, night, dawn)
   proved require cave.is_formation(formation, season.arms_on(night))
   claim is_dusk_horizon(cave, season, night, formation, result)
@@ -186,7 +196,13 @@ fn worst_raid(cave: Cave, season: Season, night: Night, formation: Ledges, dawn:
     }
 
     if cave.bare(formation).has(raid) {
-      worst = answer_horizon(cave, season, night, formation, raid, dawn, worst)
+      prove every last in 1..=season.nights {
+        if can_answer(cave, season, night, formation, raid, last) { last <= ceiling }
+      } by {
+        dawn_decides(cave, season, night, formation, raid, dawn, last)
+      }
+
+      worst = answer_horizon(cave, season, night, formation, raid, dawn, min(worst, ceiling))
     }
   }
 
