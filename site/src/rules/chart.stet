@@ -20,7 +20,7 @@ pub spec fn is_true_chart(cave: Cave, season: Season, night: Night, chart: Chart
     and is_true_at_dawn(cave, season, night, chart.dawn)
 }
 
-spec fn is_true_at_dusk(cave: Cave, season: Season, night: Night, horizons: [Night]) -> Bool {
+pub spec fn is_true_at_dusk(cave: Cave, season: Season, night: Night, horizons: [Night]) -> Bool {
   scores_all(cave, horizons) and every formation: Ledges {
     if cave.is_formation(formation, season.arms_on(night)) {
       is_dusk_horizon(cave, season, night, formation, score(horizons, formation))

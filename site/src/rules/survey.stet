@@ -1,6 +1,8 @@
 // The solver. It charts a season backward from its last night, and then judges any position in it.
 import ./cave { Cave }
-import ./chart { Chart, answer_horizon, chart_last_night, chart_night, is_true_chart }
+import ./chart {
+  Chart, Horizons, answer_horizon, chart_last_night, chart_night, is_true_at_dusk, is_true_chart,
+}
 import ./game { Game }
 import ./ledges { Ledges }
 import ./safety { breaks_on, can_hatch, can_hold, can_last }
@@ -79,4 +81,11 @@ pub fn Survey.safe_formations(self, night: Night) -> List<Ledges> {
   dusk = @charts[@season.nights - night].dusk
   @cave.formations(@season.arms_on(night))
     .filter(formation => dusk[formation.index()] >= @season.nights)
+}
+
+// The horizon of each formation that the season might open with.
+pub fn Survey.opening_horizons(self) -> Horizons {
+  claim is_true_at_dusk(@cave, @season, 1, result)
+
+  @charts[@season.nights - 1].dusk
 }
