@@ -1,4 +1,5 @@
 import ./rules/survey { Survey }
+import ./scene/layout { place, scene_height, scene_width }
 
 test "the mother can hold each warm season, and the crab can win each cold one on its last night" {
   set_time_limit(120s)
@@ -22,4 +23,15 @@ test "each night has the right number of safe formations" {
   expect safe_counts(:nursery) == [40, 40, 80, 80, 81, 81, 37, 37, 6, 20]
   expect safe_counts(:hollow) == [317, 317, 332, 332, 180, 174, 40, 57, 18]
   expect safe_counts(:cathedral) == [1898, 1898, 1898, 1894, 478, 478, 478, 386, 60, 113, 228]
+}
+
+test "every ledge has a place of its own, well inside the drawing" {
+  level = each(Level.all)
+  all = level.cave().ledges.list()
+  expect places(level).size == all.size
+  for a in all {
+    here = place(level.design(), a)
+    expect 80.0 <= here.x <= scene_width - 80.0 and 80.0 <= here.y <= scene_height - 80.0
+    expect all.all(b => a == b or here.distance_to(place(level.design(), b)) > 130.0)
+  }
 }

@@ -2,6 +2,7 @@
 import worker
 import widgets/dialog
 import ./levels { Level, Water }
+import ./making/design { Design }
 import ./modes { Mode, Mover, last_choice }
 import ./pearls
 import ./rules/draft { Draft }
@@ -24,6 +25,7 @@ var current = Sitting(:nursery, :octopus, :warm)
 var rested_at = Map<Ledge, MonotonicTime>()
 
 pub live level: Level = @current.level
+pub live design: Design = @level.design()
 pub live mode: Mode = @current.mode
 pub live water: Water = @current.water
 live record: History = @current.record

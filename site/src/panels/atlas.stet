@@ -46,7 +46,7 @@ view Formations(solved: Frozen<Survey>, night: Night) {
     }
     for formation in @safe[..min(@limit, @safe.size)] key formation.index() {
       <figure>
-        <Sketch level={session.level} formation={formation} aria-hidden="true"/>
+        <Sketch design={session.design} formation={formation} aria-hidden="true"/>
         <figcaption>{formation.letters()}</figcaption>
       </figure>
     }

@@ -23,7 +23,11 @@ pub view CavePicker(on.close) {
           aria-pressed={level == session.level}
           on.click={pick(level)}
         >
-          <Sketch level={level} formation={level.start(:warm).formation} aria-hidden="true"/>
+          <Sketch
+            design={level.design()}
+            formation={level.start(:warm).formation}
+            aria-hidden="true"
+          />
           <strong>{level.title}</strong>
           <small>
             "{level.cave().ledges.size()} ledges, {level.season(session.water).nights} nights"

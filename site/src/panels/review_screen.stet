@@ -61,7 +61,7 @@ view Replay(record: History, step: Int) {
   <div class="stage">
     <Calendar position={if @after.is_over() { @after } else { @before }}/>
     <Board
-      level={session.level}
+      design={session.design}
       game={if @move is some(:reply(_)) { @before } else { @after }}
       slides={@slides}
       marks={@marks}

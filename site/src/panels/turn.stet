@@ -25,7 +25,7 @@ pub view PlayBoard() {
   // Each cave gets a board of its own, so that a drag can't outlive the ledge that it began on.
   <Board
     key={session.level.name}
-    level={session.level}
+    design={session.design}
     game={session.position}
     slides={session.plan.reply}
     marks={@marks}

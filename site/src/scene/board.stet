@@ -1,5 +1,5 @@
 // Draws a position. It reports taps, key presses and drags, and knows nothing of whose turn it is.
-import ../levels { Level }
+import ../making/design { Design }
 import ../rules/game { Arms, Game, Phase, moved }
 import ../rules/ledges { Ledge, Ledges, no_ledges }
 import ../rules/reply { Reply, after, movers }
@@ -33,7 +33,7 @@ fn on_screen(event: PointerEvent) -> Point { Point(event.client_x, event.client_
 
 // The arms are drawn where `slides` would take them, with an arrow for each that moves.
 pub view Board(
-  level: Level,
+  design: Design,
   game: Game,
   slides: Reply,
   marks: Marks,
@@ -46,7 +46,7 @@ pub view Board(
 
   // A browser ends a drag with a click, which mustn't count as a tap.
   var has_dropped = false
-  live crab = crab_place(level, game)
+  live crab = crab_place(design, game)
   live held = after(game.formation, slides)
 
   fn grab(ledge: Ledge, event: PointerEvent) {
@@ -59,7 +59,7 @@ pub view Board(
   fn pull(event: PointerEvent) {
     pulled = @grip else return
     tip = Point(event.x * scene_width / event.width, event.y * scene_width / event.width)
-    is_pulled_off = tip.distance_to(place(level, pulled.from)) > ledge_radius
+    is_pulled_off = tip.distance_to(place(design, pulled.from)) > ledge_radius
       and on_screen(event).distance_to(pulled.pressed_at) > tap_slip
     if pulled.pointer == event.id and (pulled.tip is not none or is_pulled_off) {
       @grip = Grip { ..pulled, tip }
@@ -71,12 +71,12 @@ pub view Board(
     Grip { from, tip: some(tip), .. } = @grip.take() else return
     @has_dropped = true
     for to in game.cave.ledges.list() {
-      if tip.distance_to(place(level, to)) <= ledge_radius { on.slide((from, to)) }
+      if tip.distance_to(place(design, to)) <= ledge_radius { on.slide((from, to)) }
     }
   }
 
   <div class="board">
-    <Rock level={level} key={level.name}/>
+    <Rock design={design}/>
     <svg
       class="pieces"
       viewBox="0 0 {scene_width} {scene_height}"
@@ -87,12 +87,12 @@ pub view Board(
       on.pointerup={let_go(event)}
       on.pointercancel={@grip = none}
     >
-      <Tentacles level={level} arms={moved(game.arms, slides)} grip={@grip}/>
+      <Tentacles design={design} arms={moved(game.arms, slides)} grip={@grip}/>
       <g transform="translate({den.svg()})">
         <Mother mood={mood(game.phase)} gaze={den.angle_to(@crab)}/>
       </g>
       for arm in movers(game.formation, slides) {
-        <Arrow from={place(level, arm)} to={place(level, slides[arm])}/>
+        <Arrow from={place(design, arm)} to={place(design, slides[arm])}/>
       }
       for ledge in game.cave.ledges.list() {
         <Perch
@@ -102,7 +102,7 @@ pub view Board(
           is_invited={marks.invited.has(ledge)}
           is_starred={marks.starred.has(ledge)}
           is_chosen={marks.chosen == ledge}
-          transform="translate({place(level, ledge).svg()})"
+          transform="translate({place(design, ledge).svg()})"
           on.pointerdown={grab(ledge, event)}
           on.pointermove={}
           on.click={if not replace(edit @has_dropped, false) { on.tap(ledge) }}
@@ -119,18 +119,18 @@ pub view Board(
 }
 
 // The crab creeps up on a ledge from the side that's away from the mother.
-fn crab_place(level: Level, game: Game) -> Point {
+fn crab_place(design: Design, game: Game) -> Point {
   match game.phase {
-    :raided(ledge) => place(level, ledge).ahead(den.angle_to(place(level, ledge)), 66)
-    :robbed(ledge) => place(level, ledge)
+    :raided(ledge) => place(design, ledge).ahead(den.angle_to(place(design, ledge)), 66)
+    :robbed(ledge) => place(design, ledge)
     else => crab_lair
   }
 }
 
-view Tentacles(level: Level, arms: Arms, grip: Grip?) {
+view Tentacles(design: Design, arms: Arms, grip: Grip?) {
   for i, arm in arms key i {
     pulled_to = if grip is some(held) and arm == held.from { held.tip } else { none }
-    shape = arm.map(ledge => coiled_round(pulled_to else place(level, ledge))) else curled_up(i)
+    shape = arm.map(ledge => coiled_round(pulled_to else place(design, ledge))) else curled_up(i)
     <g class="arm" class.resting={arm is none} class.pulled={pulled_to is not none}>
       <path class="flesh" d={shape.outline}/>
       <path class="suckers" d={shape.suckers}/>

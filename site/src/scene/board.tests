@@ -1,5 +1,6 @@
 import test_tabs { BrowserTab, css }
 import ../helpers { headline, held, instruction, open_as, tap }
+import ../levels { Level }
 
 with test_tabs
 
@@ -35,7 +36,7 @@ fn ledge_under(tab: BrowserTab, selector: Str, attribute: Str) -> Text {
   spaced = drawn.replace("M", " ").replace("L", " ").replace("(", " ").replace(")", " ")
   [x, y, ..] = spaced.words().list().filter_map(word => word.to_float()) else return ""
   Level.nursery.cave().ledges
-    .filter(ledge => place(:nursery, ledge).distance_to(Point(x, y)) < 70.0)
+    .filter(ledge => place(Level.nursery.design(), ledge).distance_to(Point(x, y)) < 70.0)
     .letters()
 }
 
@@ -90,7 +91,7 @@ test "from anywhere on an arm's ledge, a slip is a tap and a pull to the next le
   set_time_limit(120s)
   pointer = each(Pointer.all)
   tab = raided_on_a_phone()
-  (arm, raid) = (place(:nursery, 5), place(:nursery, 6))
+  (arm, raid) = (place(Level.nursery.design(), 5), place(Level.nursery.design(), 6))
   rim = List.filled_by(6, i => arm.ahead(arm.angle_to(raid) + F64(i), 52))
   for press in rim + [arm] {
     // That's about six pixels, away from the ledge's middle.
