@@ -1,7 +1,7 @@
 // All that there is to choose about a cave. Its season follows from this, and isn't part of it.
 import ../rules/cave { Cave }
 import ../rules/forecast { Watch }
-import ../rules/ledges { Ledges, max_ledges }
+import ../rules/ledges { Ledge, Ledges, max_ledges }
 
 pub const drawing_width = 960
 pub const drawing_height = 760
@@ -10,6 +10,10 @@ pub const drawing_height = 760
 pub data Spot { x: Int, y: Int } where 0 <= x <= drawing_width and 0 <= y <= drawing_height
 
 pub fn Spot.new(x: Int, y: Int) -> Spot { Spot { x, y } }
+
+pub fn Spot.squared_distance_to(self, other: Spot) -> Int {
+  (@x - other.x) * (@x - other.x) + (@y - other.y) * (@y - other.y)
+}
 
 // A letter that isn't in use has this spot, so that two designs that look the same are equal.
 pub const nowhere = Spot(0, 0)
@@ -20,4 +24,31 @@ pub data Design {
   spots: [Spot; max_ledges],
   opening: Ledges,
   rest_every: Watch,
+}
+
+// The new ledge takes the first free letter. Returns none, with nothing changed, if there's none.
+pub fn Design.add_ledge(edit self, spot: Spot) -> Ledge? {
+  claim if result is some(added) {
+    not (old @cave).ledges.has(added)
+      and (every earlier in 0..added { (old @cave).ledges.has(earlier) })
+      and @cave.ledges == (old @cave).ledges.plus(added)
+      and @spots[added] == spot
+  } else {
+    @cave.ledges.size() == max_ledges and self == old self
+  }
+
+  ledge = try Ledges(~u16(@cave.ledges)).first()
+  @cave.add_ledge(ledge)
+  @spots[ledge] = spot
+  ledge
+}
+
+// Its links and its arm go too, and every other ledge keeps its letter, its spot and its arm.
+pub fn Design.remove_ledge(edit self, ledge: Ledge) {
+  claim @cave.ledges == (old @cave).ledges.minus(ledge) and @opening == (old @opening).minus(ledge)
+  claim every other in 0..max_ledges { other == ledge or @spots[other] == (old @spots)[other] }
+
+  @cave.remove_ledge(ledge)
+  @spots[ledge] = nowhere
+  @opening = @opening.minus(ledge)
 }

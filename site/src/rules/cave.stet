@@ -46,6 +46,46 @@ pub fn Cave.new(pairs: Str) -> Cave {
   Cave { ledges: ends, links }
 }
 
+pub fn Cave.is_linked(self, a: Ledge, b: Ledge) -> Bool { @links[a].has(b) }
+
+pub fn Cave.add_ledge(edit self, ledge: Ledge) { @ledges = @ledges.plus(ledge) }
+
+// Its links go with it, and no others.
+pub fn Cave.remove_ledge(edit self, ledge: Ledge) {
+  claim @ledges == (old @ledges).minus(ledge)
+  claim every a in 0..max_ledges {
+    every b in 0..max_ledges {
+      @is_linked(a, b) == ((old self).is_linked(a, b) and a != ledge and b != ledge)
+    }
+  }
+
+  var links = [no_ledges; max_ledges]
+  for other in 0..max_ledges {
+    invariant every a in 0..max_ledges {
+      links[a] == if a < other and a != ledge { @links[a].minus(ledge) } else { no_ledges }
+    }
+
+    if other != ledge { links[other] = @links[other].minus(ledge) }
+  }
+
+  self = Cave { ledges: @ledges.minus(ledge), links }
+}
+
+// Links two of the cave's ledges, or unlinks them if they're linked.
+pub fn Cave.toggle_link(edit self, from: Ledge, to: Ledge) {
+  require from != to and @ledges.has(from) and @ledges.has(to)
+  claim @ledges == old @ledges
+  claim every a in 0..max_ledges {
+    every b in 0..max_ledges {
+      (@is_linked(a, b) != (old self).is_linked(a, b))
+        == (a == from and b == to or a == to and b == from)
+    }
+  }
+
+  @links[from] = @links[from].toggled(to)
+  @links[to] = @links[to].toggled(from)
+}
+
 // Whether an arm can get from one ledge to another in one reply. It may always stay where it is.
 pub fn Cave.is_in_reach(self, from: Ledge, to: Ledge) -> Bool {
   @ledges.has(to) and (from == to or @links[from].has(to))
@@ -140,6 +180,41 @@ pub fn Cave.pairs(self) -> List<(Ledge, Ledge)> {
 
       if @links[a].has(b) { found.push((a, b)) }
     }
+  }
+
+  found
+}
+
+pub fn Cave.link_count(self) -> Int { @links.sum(linked => linked.size()) / 2 }
+
+// Whether no link leads out of these ledges.
+pub spec fn Cave.is_sealed(self, side: Ledges) -> Bool {
+  every a in 0..max_ledges {
+    every b in 0..max_ledges {
+      if side.has(a) and @is_linked(a, b) { side.has(b) }
+    }
+  }
+}
+
+// A ledge, and all that are joined to it by any number of links.
+pub fn Cave.part_with(self, ledge: Ledge) -> Ledges {
+  claim result.has(ledge) and @is_sealed(result)
+  claim every side: Ledges {
+    if side.has(ledge) and @is_sealed(side) { result.without(side) == no_ledges }
+  }
+
+  var found = no_ledges.plus(ledge), explored = no_ledges
+  while found.without(explored).first() is some(next) {
+    invariant found.has(ledge) and every a in 0..max_ledges {
+      if explored.has(a) { @links[a].without(found) == no_ledges }
+    }
+
+    invariant every side: Ledges {
+      if side.has(ledge) and @is_sealed(side) { found.without(side) == no_ledges }
+    }
+
+    found = Ledges(u16(found) | u16(@links[next]))
+    explored = explored.plus(next)
   }
 
   found

@@ -46,6 +46,10 @@ pub fn Ledges.minus(self, ledge: Ledge) -> Ledges {
   Ledges(u16(self) & ~(u16(1) << ledge))
 }
 
+pub fn Ledges.toggled(self, ledge: Ledge) -> Ledges {
+  if @has(ledge) { @minus(ledge) } else { @plus(ledge) }
+}
+
 pub fn Ledges.without(self, others: Ledges) -> Ledges {
   claim every ledge in 0..max_ledges {
     result.has(ledge) == (@has(ledge) and not others.has(ledge))

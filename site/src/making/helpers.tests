@@ -1,0 +1,46 @@
+import ../rules/cave { Cave }
+import ../rules/forecast { Watch }
+import ../rules/ledges { ledge_named, ledges_named, max_ledges }
+import ../levels { Level }
+import ./design { Design, Spot, nowhere }
+
+// Links or unlinks each of the pairs, as in "AJ EF".
+pub fn relinked(start: Design, pairs: Str) -> Design {
+  var changed = copy start
+  for pair in pairs.words() {
+    changed.cave.toggle_link(ledge_named(pair[0]), ledge_named(pair[1]))
+  }
+
+  changed
+}
+
+// The Nursery, with a link from A to J.
+pub fn loop_cave(name: Str = "Loop") -> Design {
+  Design { ..relinked(Level.nursery.design(), "AJ"), name }
+}
+
+fn drawn(name: Str, links: Str, opening: Str, rest_every: Watch, places: [(Int, Int)]) -> Design {
+  var spots = [nowhere; max_ledges]
+  for ledge, (x, y) in places { spots[ledge] = Spot(x, y) }
+  Design { name, cave: Cave(links), spots, opening: ledges_named(opening), rest_every }
+}
+
+pub fn star(rest_every: Watch) -> Design {
+  drawn("Star", "AB AC AD AE AF AG AH AI", "ABCDEFGH", rest_every, [
+    (700, 380), (700, 120), (860, 200), (880, 380), (860, 560), (700, 640), (520, 620), (400, 540),
+    (520, 130),
+  ])
+}
+
+pub fn two_rings() -> Design {
+  drawn(
+    "Rings",
+    "AC CE EG GI IK KM MO AO BD DF FH HJ JL LN NP BP AB CD EF GH IJ KL MN OP",
+    "ACEGIKMO",
+    4,
+    [
+      (570, 210), (640, 90), (700, 310), (860, 250), (700, 450), (860, 510), (570, 550), (640, 670),
+      (390, 550), (320, 670), (260, 450), (100, 510), (260, 310), (100, 250), (390, 210), (320, 90),
+    ],
+  )
+}
