@@ -1,0 +1,53 @@
+import ../rules/ledges { ledges_named }
+import ./design { Spot }
+import ./helpers { loop_cave, relinked, star }
+
+// Two copies of Loop, with the ids 1 and 2, and a pearl in each.
+fn twins() -> Shelf {
+  var shelf = Shelf()
+  for _ in 0..2 {
+    shelf.award(shelf.save(none, loop_cave()), loop_cave(), "crab")
+  }
+
+  shelf
+}
+
+fn with_a_moved() -> Design {
+  var changed = loop_cave()
+  changed.spots[0] = Spot(600, 90)
+  changed
+}
+
+test "a change to the links, the opening or the rests clears that cave's pearls, and no other does" {
+  (changed, is_kept) = each(
+    (loop_cave("The Nursery"), true),
+    (with_a_moved(), true),
+    (relinked(loop_cave(), "AB"), false),
+    (Design { ..loop_cave(), opening: ledges_named("ABCDFHIJ") }, false),
+    (Design { ..loop_cave(), rest_every: 3 }, false),
+  )
+  var shelf = twins()
+  expect shelf.save(1, changed) == 1 and shelf.design(1) == changed
+  expect shelf.has_pearl(1, "crab") == is_kept and not shelf.has_pearl(1, "octopus")
+  expect shelf.design(2) == loop_cave() and shelf.has_pearl(2, "crab")
+
+  // A game that began before the change can't win a pearl for what the cave has become.
+  shelf.award(1, loop_cave(), "octopus")
+  expect shelf.has_pearl(1, "octopus") == is_kept
+}
+
+test "a shared cave is added unless one is the same in every way" {
+  var shelf = twins()
+  expect shelf.receive(loop_cave()) == 1 and shelf.has_pearl(1, "crab")
+  expect shelf.receive(loop_cave("loop")) == 3 and shelf.receive(with_a_moved()) == 4
+  expect not shelf.has_pearl(3, "crab")
+}
+
+test "deleting keeps the order of the rest, and saving a deleted cave makes a new one" {
+  var shelf = twins()
+  _ = shelf.save(none, star(1))
+  shelf.remove(1)
+  expect shelf.save(1, loop_cave()) == 4 and not shelf.has_pearl(4, "crab")
+  expect shelf.entries.keys() == [2, 3, 4]
+  expect json.decode<Shelf>(json.encode(shelf)).entries.keys() == [2, 3, 4]
+}
