@@ -53,6 +53,10 @@
 .choices button { flex: auto; padding-inline: 0.5rem; background: none; color: var(--faint); }
 .choices button[aria-pressed="true"]:enabled { background: var(--egg); color: var(--deep); font-weight: 600; }
 
+/* A name is shown just as it was typed, and may be one long word. */
+.cave-name { white-space: pre-wrap; overflow-wrap: anywhere; }
+#choose-cave { max-width: 100%; height: auto; }
+
 .safe { color: var(--safe); }
 .breakable { color: var(--broken); }
 

@@ -26,9 +26,18 @@ var sheet: Sheet? = none
 view Page() {
   <div class="app dark" on.keydown={keyboard.press(event)}>
     <header>
-      <hgroup><h1>"Eight Arms on Watch"</h1><p>{words.goal(session.mode)}</p></hgroup>
+      <hgroup>
+        <h1>"Eight Arms on Watch"</h1>
+        <p role="status">
+          if session.open_saved.running {
+            "Working out the cave's season…"
+          } else {
+            {words.goal(session.mode)}
+          }
+        </p>
+      </hgroup>
       <button id="choose-cave" aria-haspopup="dialog" on.click={@sheet = :caves}>
-        {session.level.title}<Icon name={icons.chevron_down}/>
+        <span class="cave-name">{session.design.name}</span><Icon name={icons.chevron_down}/>
       </button>
       <button aria-haspopup="dialog" on.click={@sheet = :help}>"How to play"</button>
     </header>

@@ -1,5 +1,8 @@
+import json
 import test_tabs { BrowserTab, css, open_tab, wait }
-import ./levels { Level }
+import ./making/design { Design }
+import ./making/playable { Playable }
+import ./making/shelf { Shelf }
 import ./modes { Mode, mover }
 import ./rules/game { Game, Move }
 import ./rules/ledges { ledge_named, ledges_named, letter }
@@ -7,6 +10,7 @@ import ./rules/reply { Reply, movers }
 import ./rules/shuffles { shuffles }
 import ./rules/strategy { best_move }
 import ./rules/survey { Survey }
+import ./venue { Venue }
 
 // Opens the first cave in one of the modes, and gives the solver time to finish.
 pub fn open_as(mode: Str) -> BrowserTab {
@@ -14,6 +18,40 @@ pub fn open_as(mode: Str) -> BrowserTab {
   tab.click(mode)
   wait(100ms)
   tab
+}
+
+// Opens the page in a browser that has saved these caves, whose ids count from 1.
+pub fn open_with(designs: [Design]) -> BrowserTab {
+  var shelf = Shelf()
+  for design in designs { _ = shelf.save(none, design) }
+  tab = open_tab("/")
+  tab.store(:local, "caves", json.encode(shelf))
+  tab.reload()
+  tab
+}
+
+// Chooses one of the six by its name, as in "hollow", or a saved cave by its id.
+pub fn choose_cave(tab: BrowserTab, cave: Str) {
+  tab.click(css("#choose-cave"))
+  tab.click(css("#cave-{cave}"))
+  wait(200ms)
+}
+
+// Plays a saved cave in one of the modes.
+pub fn open_made(design: Design, mode: Str) -> BrowserTab {
+  tab = open_with([design])
+  tab.click(mode)
+  choose_cave(tab, "1")
+  tab
+}
+
+// What the list of caves shows for a selector.
+pub fn in_the_list(tab: BrowserTab, selector: Str) -> List<Text> {
+  tab.click(css("#choose-cave"))
+  wait(200ms)
+  found = tab.texts(css(selector))
+  tab.click("Close")
+  found
 }
 
 // Taps each of the ledges in turn, as in "FG".
@@ -37,9 +75,11 @@ pub fn instruction(tab: BrowserTab) -> Text { tab.texts(css("#instruction")).joi
 
 pub fn verdict(tab: BrowserTab) -> Text { tab.texts(css(".verdict > *")).join(": ") }
 
-// Plays a perfect game in the first cave by tapping, and reads the page's moves off the board.
-pub fn beat_the_page(tab: BrowserTab, mode: Mode) {
-  var position = Level.nursery.start(mode.water else :warm)
+// Plays a perfect game by tapping, and reads the page's moves off the board. It's in the first
+// cave, unless it's given a made one.
+pub fn beat_the_page(tab: BrowserTab, mode: Mode, made: Design? = none) {
+  venue = made.map(design => Venue.made(1, Playable.work_out(design))) else Venue.level(:nursery)
+  var position = venue.start(mode.water else :warm)
   solved = Survey(position.cave, position.season)
   while best_move(solved, position) is some(best) {
     if mover(mode, position.phase) == :page {

@@ -1,9 +1,12 @@
 // A pearl is kept in the browser for each cave and side that someone has beaten the page with.
+// Those of the six caves are here, and a saved cave's are kept with it.
 import json { Json }
 import storage
 import ./levels { Level }
 import ./modes { Mode }
+import ./saved_caves
 import ./sitting { Sitting }
+import ./venue { Venue }
 
 // These are saved by name, so that a pearl from a cave that's gone doesn't spoil the others.
 data Pearl { cave: Text, side: Text }
@@ -18,6 +21,16 @@ pub fn has(level: Level, mode: Mode) -> Bool { @saved.value.has(pearl_for(level,
 pub fn award(sitting: Sitting) {
   proved require sitting.earns_pearl()
 
-  pearl = pearl_for(sitting.level, sitting.mode)
-  @saved.change(won => if not won.has(pearl) { won.push(pearl) })
+  match sitting.venue {
+    :level(level) => {
+      pearl = pearl_for(level, sitting.mode)
+      @saved.change(won => if not won.has(pearl) { won.push(pearl) })
+    }
+    :made(id, cave) => saved_caves.award(id, cave.design, sitting.mode.name)
+  }
+}
+
+// Another tab may have changed or deleted the cave that's being played.
+pub fn can_be_won_in(venue: Venue) -> Bool {
+  if venue is :made(id, cave) { saved_caves.shelf.plays_like(id, cave.design) } else { true }
 }

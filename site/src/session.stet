@@ -11,7 +11,9 @@ import ./rules/history { History }
 import ./rules/ledges { Ledge }
 import ./rules/review { LineKind, Review }
 import ./rules/survey { Survey }
+import ./saved_caves
 import ./sitting { Sitting }
+import ./venue { Venue }
 
 // The page waits this long before it moves, so that the move before can be seen.
 const pause = 900ms
@@ -19,13 +21,13 @@ const pause = 900ms
 // After a click rests an arm, another on that ledge within this time is half of a double click.
 const double_click_time = 500ms
 
-var current = Sitting(:nursery, :octopus, :warm)
+var current = Sitting(:level(:nursery), :octopus, :warm)
 
 // When a click last rested the arm on each ledge.
 var rested_at = Map<Ledge, MonotonicTime>()
 
-pub live level: Level = @current.level
-pub live design: Design = @level.design()
+pub live venue: Venue = @current.venue
+pub live design: Design = @venue.design()
 pub live mode: Mode = @current.mode
 pub live water: Water = @current.water
 live record: History = @current.record
@@ -42,9 +44,9 @@ pub live can_review: Bool = @current.can_review()
 pub live undo_step: Int? = last_choice(@mode, @record)
 
 task solve {
-  restart on @level, @water
+  restart on @venue, @water
 
-  start = @level.start(@water)
+  start = @venue.start(@water)
   found = await worker.run(() => Survey(start.cave, start.season))
 
   // If the worker can't be loaded, it's better to stall for a moment than not to play.
@@ -60,11 +62,24 @@ task take_turn {
 }
 
 // Begins a game with another setup, asking first if that would throw away someone's moves.
-pub action choose(next_level: Level, next_mode: Mode, wanted: Water) {
+pub action choose(next_venue: Venue, next_mode: Mode, wanted: Water) {
   skip if running
 
-  if (next_level, next_mode, next_mode.water else wanted) == (@level, @mode, @water) { return }
-  if await may_abandon() { @current.choose(next_level, next_mode, wanted) }
+  if (next_venue, next_mode, next_mode.water else wanted) == (@venue, @mode, @water) { return }
+  if await may_abandon() { @current.choose(next_venue, next_mode, wanted) }
+}
+
+pub fn open_level(level: Level) {
+  open_saved.stop()
+  choose(:level(level), @mode, @water)
+}
+
+// A saved cave can't be played until its season has been worked out.
+pub action open_saved(id: Int) {
+  restart if running
+
+  cave = await saved_caves.with_season(saved_caves.shelf.design(id) else return)
+  choose(:made(id, cave), @mode, @water)
 }
 
 pub action start_over() {

@@ -1,6 +1,6 @@
 // All that the page knows about the game in progress. It's one value, so that no handler or task
 // can leave its parts out of step.
-import ./levels { Level, Water }
+import ./levels { Water }
 import ./modes { Mode, Mover, has_beaten_the_page, last_choice, mover }
 import ./rules/draft { Draft }
 import ./rules/game { Move, is_legal }
@@ -10,12 +10,13 @@ import ./rules/review { LineKind, Review }
 import ./rules/safety { is_perfect }
 import ./rules/strategy { best_move }
 import ./rules/survey { Survey }
+import ./venue { Venue }
 
 // A move that Retry brought in from a review's line is the review's, whichever side it was for.
 pub type Author = person | page | review
 
 pub type Sitting {
-  pub readonly level: Level,
+  pub readonly venue: Venue,
   pub readonly mode: Mode,
   pub readonly water: Water,
   pub readonly record: History,
@@ -28,7 +29,7 @@ pub type Sitting {
   pub readonly under_review: Review? = none,
 }
   // The game is the one that was chosen, and the reply that's being made is to its latest position.
-  claim @record.positions[0] == @level.start(@water)
+  claim @record.positions[0] == @venue.start(@water)
   claim @mode.water is none or @mode.water == @water
   claim @plan.game == @record.now()
   // Each move has an author, and the page never made one for a person's side.
@@ -46,10 +47,10 @@ pub type Sitting {
     every line in review.lines { line.record.positions[0] == @record.positions[0] }
   }
 
-pub fn Sitting.new(level: Level, mode: Mode, wanted: Water) -> Sitting {
+pub fn Sitting.new(venue: Venue, mode: Mode, wanted: Water) -> Sitting {
   water = mode.water else wanted
-  start = level.start(water)
-  Sitting { level, mode, water, record: History(start), plan: Draft(start) }
+  start = venue.start(water)
+  Sitting { venue, mode, water, record: History(start), plan: Draft(start) }
 }
 
 pub fn Sitting.turn(self) -> Mover {
@@ -87,11 +88,11 @@ pub fn Sitting.earns_pearl(self) -> Bool {
 }
 
 // Begins a game with another setup, and keeps the survey if it still fits.
-pub fn Sitting.choose(edit self, level: Level, mode: Mode, wanted: Water) {
-  claim (@level, @mode, @water) == (level, mode, mode.water else wanted)
+pub fn Sitting.choose(edit self, venue: Venue, mode: Mode, wanted: Water) {
+  claim (@venue, @mode, @water) == (venue, mode, mode.water else wanted)
     and @record.moves.is_empty()
 
-  earlier = replace(edit self, Sitting(level, mode, wanted))
+  earlier = replace(edit self, Sitting(venue, mode, wanted))
   if earlier.solved is some(solved) { @learn(solved) }
 }
 

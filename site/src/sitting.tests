@@ -1,3 +1,4 @@
+import ./levels { Level }
 import ./rules/strategy { winning_ledges }
 
 fn survey_of(level: Level, water: Water) -> Frozen<Survey> {
@@ -5,13 +6,13 @@ fn survey_of(level: Level, water: Water) -> Frozen<Survey> {
 }
 
 fn solved_as(mode: Mode) -> Sitting {
-  var sitting = Sitting(:nursery, mode, :warm)
+  var sitting = Sitting(:level(:nursery), mode, :warm)
   sitting.learn(survey_of(:nursery, sitting.water))
   sitting
 }
 
 test "a survey that comes late, for another cave or season, is ignored" {
-  var sitting = Sitting(:nursery, :crab, :cold)
+  var sitting = Sitting(:level(:nursery), :crab, :cold)
   sitting.learn(each(survey_of(:nursery, :warm), survey_of(:hollow, :cold)))
   expect sitting.solved is none
 }
@@ -23,7 +24,7 @@ test "a new setup keeps the survey only if the cave and the water are the same" 
     (Level.hollow, Mode.octopus, false),
   )
   var sitting = solved_as(:octopus)
-  sitting.choose(level, mode, :warm)
+  sitting.choose(:level(level), mode, :warm)
   expect (sitting.solved is not none) == is_kept
 }
 

@@ -1,6 +1,6 @@
 // All that there is to choose about a cave. Its season follows from this, and isn't part of it.
 import ../rules/cave { Cave }
-import ../rules/forecast { Watch }
+import ../rules/forecast { Forecast, Watch }
 import ../rules/ledges { Ledge, Ledges, max_ledges }
 
 pub const drawing_width = 960
@@ -24,6 +24,10 @@ pub data Design {
   spots: [Spot; max_ledges],
   opening: Ledges,
   rest_every: Watch,
+}
+
+pub fn Design.is_foretold_by(self, forecast: Forecast) -> Bool {
+  forecast.cave == @cave and forecast.rest_every == @rest_every
 }
 
 // The new ledge takes the first free letter. Returns none, with nothing changed, if there's none.

@@ -9,3 +9,5 @@ small, .pearls { color: var(--faint); font-size: 0.8rem; }
 .pearl::before { content: ""; width: 0.8rem; height: 0.8rem; border: 1px solid var(--faint); border-radius: 50%; }
 .won { color: #fff; }
 .won::before { border: none; background: radial-gradient(circle at 35% 30%, #fff, #cdb4e6); box-shadow: 0 0 8px #fff8; }
+
+.saved { display: grid; grid-template-columns: minmax(0, 1fr); grid-template-rows: 1fr auto; }

@@ -1,47 +1,87 @@
 import ../levels { Level }
+import ../making/design { Design }
 import ../modes { Mode }
 import ../pearls
+import ../saved_caves
 import ../scene/sketch { Sketch }
 import ../session
+import ../venue { Venue }
 import ./overlay { Overlay }
 
-pub view CavePicker(on.close) {
-  fn pick(level: Level) {
-    session.choose(level, session.mode, session.water)
-    on.close()
-  }
+const sides: List<Mode> = [:octopus, :crab]
 
+pub view CavePicker(on.close) {
   <Overlay title="Choose a cave" on.close={on.close()}>
     <p class="muted">
       "Each has two pearls: one for beating the page as the octopus, and one as the crab."
     </p>
     <div class="caves">
       for level in Level.all {
-        <button
+        <Tile
           id="cave-{level.name}"
-          class="cave plain"
-          aria-pressed={level == session.level}
-          on.click={pick(level)}
-        >
-          <Sketch
-            design={level.design()}
-            formation={level.start(:warm).formation}
-            aria-hidden="true"
-          />
-          <strong>{level.title}</strong>
-          <small>
-            "{level.cave().ledges.size()} ledges, {level.season(session.water).nights} nights"
-          </small>
-          <span class="pearls">
-            for mode in [Mode.octopus, Mode.crab] {
-              is_won = pearls.has(level, mode)
-              <span class="pearl" class.won={is_won}>
-                {mode.label} if is_won { <span class="sr-only">" won"</span> }
-              </span>
-            }
-          </span>
-        </button>
+          design={level.design()}
+          venue={Venue.level(level)}
+          won={sides.filter(mode => pearls.has(level, mode))}
+          aria-pressed={session.venue == :level(level)}
+          on.click={
+            session.open_level(level)
+            on.close()
+          }
+        />
+      }
+      for id in saved_caves.shelf.entries.keys() {
+        design = saved_caves.shelf.design(id) else continue
+        <SavedCave
+          id={id}
+          design={design}
+          on.pick={
+            session.open_saved(id)
+            on.close()
+          }
+        />
       }
     </div>
   </Overlay>
+}
+
+view SavedCave(id: Int, design: Design, on.pick) {
+  task work_out {
+    restart on design
+
+    _ = await saved_caves.with_season(design)
+  }
+
+  <div class="saved">
+    <Tile
+      id="cave-{id}"
+      design={design}
+      venue={saved_caves.known(design).map(cave => Venue.made(id, cave))}
+      won={sides.filter(mode => saved_caves.shelf.has_pearl(id, mode.name))}
+      aria-pressed={session.venue.saved_id() == id}
+      on.click={on.pick()}
+    />
+  </div>
+}
+
+// There's no `venue` until the cave's season has been worked out.
+view Tile(design: Design, venue: Venue?, won: List<Mode>, ...button) {
+  live length: Text = if venue is some(known) {
+    known.season(session.water).nights.with_noun("night", "nights")
+  } else {
+    "counting nights…"
+  }
+
+  <button class="cave plain" ...>
+    <Sketch design={design} formation={design.opening} aria-hidden="true"/>
+    <strong class="cave-name">{design.name}</strong>
+    <small>"{design.cave.ledges.size()} ledges, {@length}"</small>
+    <span class="pearls">
+      for mode in sides {
+        is_won = won.has(mode)
+        <span class="pearl" class.won={is_won}>
+          {mode.label} if is_won { <span class="sr-only">" won"</span> }
+        </span>
+      }
+    </span>
+  </button>
 }

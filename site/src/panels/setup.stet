@@ -8,7 +8,7 @@ pub view Setup() {
     for mode in Mode.all {
       <button
         aria-pressed={mode == session.mode}
-        on.click={session.choose(session.level, mode, session.water)}
+        on.click={session.choose(session.venue, mode, session.water)}
       >
         {mode.label}
       </button>
@@ -19,9 +19,9 @@ pub view Setup() {
       for water in Water.all {
         <button
           aria-pressed={water == session.water}
-          on.click={session.choose(session.level, session.mode, water)}
+          on.click={session.choose(session.venue, session.mode, water)}
         >
-          "{water.label}: {session.level.season(water).nights} nights"
+          "{water.label}: {session.venue.season(water).nights} nights"
         </button>
       }
     </div>

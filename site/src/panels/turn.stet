@@ -1,5 +1,6 @@
 // The game in progress: its board, and the panel that says what to do.
 import icons { Icon }
+import ../pearls
 import ../rules/draft { Draft }
 import ../rules/ledges { Ledges, no_ledges }
 import ../scene/board { Board, Marks }
@@ -24,7 +25,7 @@ pub view PlayBoard() {
 
   // Each cave gets a board of its own, so that a drag can't outlive the ledge that it began on.
   <Board
-    key={session.level.name}
+    key={session.design}
     design={session.design}
     game={session.position}
     slides={session.plan.reply}
@@ -60,18 +61,16 @@ pub view Prompt() {
       </div>
     } else if session.is_won {
       <div class="row">
-        if session.level.next() is some(next) {
-          <button class="primary" on.click={session.choose(next, session.mode, session.water)}>
-            "Next cave"
-          </button>
+        if session.venue.next() is some(next) {
+          <button class="primary" on.click={session.open_level(next)}>"Next cave"</button>
         }
-        <span id="reward" class.safe={session.earns_pearl}>
-          if session.earns_pearl {
-            "You've won a pearl."
-          } else {
-            "No pearl this time, since a review's line moved for you."
-          }
-        </span>
+        if not session.earns_pearl {
+          <span id="reward">"No pearl this time, since a review's line moved for you."</span>
+        } else if pearls.can_be_won_in(session.venue) {
+          <span id="reward" class="safe">"You've won a pearl."</span>
+        } else {
+          <span id="reward">"No pearl, since this cave has been changed or deleted."</span>
+        }
       </div>
     } else if session.position.is_over() {
       <div class="row">
