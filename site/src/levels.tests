@@ -35,3 +35,9 @@ test "every ledge has a place of its own, well inside the drawing" {
     expect all.all(b => a == b or here.distance_to(place(level.design(), b)) > 130.0)
   }
 }
+
+test "none of the six has any opening that lasts in cold water" {
+  set_time_limit(120s)
+  level = each(Level.all)
+  expect not Survey(level.cave(), level.season(:cold)).has_safe_opening()
+}

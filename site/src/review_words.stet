@@ -19,6 +19,8 @@ pub fn summary(review: Review) -> Text {
   record = review.line(:played).record
   var text = match review.first_break {
     none => "After every move, she had an answer to any run of raids."
+    some(0) if review.has_safe_opening =>
+      "In cold water, this opening doesn't last against the right raids."
     some(0) => "In cold water, no defense lasts against the right raids."
     some(step) => "By {mistake(record, first_slip(review, step))}"
   }

@@ -18,6 +18,13 @@ pub fn listed(set: Ledges, conjunction: Str) -> Text {
   if names.is_empty() { last } else { "{names.join(", ")} {conjunction} {last}" }
 }
 
+pub fn nights(count: Int) -> Text { count.with_noun("night", "nights") }
+
+// Follows the word "every".
+pub fn watch(rest_every: Int) -> Text {
+  if rest_every == 1 { "night" } else { "{rest_every} nights" }
+}
+
 pub table goal(mode: Mode) -> Str {
   :octopus => "Answer every raid until your eggs hatch."
   :crab    => "Find the run of raids that leaves an egg uncovered."
@@ -45,6 +52,8 @@ pub fn instruction(plan: Draft, turn: Mover) -> Text {
     :prowling => "Pick a bare ledge to raid. You win the egg if no arm is one link from it."
     :raided(ledge) => reply_instruction(plan, ledge)
     :tiring => "Pick the arm that you can best spare. It rests until the eggs hatch."
+    :hatched if position.season.nights == 1 =>
+      "She answered the only raid, and not one egg was lost."
     :hatched => "She answered all {position.season.nights} raids, and not one egg was lost."
     :robbed(ledge) => "No active arm was within one link of {letter(ledge)}."
   }
@@ -76,6 +85,20 @@ fn gap_warning(position: Game, formation: Ledges) -> Text {
   }
 
   gaps = position.cave.gaps(formation)
+  if formation.size() == 1 {
+    harm: Text = if gaps.size() == 0 {
+      "Every egg is within reach"
+    } else {
+      "That leaves {listed(gaps, "and")} out of reach"
+    }
+
+    return if position.season.has_rest_after(position.night) {
+      "{harm}, and her last arm must rest next."
+    } else {
+      "{harm}."
+    }
+  }
+
   if gaps.size() == 0 and position.season.has_rest_after(position.night) {
     return "Every egg is within reach, but an arm must rest next. Shuffle the others, or hold here."
   }

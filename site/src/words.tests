@@ -1,6 +1,8 @@
 import ./levels { Level }
+import ./rules/cave { Cave }
 import ./rules/helpers { played }
 import ./rules/ledges { ledges_named }
+import ./rules/season { Season }
 
 test in_words {
   :raid(no_ledges)           => "No raid forces an egg. Hope that she slips."
@@ -22,4 +24,16 @@ test "the outlook counts the rests down to none" {
   expect outlook(solved, position).ends_with("even with 1 rest still to come.")
   expect outlook(solved, played(position, "!G, FG, !D, CD EC, -J"))
     == "She can answer every raid that's left, and no more rests are due."
+}
+
+test "her last arm isn't told to shuffle the others" {
+  var position = Game(
+    Cave("AB AC AD AE AF AG AH AI"),
+    Season { nights: 9, rest_every: 1 },
+    ledges_named("ABCDEFGH"),
+  )
+  position = played(position, "!I, AI BA, -I")
+  for from in "CDEFGH".chars { position = played(position, "!I, AI {from}A, -I") }
+  expect gap_warning(position, ledges_named("B"))
+    == "That leaves C, D, E, F, G, H and I out of reach, and her last arm must rest next."
 }

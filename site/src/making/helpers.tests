@@ -19,6 +19,11 @@ pub fn loop_cave(name: Str = "Loop") -> Design {
   Design { ..relinked(Level.nursery.design(), "AJ"), name }
 }
 
+// The Cathedral, with an opening that lasts only one night.
+pub fn poor_cathedral() -> Design {
+  Design { ..Level.cathedral.design(), opening: ledges_named("ACFIKLOP") }
+}
+
 fn drawn(name: Str, links: Str, opening: Str, rest_every: Watch, places: [(Int, Int)]) -> Design {
   var spots = [nowhere; max_ledges]
   for ledge, (x, y) in places { spots[ledge] = Spot(x, y) }

@@ -35,7 +35,8 @@ view Formations(solved: Frozen<Survey>, night: Night) {
 
   <dl class="stats">
     <div>
-      <dt>"Ways to place {@arms} arms on night {night}"</dt><dd>{@all.size.with_commas()}</dd>
+      <dt>"Ways to place {@arms.with_noun("arm", "arms")} on night {night}"</dt>
+      <dd>{@all.size.with_commas()}</dd>
     </div>
     <div><dt>"Keep every egg in reach"</dt><dd>{@covering.with_commas()}</dd></div>
     <div><dt>"Safe until the eggs hatch"</dt><dd class="safe">{@safe.size.with_commas()}</dd></div>

@@ -1,6 +1,7 @@
 // The nights of the season, grouped by how many arms are active on them.
 import ../rules/game { Game }
 import ../rules/season { Night }
+import ../words
 
 pub view Calendar(position: Game) {
   live nights = position.season.nights
@@ -9,7 +10,7 @@ pub view Calendar(position: Game) {
   <div
     class="calendar"
     role="img"
-    aria-label="Night {position.night} of {@nights}. An arm rests after every {@rest_every} nights."
+    aria-label="Night {position.night} of {@nights}. An arm rests after every {words.watch(@rest_every)}."
   >
     for watch in 0..@nights.ceil_div(@rest_every) {
       <Watch

@@ -6,6 +6,7 @@ import ../saved_caves
 import ../scene/sketch { Sketch }
 import ../session
 import ../venue { Venue }
+import ../words
 import ./overlay { Overlay }
 
 const sides: List<Mode> = [:octopus, :crab]
@@ -66,7 +67,7 @@ view SavedCave(id: Int, design: Design, on.pick) {
 // There's no `venue` until the cave's season has been worked out.
 view Tile(design: Design, venue: Venue?, won: List<Mode>, ...button) {
   live length: Text = if venue is some(known) {
-    known.season(session.water).nights.with_noun("night", "nights")
+    words.nights(known.season(session.water).nights)
   } else {
     "counting nights…"
   }

@@ -2,6 +2,7 @@
 import ../levels { Water }
 import ../modes { Mode }
 import ../session
+import ../words
 
 pub view Setup() {
   <div class="choices" role="group" aria-label="Play as">
@@ -21,7 +22,7 @@ pub view Setup() {
           aria-pressed={water == session.water}
           on.click={session.choose(session.venue, session.mode, water)}
         >
-          "{water.label}: {session.venue.season(water).nights} nights"
+          "{water.label}: {words.nights(session.venue.season(water).nights)}"
         </button>
       }
     </div>

@@ -1,7 +1,10 @@
 // Looks back over a game for the moment when its defense first became breakable.
 import ./game { Move, every_game_ends }
 import ./history { History }
-import ./safety { breaks_on, can_hatch, can_last, is_perfect, is_safe_after, no_move_gains_ground }
+import ./safety {
+  breaks_on, can_be_opened_safely, can_hatch, can_last, is_perfect, is_safe_after,
+  no_move_gains_ground,
+}
 import ./season { Night }
 import ./strategy { best_move }
 import ./survey { Survey }
@@ -22,6 +25,8 @@ pub data Line { kind: LineKind, record: History, key_step: Int }
 pub data Slip { step: Int, deadline: Night, safe_move: Move }
 
 pub type Review {
+  // Whether any opening is safe for this season, which needn't be the one that was played.
+  pub readonly has_safe_opening: Bool,
   pub readonly first_break: Int?,
   pub readonly missed_chance: Int?,
   pub readonly last_slip: Slip?,
@@ -32,6 +37,8 @@ pub fn Review.new(solved: Survey, record: History) -> Review {
   require solved.is_for(record.now())
   claim never panics except ["deep recursion"]
   claim terminates
+
+  claim result.has_safe_opening == can_be_opened_safely(solved.cave, solved.season)
 
   // The turning point is the first position that isn't safe.
   claim is_first_break(record, result.first_break)
@@ -96,7 +103,13 @@ pub fn Review.new(solved: Survey, record: History) -> Review {
     none => {}
   }
 
-  Review { first_break: broke, missed_chance: missed, last_slip: slip, lines }
+  Review {
+    has_safe_opening: solved.has_safe_opening(),
+    first_break: broke,
+    missed_chance: missed,
+    last_slip: slip,
+    lines,
+  }
 }
 
 // Whether this step is breakable and all before it are safe. None says that they're all safe.

@@ -4,7 +4,7 @@ import ./cave { Cave }
 import ./game { Game, Move, leads_to }
 import ./ledges { Ledge, Ledges, max_ledges, no_ledges }
 import ./reply { Reply, answers, landing }
-import ./season { Night, Season }
+import ./season { Night, Season, arm_count }
 
 // Whether the mother, starting a night in this formation, can answer every raid through night
 // `last`.
@@ -69,6 +69,13 @@ pub spec fn can_last(game: Game, last: Night) -> Bool {
 
 // Whether she can keep every egg until they hatch.
 pub spec fn can_hatch(game: Game) -> Bool { can_last(game, game.season.nights) }
+
+// Whether there's any way to place her arms from which she can hold the whole season.
+pub spec fn can_be_opened_safely(cave: Cave, season: Season) -> Bool {
+  any opening: Ledges {
+    cave.is_formation(opening, arm_count) and can_hold(cave, season, 1, opening, season.nights)
+  }
+}
 
 // Whether the crab can force an egg by this night, and no sooner.
 pub spec fn breaks_on(game: Game, night: Int) -> Bool {

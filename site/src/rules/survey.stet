@@ -5,7 +5,7 @@ import ./chart {
 }
 import ./game { Game }
 import ./ledges { Ledges }
-import ./safety { breaks_on, can_hatch, can_hold, can_last }
+import ./safety { breaks_on, can_be_opened_safely, can_hatch, can_hold, can_last }
 import ./season { Night, Season }
 
 // The charts are in the order that they're worked out, so the last night's comes first.
@@ -81,6 +81,12 @@ pub fn Survey.safe_formations(self, night: Night) -> List<Ledges> {
   dusk = @charts[@season.nights - night].dusk
   @cave.formations(@season.arms_on(night))
     .filter(formation => dusk[formation.index()] >= @season.nights)
+}
+
+pub fn Survey.has_safe_opening(self) -> Bool {
+  claim result == can_be_opened_safely(@cave, @season)
+
+  not @safe_formations(1).is_empty()
 }
 
 // The horizon of each formation that the season might open with.
