@@ -30,6 +30,13 @@ pub fn Design.is_foretold_by(self, forecast: Forecast) -> Bool {
   forecast.cave == @cave and forecast.rest_every == @rest_every
 }
 
+// The square of the distance to the nearest ledge, or of `plenty` if that's less.
+pub fn Design.squared_room_at(self, spot: Spot, plenty: Int) -> Int {
+  var room = plenty * plenty
+  for ledge in @cave.ledges.list() { room = min(room, spot.squared_distance_to(@spots[ledge])) }
+  room
+}
+
 // The new ledge takes the first free letter. Returns none, with nothing changed, if there's none.
 pub fn Design.add_ledge(edit self, spot: Spot) -> Ledge? {
   claim if result is some(added) {

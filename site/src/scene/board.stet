@@ -1,5 +1,5 @@
 // Draws a position. It reports taps, key presses and drags, and knows nothing of whose turn it is.
-import ../making/design { Design }
+import ../making/design { Design, Spot }
 import ../rules/game { Arms, Game, Phase, moved }
 import ../rules/ledges { Ledge, Ledges, no_ledges }
 import ../rules/reply { Reply, after, movers }
@@ -11,7 +11,9 @@ import ./rock { Rock }
 import ./tentacle { coiled_round, curled_up }
 
 const ledge_radius = 60.0
-const crab_lair = Point(70, 70)
+
+// The crab waits at least this far from any ledge, if there's room.
+const crab_room = 100
 
 // A pointer may slip this many of the screen's pixels, and still be making a tap.
 const tap_slip = 10.0
@@ -70,9 +72,7 @@ pub view Board(
     if @grip?.pointer != event.id { return }
     Grip { from, tip: some(tip), .. } = @grip.take() else return
     @has_dropped = true
-    for to in game.cave.ledges.list() {
-      if tip.distance_to(place(design, to)) <= ledge_radius { on.slide((from, to)) }
-    }
+    if ledge_near(design, tip) is some(to) { on.slide((from, to)) }
   }
 
   <div class="board">
@@ -118,13 +118,27 @@ pub view Board(
   </div>
 }
 
+// In a made cave, a point may be in range of two ledges.
+fn ledge_near(design: Design, point: Point) -> Ledge? {
+  design.cave.ledges.list()
+    .filter(ledge => point.distance_to(place(design, ledge)) <= ledge_radius)
+    .min_by(ledge => point.distance_to(place(design, ledge)))
+}
+
 // The crab creeps up on a ledge from the side that's away from the mother.
 fn crab_place(design: Design, game: Game) -> Point {
   match game.phase {
     :raided(ledge) => place(design, ledge).ahead(den.angle_to(place(design, ledge)), 66)
     :robbed(ledge) => place(design, ledge)
-    else => crab_lair
+    else => crab_lair(design)
   }
+}
+
+// It waits in the top left corner, or further along an edge if it would hide a ledge there.
+fn crab_lair(design: Design) -> Point {
+  lairs = List.filled_by(84, i => Spot(70 + i % 42 * 20, if i < 42 { 70 } else { 690 }))
+  lair = lairs.min_by(spot => -design.squared_room_at(spot, crab_room)) else panic("there are 84")
+  Point(F64(lair.x), F64(lair.y))
 }
 
 view Tentacles(design: Design, arms: Arms, grip: Grip?) {

@@ -147,3 +147,16 @@ test "whatever takes back the raid during a drag, no arm is left hanging and the
   tap(tab, "G")
   expect headline(tab) == "The crab raids G"
 }
+
+test "the crab waits in its corner, unless a ledge is there" {
+  expect Level.all.all(level => crab_lair(level.design()) == Point(70, 70))
+  var cornered = Level.nursery.design()
+  cornered.spots[9] = Spot(80, 80)
+  expect crab_lair(cornered) == Point(190, 70)
+}
+
+test "an arm that's dropped between two close ledges goes to the nearer" {
+  var close = Level.nursery.design()
+  close.spots[0] = Spot(700, 155)
+  expect ledge_near(close, Point(745, 155)) == 0 and ledge_near(close, Point(755, 155)) == 1
+}
