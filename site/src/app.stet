@@ -1,9 +1,11 @@
 import icons { Icon }
 import widgets/dialog
 import ./keyboard
+import ./making/design { Design }
 import ./panels/atlas { Atlas }
 import ./panels/calendar { Calendar }
 import ./panels/caves { CavePicker }
+import ./panels/editor { Editor }
 import ./panels/help { Help }
 import ./panels/lantern { Lantern }
 import ./panels/review_screen { ReviewScreen }
@@ -19,9 +21,19 @@ claim before Sitting.retry(_, _, _, has_consent) {
   if has_consent { dialog.confirm returned true }
 }
 
-type Sheet = caves | atlas | help
+type Sheet = caves | atlas | help | editor(id: Int?, original: Design)
 
 var sheet: Sheet? = none
+
+fn open_editor(id: Int?, original: Design) {
+  session.set_paused(true)
+  @sheet = :editor(id, original)
+}
+
+fn close_editor() {
+  session.set_paused(false)
+  @sheet = :caves
+}
 
 view Page() {
   <div class="app dark" on.keydown={keyboard.press(event)}>
@@ -48,7 +60,12 @@ view Page() {
         <GameScreen/>
       }
     </main>
-    if @sheet == :caves { <CavePicker on.close={@sheet = none}/> }
+    if @sheet == :caves {
+      <CavePicker on.draw={open_editor(value.0, value.1)} on.close={@sheet = none}/>
+    }
+    if @sheet is some(:editor(id, original)) {
+      <Editor id={id} original={original} on.close={close_editor()}/>
+    }
     if @sheet == :atlas and session.solved is some(solved) {
       <Atlas solved={solved} on.close={@sheet = none}/>
     }

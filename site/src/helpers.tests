@@ -54,6 +54,28 @@ pub fn in_the_list(tab: BrowserTab, selector: Str) -> List<Text> {
   found
 }
 
+// Opens the editor on a copy of the cave that's being played.
+pub fn make_a_cave(tab: BrowserTab) {
+  tab.click(css("#choose-cave"))
+  tab.click("Make a cave")
+  wait(200ms)
+}
+
+// Taps ledges in the editor with one of its tools, and gives the solver time to finish.
+pub fn use_tool(tab: BrowserTab, tool: Str, names: Str) {
+  tab.click(tool)
+  for name in names.chars { tab.click(css("#spot-{name}")) }
+  wait(200ms)
+}
+
+pub fn set_rests(tab: BrowserTab, rest_every: Int) {
+  tab.click(css("[aria-label=Rests] button", text: "{rest_every}"))
+  wait(200ms)
+}
+
+// What the editor says of the season, and then of any faults.
+pub fn editor_says(tab: BrowserTab) -> Text { tab.texts(css("#season p, .fault")).join(" / ") }
+
 // Taps each of the ledges in turn, as in "FG".
 pub fn tap(tab: BrowserTab, names: Str) {
   for name in names.chars { tab.click(css("#ledge-{name}")) }

@@ -23,6 +23,9 @@ const double_click_time = 500ms
 
 var current = Sitting(:level(:nursery), :octopus, :warm)
 
+// The page makes no move while a cave is being drawn.
+var is_paused = false
+
 // When a click last rested the arm on each ledge.
 var rested_at = Map<Ledge, MonotonicTime>()
 
@@ -54,12 +57,14 @@ task solve {
 }
 
 task take_turn {
-  run while @turn == :page and @solved is not none
+  run while @turn == :page and @solved is not none and not @is_paused
   restart on @record
 
   await sleep(pause)
   @current.take_turn(Random.below(1000))
 }
+
+pub fn set_paused(should_pause: Bool) { @is_paused = should_pause }
 
 // Begins a game with another setup, asking first if that would throw away someone's moves.
 pub action choose(next_venue: Venue, next_mode: Mode, wanted: Water) {

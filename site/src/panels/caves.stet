@@ -1,3 +1,4 @@
+import icons { Icon }
 import ../levels { Level }
 import ../making/design { Design }
 import ../modes { Mode }
@@ -11,11 +12,16 @@ import ./overlay { Overlay }
 
 const sides: List<Mode> = [:octopus, :crab]
 
-pub view CavePicker(on.close) {
+pub view CavePicker(on.draw: (Int?, Design), on.close) {
   <Overlay title="Choose a cave" on.close={on.close()}>
-    <p class="muted">
-      "Each has two pearls: one for beating the page as the octopus, and one as the crab."
-    </p>
+    <div class="row">
+      <p class="muted">
+        "Each has two pearls: one for beating the page as the octopus, and one as the crab."
+      </p>
+      <button class="primary end" on.click={on.draw((none, session.design))}>
+        <Icon name={icons.plus}/>"Make a cave"
+      </button>
+    </div>
     <div class="caves">
       for level in Level.all {
         <Tile

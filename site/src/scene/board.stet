@@ -4,6 +4,7 @@ import ../rules/game { Arms, Game, Phase, moved }
 import ../rules/ledges { Ledge, Ledges, no_ledges }
 import ../rules/reply { Reply, after, movers }
 import ./creatures { Crab, Egg, Mood, Mother }
+import ./grip { Grip }
 import ./layout { den, place, scene_height, scene_width }
 import ./perch { Perch, cover_of }
 import ./point { Point }
@@ -15,9 +16,6 @@ const ledge_radius = 60.0
 // The crab waits at least this far from any ledge, if there's room.
 const crab_room = 100
 
-// A pointer may slip this many of the screen's pixels, and still be making a tap.
-const tap_slip = 10.0
-
 table mood(phase: Phase) -> Mood {
   :raided(_) => :alarmed
   :robbed(_) => :sad
@@ -27,11 +25,6 @@ table mood(phase: Phase) -> Mood {
 
 // The ledges to draw attention to.
 pub data Marks { invited: Ledges = no_ledges, starred: Ledges = no_ledges, chosen: Ledge? = none }
-
-// A pointer that's down on an arm. It has no `tip` until it has been pulled off the ledge.
-data Grip { pointer: Int, from: Ledge, pressed_at: Point, tip: Point? = none }
-
-fn on_screen(event: PointerEvent) -> Point { Point(event.client_x, event.client_y) }
 
 // The arms are drawn where `slides` would take them, with an arrow for each that moves.
 pub view Board(
@@ -53,19 +46,12 @@ pub view Board(
 
   fn grab(ledge: Ledge, event: PointerEvent) {
     @has_dropped = false
-    if can_drag and event.button == 0 and @held.has(ledge) {
-      @grip = Grip { pointer: event.id, from: ledge, pressed_at: on_screen(event) }
-    }
+    if can_drag and event.button == 0 and @held.has(ledge) { @grip = Grip(ledge, event) }
   }
 
   fn pull(event: PointerEvent) {
-    pulled = @grip else return
-    tip = Point(event.x * scene_width / event.width, event.y * scene_width / event.width)
-    is_pulled_off = tip.distance_to(place(design, pulled.from)) > ledge_radius
-      and on_screen(event).distance_to(pulled.pressed_at) > tap_slip
-    if pulled.pointer == event.id and (pulled.tip is not none or is_pulled_off) {
-      @grip = Grip { ..pulled, tip }
-    }
+    held_by = @grip else return
+    @grip = held_by.pulled(event, place(design, held_by.from), ledge_radius)
   }
 
   fn let_go(event: PointerEvent) {
@@ -119,7 +105,7 @@ pub view Board(
 }
 
 // In a made cave, a point may be in range of two ledges.
-fn ledge_near(design: Design, point: Point) -> Ledge? {
+pub fn ledge_near(design: Design, point: Point) -> Ledge? {
   design.cave.ledges.list()
     .filter(ledge => point.distance_to(place(design, ledge)) <= ledge_radius)
     .min_by(ledge => point.distance_to(place(design, ledge)))
@@ -141,7 +127,7 @@ fn crab_lair(design: Design) -> Point {
   Point(F64(lair.x), F64(lair.y))
 }
 
-view Tentacles(design: Design, arms: Arms, grip: Grip?) {
+pub view Tentacles(design: Design, arms: Arms, grip: Grip?) {
   for i, arm in arms key i {
     pulled_to = if grip is some(held) and arm == held.from { held.tip } else { none }
     shape = arm.map(ledge => coiled_round(pulled_to else place(design, ledge))) else curled_up(i)

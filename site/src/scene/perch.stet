@@ -24,12 +24,14 @@ pub view Perch(
   is_invited: Bool,
   is_starred: Bool,
   is_chosen: Bool,
+  // The first word of its id, which tells the editor's ledges from the game's.
+  name: Literal = "ledge",
   ...g,
 ) {
   live is_raided = phase == :raided(ledge)
 
   <g
-    id="ledge-{letter(ledge)}"
+    id="{name}-{letter(ledge)}"
     class="ledge cover-{cover.name}"
     class.raided={@is_raided}
     class.invited={is_invited}

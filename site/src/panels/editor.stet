@@ -1,0 +1,132 @@
+// The editor. It's a dialog that fills the window, so the game stays behind it just as it was.
+import icons { Icon }
+import worker
+import widgets/dialog
+import ../making/design { Design }
+import ../making/easel { Easel, Tool }
+import ../making/faults { faults, max_links }
+import ../making_words { complaint, instruction }
+import ../rules/forecast { Forecast, Watch, longest_watch }
+import ../rules/ledges { max_ledges }
+import ../scene/drawing_board { DrawingBoard }
+import ../words
+
+// `id` is the saved cave that's being edited, or none for a new one.
+pub view Editor(id: Int?, original: Design, on.close) {
+  var easel = Easel(original)
+  live question = @easel.question()
+  live title = if id is none { "Make a cave" } else { "Edit a cave" }
+
+  task forecast {
+    restart on @question
+
+    (cave, rest_every) = @question else return
+    found = await worker.run(() => Forecast(cave, rest_every))
+    @easel.learn(Frozen.of(found else Forecast(cave, rest_every)))
+  }
+
+  action close() {
+    skip if running
+
+    if @easel.design == original
+        or await dialog.confirm(
+          "Close without saving your changes?",
+          accept: "Discard",
+          decline: "Keep drawing",
+          is_destructive: true,
+        ) {
+      await on.close()
+    }
+  }
+
+  <dialog.Dialog class="editor" aria-label={@title} on.close={close()}>
+    <div class="row">
+      <h2 tabindex="-1" autofocus>{@title}</h2>
+      <button class="ghost icon end" aria-label="Close" on.click={close()}>
+        <Icon name={icons.x}/>
+      </button>
+    </div>
+    <div class="bench">
+      <div class="stage">
+        <Toolbar easel={edit @easel}/>
+        <DrawingBoard
+          easel={@easel}
+          on.tap={@easel.tap(value)}
+          on.tap_rock={@easel.tap_rock(value)}
+          on.drag={@easel.drag(value.0, value.1, value.2)}
+        />
+      </div>
+      <div class="controls">
+        <Season easel={edit @easel}/>
+        <section class="panel">
+          <Rests easel={edit @easel}/>
+          <label>"Name" <input value={@easel.design.name} on.input={@easel.rename(value)}/></label>
+          if faults(@easel.design).has(:bad_name) {
+            <p class="fault" role="alert">{complaint(:bad_name)}</p>
+          }
+        </section>
+      </div>
+    </div>
+  </dialog.Dialog>
+}
+
+view Toolbar(edit easel: Easel) {
+  <div class="toolbar">
+    <div class="choices" role="group" aria-label="Tool">
+      for tool in Tool.all {
+        <button aria-pressed={tool == @easel.tool} on.click={@easel.take_up(tool)}>
+          {tool.label}
+        </button>
+      }
+    </div>
+    <p id="how-to-draw" role="status" class.breakable={@easel.refusal is not none}>
+      {instruction(@easel)}
+    </p>
+  </div>
+}
+
+view Season(edit easel: Easel) {
+  live cave = @easel.design.cave
+
+  <div class="pair">
+    <button on.click={@easel.add_ledge()}><Icon name={icons.plus}/>"Add a ledge"</button>
+    <button disabled={not @easel.can_place_arms()} on.click={@easel.place_arms()}>
+      <Icon name={icons.lightbulb}/>"Best opening"
+    </button>
+  </div>
+  <section class="panel outlook">
+    <div id="season" role="status">
+      match @easel.prospect() {
+        :warm(nights) => {
+          <p>"Warm: " <strong>{words.nights(nights)}</strong></p>
+          <p>"Cold: " <strong>{words.nights(nights + 1)}</strong></p>
+        }
+        :working => <p>"Working out the season…"</p>
+        :incomplete => <p>"There's no season yet."</p>
+      }
+    </div>
+    <div class="faults" aria-live="polite">
+      for i, fault in faults(@easel.design) key i {
+        if fault != :bad_name { <p class="fault">{complaint(fault)}</p> }
+      }
+    </div>
+    <p id="counts" class="muted">
+      "{@cave.ledges.size()} of {max_ledges} ledges, {@cave.link_count()} of {max_links} links"
+    </p>
+  </section>
+}
+
+view Rests(edit easel: Easel) {
+  <p>"An arm rests after every {words.watch(@easel.design.rest_every)}."</p>
+  <div class="choices" role="group" aria-label="Rests">
+    for rest_every in 1..=longest_watch {
+      <button
+        aria-label="Rest every {words.watch(rest_every)}"
+        aria-pressed={rest_every == @easel.design.rest_every}
+        on.click={@easel.set_rests(rest_every)}
+      >
+        "{rest_every}"
+      </button>
+    }
+  </div>
+}
