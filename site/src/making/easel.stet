@@ -85,8 +85,9 @@ pub fn Easel.finished(self) -> Playable? {
 pub fn Easel.can_place_arms(self) -> Bool { @forecast() is not none }
 
 pub fn Easel.place_arms(edit self) {
+  forecast = @forecast() else return
+  @design.opening = forecast.best_opening(@design.opening)
   @let_go()
-  if @forecast() is some(forecast) { @design.opening = forecast.best_opening(@design.opening) }
 }
 
 pub fn Easel.rename(edit self, name: Str) { @design.name = name }

@@ -2,6 +2,8 @@
 import icons { Icon }
 import worker
 import widgets/dialog
+import widgets/shortcuts
+import ../editor_keys
 import ../making/design { Design }
 import ../making/easel { Easel, Tool }
 import ../making/faults { faults, max_links }
@@ -14,6 +16,7 @@ import ../words
 // `id` is the saved cave that's being edited, or none for a new one.
 pub view Editor(id: Int?, original: Design, on.close) {
   var easel = Easel(original)
+  var listener = shortcuts.Listener()
   live question = @easel.question()
   live title = if id is none { "Make a cave" } else { "Edit a cave" }
 
@@ -23,6 +26,11 @@ pub view Editor(id: Int?, original: Design, on.close) {
     (cave, rest_every) = @question else return
     found = await worker.run(() => Forecast(cave, rest_every))
     @easel.learn(Frozen.of(found else Forecast(cave, rest_every)))
+  }
+
+  fn press(key: KeyEvent) {
+    order = @listener.press(key, editor_keys.commands_for(@easel)) else return
+    editor_keys.obey(edit @easel, order, key.repeat)
   }
 
   action close() {
@@ -39,7 +47,7 @@ pub view Editor(id: Int?, original: Design, on.close) {
     }
   }
 
-  <dialog.Dialog class="editor" aria-label={@title} on.close={close()}>
+  <dialog.Dialog class="editor" aria-label={@title} on.keydown={press(event)} on.close={close()}>
     <div class="row">
       <h2 tabindex="-1" autofocus>{@title}</h2>
       <button class="ghost icon end" aria-label="Close" on.click={close()}>
@@ -65,6 +73,11 @@ pub view Editor(id: Int?, original: Design, on.close) {
             <p class="fault" role="alert">{complaint(:bad_name)}</p>
           }
         </section>
+        <details class="wide-only">
+          <summary>"Keys"</summary>
+          <p class="muted">"A ledge's letter taps it, and the arrows move the chosen one."</p>
+          <shortcuts.Sheet commands={editor_keys.commands}/>
+        </details>
       </div>
     </div>
   </dialog.Dialog>
