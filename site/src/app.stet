@@ -1,5 +1,6 @@
 import icons { Icon }
 import widgets/dialog
+import widgets/toasts
 import ./keyboard
 import ./making/design { Design }
 import ./panels/atlas { Atlas }
@@ -64,13 +65,22 @@ view Page() {
       <CavePicker on.draw={open_editor(value.0, value.1)} on.close={@sheet = none}/>
     }
     if @sheet is some(:editor(id, original)) {
-      <Editor id={id} original={original} on.close={close_editor()}/>
+      <Editor
+        id={id}
+        original={original}
+        on.save={
+          close_editor()
+          Window.focus("cave-{value}")
+        }
+        on.close={close_editor()}
+      />
     }
     if @sheet == :atlas and session.solved is some(solved) {
       <Atlas solved={solved} on.close={@sheet = none}/>
     }
     if @sheet == :help { <Help on.close={@sheet = none}/> }
     <dialog.ConfirmDialog/>
+    <toasts.ToastList/>
   </div>
 }
 

@@ -61,6 +61,12 @@ pub fn make_a_cave(tab: BrowserTab) {
   wait(200ms)
 }
 
+pub fn edit_cave(tab: BrowserTab, name: Str) {
+  tab.click(css("#choose-cave"))
+  tab.click("Edit {name}")
+  wait(200ms)
+}
+
 // Taps ledges in the editor with one of its tools, and gives the solver time to finish.
 pub fn use_tool(tab: BrowserTab, tool: Str, names: Str) {
   tab.click(tool)

@@ -3,6 +3,7 @@ import worker
 import widgets/dialog
 import ./levels { Level, Water }
 import ./making/design { Design }
+import ./making/playable { Playable }
 import ./modes { Mode, Mover, last_choice }
 import ./pearls
 import ./rules/draft { Draft }
@@ -91,6 +92,16 @@ pub action start_over() {
   skip if running
 
   if await may_abandon() { @current.start_over() }
+}
+
+// A change to the cave that's being played begins a new season there. Returns its id, or none,
+// with nothing changed, if that's declined or the cave can't be stored.
+pub fn save_cave(id: Int?, cave: Playable) -> Int? {
+  begins_anew = id is not none and @venue.saved_id() == id and @design != cave.design
+  if begins_anew and not await may_abandon() { return none }
+  saved_id = try saved_caves.save(id, cave)
+  if begins_anew { @current.choose(:made(saved_id, cave), @mode, @water) }
+  saved_id
 }
 
 fn may_abandon() -> Bool {

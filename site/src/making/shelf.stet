@@ -31,6 +31,10 @@ pub fn Shelf.plays_like(self, id: Int, design: Design) -> Bool {
     and saved.rest_every == design.rest_every
 }
 
+pub fn Shelf.would_lose_pearls(self, id: Int, design: Design) -> Bool {
+  @entries.get(id) is some(entry) and not entry.pearls.is_empty() and not @plays_like(id, design)
+}
+
 // Whether every cave but one is just as it was, with its pearls.
 spec fn Shelf.differs_only_in(self, earlier: Shelf, id: Int) -> Bool {
   every other: Int {

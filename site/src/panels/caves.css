@@ -11,3 +11,5 @@ small, .pearls { color: var(--faint); font-size: 0.8rem; }
 .won::before { border: none; background: radial-gradient(circle at 35% 30%, #fff, #cdb4e6); box-shadow: 0 0 8px #fff8; }
 
 .saved { display: grid; grid-template-columns: minmax(0, 1fr); grid-template-rows: 1fr auto; }
+.actions { display: flex; gap: 0.25rem; margin-top: 0.3rem; }
+.actions button { flex: auto; min-width: 0; padding-inline: 0.2rem; }

@@ -39,6 +39,7 @@ pub view CavePicker(on.draw: (Int?, Design), on.close) {
       for id in saved_caves.shelf.entries.keys() {
         design = saved_caves.shelf.design(id) else continue
         <SavedCave
+          on.edit={on.draw((id, design))}
           id={id}
           design={design}
           on.pick={
@@ -51,7 +52,7 @@ pub view CavePicker(on.draw: (Int?, Design), on.close) {
   </Overlay>
 }
 
-view SavedCave(id: Int, design: Design, on.pick) {
+view SavedCave(id: Int, design: Design, on.pick, on.edit) {
   task work_out {
     restart on design
 
@@ -67,6 +68,9 @@ view SavedCave(id: Int, design: Design, on.pick) {
       aria-pressed={session.venue.saved_id() == id}
       on.click={on.pick()}
     />
+    <div class="actions">
+      <button class="small" aria-label="Edit {design.name}" on.click={on.edit()}>"Edit"</button>
+    </div>
   </div>
 }
 

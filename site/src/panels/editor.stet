@@ -1,5 +1,6 @@
 // The editor. It's a dialog that fills the window, so the game stays behind it just as it was.
 import icons { Icon }
+import router
 import worker
 import widgets/dialog
 import widgets/shortcuts
@@ -11,13 +12,21 @@ import ../making_words { complaint, instruction }
 import ../rules/forecast { Forecast, Watch, longest_watch }
 import ../rules/ledges { max_ledges }
 import ../scene/drawing_board { DrawingBoard }
+import ../saved_caves
+import ../session
 import ../words
 
+const closing_question = "Close without saving your changes?"
+
 // `id` is the saved cave that's being edited, or none for a new one.
-pub view Editor(id: Int?, original: Design, on.close) {
+pub view Editor(id: Int?, original: Design, on.save: Int, on.close) {
   var easel = Easel(original)
   var listener = shortcuts.Listener()
   live question = @easel.question()
+  live finished = @easel.finished()
+  live is_changed = @easel.design != original
+  live loses_pearls =
+    id is some(edited) and saved_caves.shelf.would_lose_pearls(edited, @easel.design)
   live title = if id is none { "Make a cave" } else { "Edit a cave" }
 
   task forecast {
@@ -28,17 +37,29 @@ pub view Editor(id: Int?, original: Design, on.close) {
     @easel.learn(Frozen.of(found else Forecast(cave, rest_every)))
   }
 
+  task guard_changes {
+    run while @is_changed
+
+    await router.ask_before_leaving(closing_question)
+  }
+
   fn press(key: KeyEvent) {
     order = @listener.press(key, editor_keys.commands_for(@easel)) else return
     editor_keys.obey(edit @easel, order, key.repeat)
   }
 
+  action save() {
+    skip if running
+
+    if await session.save_cave(id, @finished else return) is some(saved) { await on.save(saved) }
+  }
+
   action close() {
     skip if running
 
-    if @easel.design == original
+    if not @is_changed
         or await dialog.confirm(
-          "Close without saving your changes?",
+          closing_question,
           accept: "Discard",
           decline: "Keep drawing",
           is_destructive: true,
@@ -71,6 +92,10 @@ pub view Editor(id: Int?, original: Design, on.close) {
           <label>"Name" <input value={@easel.design.name} on.input={@easel.rename(value)}/></label>
           if faults(@easel.design).has(:bad_name) {
             <p class="fault" role="alert">{complaint(:bad_name)}</p>
+          }
+          <button class="primary" disabled={@finished is none} on.click={save()}>"Save"</button>
+          if @loses_pearls {
+            <p class="muted">"Saving this change clears the cave's pearls."</p>
           }
         </section>
         <details class="wide-only">

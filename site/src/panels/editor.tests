@@ -1,9 +1,10 @@
 import test_tabs { BrowserTab, css, wait }
 import ../helpers {
-  answer, choose_cave, editor_says, held, make_a_cave, marked, open_as, open_made, set_rests,
-  use_tool,
+  answer, beat_the_page, edit_cave, in_the_list, open_with, tap, verdict, choose_cave, editor_says,
+  held, make_a_cave, marked, open_as, open_made, set_rests, use_tool,
 }
-import ../making/helpers as designs { two_rings }
+import ../levels { Level }
+import ../making/helpers as designs { loop_cave, star, two_rings }
 
 with test_tabs
 
@@ -33,7 +34,7 @@ test "the editor names what's wrong, and Best opening mends an opening" {
   tab = editing_the_nursery()
   use_tool(tab, "Arms", "IJDG")
   expect editor_says(tab) == "There's no season yet. / J is out of reach of every arm."
-  expect marked(tab, css(".at-fault")) == "J"
+  expect marked(tab, css(".at-fault")) == "J" and tab.is_disabled("Save")
   for _ in 0..2 {
     tab.click("Best opening")
     expect arms(tab) == "ABCDEFGI" and editor_says(tab) == warm(10)
@@ -42,7 +43,7 @@ test "the editor names what's wrong, and Best opening mends an opening" {
   use_tool(tab, "Links", "EF")
   expect editor_says(tab)
     == "There's no season yet. / The cave isn't all joined up: F, G, H, I and J are cut off from the rest."
-  expect tab.is_disabled("Best opening")
+  expect tab.is_disabled("Best opening") and tab.is_disabled("Save")
 }
 
 test "a poor opening has a short season, until Best opening places the arms" {
@@ -61,7 +62,7 @@ test "a season that's overtaken by a change never shows, and there's no 17th led
   tab = open_made(Design { ..two_rings(), rest_every: 2 }, "Two players")
   make_a_cave(tab)
   tab.click("Rest every 4 nights")
-  expect editor_says(tab) == "Working out the season…"
+  expect editor_says(tab) == "Working out the season…" and tab.is_disabled("Save")
   always(() => not editor_says(tab).contains("20"), () => set_rests(tab, 1))
   expect editor_says(tab) == warm(5)
   set_rests(tab, 4)
@@ -72,6 +73,7 @@ test "a season that's overtaken by a change never shows, and there's no 17th led
   use_tool(tab, "Links", "AD")
   expect tab.texts(css(".fault")) == ["It can have 24 links at most, and has 25."]
   expect tab.texts(css("#counts")) == ["16 of 16 ledges, 25 of 24 links"]
+    and tab.is_disabled("Save")
 }
 
 test "closing asks first if anything has changed, and the game is as it was" {
@@ -134,4 +136,129 @@ test "on a phone's screen, a mouse or a finger adds and moves ledges, and drags 
   expect arms(tab) == "ABCEGHIJ" and tab.count(css(".easel [data-link=GK]")) == 1
   expect tab.texts(css("#counts")) == ["11 of 16 ledges, 10 of 24 links"]
   expect tab.count(css(".fault")) == 0 and not tab.overflows_horizontally(css(".bench"))
+}
+
+test "an unchanged copy of each of the six has its season, and is saved beside it" {
+  set_time_limit(120s)
+  level = each(Level.all)
+  tab = open_as("Two players")
+  choose_cave(tab, level.name)
+  make_a_cave(tab)
+  expect editor_says(tab) == warm([10, 9, 12, 13, 10, 11][Int(level)])
+  tab.click("Save")
+  expect tab.is_focused(css("#cave-1"))
+  expect tab.texts(css("#cave-1")) == tab.texts(css("#cave-{level.name}"))
+  expect tab.attribute(css("#cave-{level.name}"), "aria-pressed") == "true"
+}
+
+test "a cave needs a name to be saved" {
+  tab = editing_the_nursery()
+  tab.type("Name", each("", " ", "x".repeat(31)))
+  expect editor_says(tab) == "{warm(10)} / It needs a name of 1 to 30 characters."
+    and tab.is_disabled("Save")
+}
+
+test "a pearl outlasts a new name, but not new rests" {
+  set_time_limit(120s)
+  tab = open_as("Octopus")
+  make_a_cave(tab)
+  use_tool(tab, "Links", "AJ")
+  tab.type("Name", "Loop")
+  tab.click("Save")
+  tab.click(css("#cave-1"))
+  wait(200ms)
+  beat_the_page(tab, :octopus, made: loop_cave())
+  edit_cave(tab, "Loop")
+  tab.type("Name", "The Nursery")
+  expect not tab.is_visible("Saving this change clears the cave's pearls.")
+  tab.click("Save")
+  tab.reload()
+  expect in_the_list(tab, "#cave-1 .won") == ["Octopus won"]
+    and in_the_list(tab, "#cave-nursery .won") == []
+
+  edit_cave(tab, "The Nursery")
+  set_rests(tab, 3)
+  expect editor_says(tab) == warm(16)
+    and tab.is_visible("Saving this change clears the cave's pearls.")
+  tab.click("Save")
+  expect tab.texts(css("#cave-1 small")) == ["10 ledges, 16 nights"] and tab.count(css(".won")) == 0
+}
+
+test "the other ledges keep their letters when one is removed, and a new one takes its letter" {
+  tab = editing_the_nursery()
+  use_tool(tab, "Remove", "B")
+  expect editor_says(tab) == "There's no season yet. / It needs 8 arms, and has 7."
+    and tab.is_disabled("Save")
+  tab.click("Best opening")
+  expect arms(tab) == "ACDEFHIJ" and editor_says(tab) == warm(10)
+  tab.click("Save")
+  tab.click(css("#cave-1"))
+  wait(200ms)
+  expect marked(tab, css(".ledge")) == "ACDEFGHIJ"
+  answer(tab, "GFG")
+  expect held(tab) == "ACDEGHIJ"
+
+  edit_cave(tab, "The Nursery")
+  tab.click("Add a ledge")
+  expect tab.texts(css(".fault"))[0] == "The cave isn't all joined up: B is cut off from the rest."
+  expect tab.is_disabled("Save")
+  use_tool(tab, "Links", "BI")
+  expect tab.is_enabled("Save")
+}
+
+test "saving a change to the cave being played asks first, and then begins a new season there" {
+  tab = open_made(loop_cave(), "Two players")
+  answer(tab, "GFG")
+  stored = tab.stored(:local, "caves")
+  edit_cave(tab, "Loop")
+  is_renamed = each(true, false)
+  if is_renamed { tab.type("Name", "Noose") } else { set_rests(tab, 3) }
+  tab.click("Save")
+  tab.click("Keep playing")
+  expect tab.stored(:local, "caves") == stored and tab.texts(css(".tonight")) == ["2"]
+  for control in ["Save", "Leave", "Close"] { tab.click(control) }
+  wait(200ms)
+  expect held(tab) == "ABCEFHIJ" and verdict(tab).starts_with("Safe")
+  expect (tab.texts(css("#choose-cave"))[0], tab.count(css(".night")))
+    == if is_renamed { ("Noose", 11) } else { ("Loop", 16) }
+}
+
+test "saving a copy, another cave or no change leaves the game and the other caves alone" {
+  tab = open_with([loop_cave(), star(1)])
+  tab.click("Two players")
+  choose_cave(tab, "1")
+  answer(tab, "GFG")
+  make_a_cave(tab)
+  set_rests(tab, 3)
+  tab.type("Name", "Copy")
+  for control in ["Save", "Edit Star"] { tab.click(control) }
+  set_rests(tab, 4)
+  expect editor_says(tab) == warm(29)
+  for control in ["Save", "Edit Loop"] { tab.click(control) }
+  wait(200ms)
+  for control in ["Save", "Close"] { tab.click(control) }
+  expect held(tab) == "ABCEGHIJ"
+  expect in_the_list(tab, ".saved small")
+    == ["10 ledges, 11 nights", "9 ledges, 29 nights", "10 ledges, 16 nights"]
+}
+
+test "two tabs that draw at once each keep their cave" {
+  tabs = [editing_the_nursery(), editing_the_nursery()]
+  for i, tab in tabs { tab.type("Name", "From tab {i}") }
+  for tab in tabs { tab.click("Save") }
+  wait(200ms)
+  for tab in tabs {
+    expect tab.texts(css(".saved strong")) == ["From tab 0", "From tab 1"]
+  }
+}
+
+test "if the storage is full, the page says so, and the drawing can be saved later" {
+  tab = editing_the_nursery()
+  tab.set_storage_full(true)
+  tab.click("Save")
+  expect tab.has_text(css(".toast"), "That couldn't be saved.") and tab.is_visible("Best opening")
+  tab.set_storage_full(false)
+  tab.click("Save")
+  tab.reload()
+  expect in_the_list(tab, ".saved strong") == ["The Nursery"]
 }
