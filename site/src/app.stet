@@ -13,6 +13,7 @@ import ./panels/review_screen { ReviewScreen }
 import ./panels/setup { Setup }
 import ./panels/turn { PlayBoard, Prompt, Tools }
 import ./panels/verdict { Verdict }
+import ./saved_caves
 import ./session
 import ./sitting { Sitting }
 import ./words
@@ -21,6 +22,9 @@ import ./words
 claim before Sitting.retry(_, _, _, has_consent) {
   if has_consent { dialog.confirm returned true }
 }
+
+// No cave is deleted without a yes.
+claim before saved_caves.delete(_) { dialog.confirm returned true }
 
 type Sheet = caves | atlas | help | editor(id: Int?, original: Design)
 

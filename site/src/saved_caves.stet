@@ -31,6 +31,13 @@ pub fn save(id: Int?, cave: Playable) -> Int? {
   saved_id
 }
 
+// Returns false if it couldn't.
+pub fn delete(id: Int) -> Bool {
+  before = copy @shelf
+  @slot.change(it => it.remove(id))
+  is_kept(before)
+}
+
 pub fn award(id: Int, played: Design, side: Str) {
   @slot.change(it => it.award(id, played, side))
   if @slot.has_failed { report_failure() }

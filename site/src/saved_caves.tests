@@ -1,8 +1,8 @@
 import json
 import test_tabs { css, wait }
 import ./helpers {
-  beat_the_page, choose_cave, headline, instruction, marked, tap, in_the_list, open_made, open_with,
-  verdict,
+  answer, held, beat_the_page, choose_cave, headline, instruction, marked, tap, in_the_list,
+  open_made, open_with, verdict,
 }
 import ./making/helpers as designs { loop_cave, poor_cathedral, star }
 import ./modes { Mode }
@@ -150,4 +150,44 @@ test "the longest season can be read on a phone, in play, in review and in the s
   tab.click("Review")
   tab.click("Best attack")
   expect not tab.overflows_horizontally(css(".controls"))
+}
+
+test "deleting asks first, and leaves the game and the other caves alone" {
+  tab = open_with([loop_cave(), star(1)])
+  tab.click("Two players")
+  choose_cave(tab, "1")
+  answer(tab, "GFG")
+  for control in [css("#choose-cave"), "Delete Star", "Keep it"] { tab.click(control) }
+  expect tab.texts(css(".saved strong")) == ["Loop", "Star"]
+  for control in ["Delete Star", "Delete", "Close"] { tab.click(control) }
+  expect held(tab) == "ABCEGHIJ"
+  tab.reload()
+  expect in_the_list(tab, ".saved strong") == ["Loop"]
+}
+
+test "deleting the cave being played goes to The Nursery, and asks again if that ends a season" {
+  tab = open_made(loop_cave(), "Two players")
+  has_moves = each(true, false)
+  if has_moves { answer(tab, "GFG") }
+  for control in [css("#choose-cave"), "Delete Loop", "Delete"] { tab.click(control) }
+  if has_moves {
+    tab.click("Keep playing")
+    expect tab.texts(css(".saved strong")) == ["Loop"] and held(tab) == "ABCEGHIJ"
+    for control in ["Delete Loop", "Delete", "Leave"] { tab.click(control) }
+  }
+
+  expect tab.count(css(".saved")) == 0 and held(tab) == "ABCEFHIJ"
+  expect tab.texts(css("#choose-cave")) == ["The Nursery"]
+}
+
+test "a cave that's deleted while its season is being worked out isn't played" {
+  tab = open_with([loop_cave()])
+  for control in [
+    css("#choose-cave"), css("#cave-1"), css("#choose-cave"), "Delete Loop", "Delete",
+  ] {
+    tab.click(control)
+  }
+
+  wait(200ms)
+  expect tab.texts(css("#choose-cave")) == ["The Nursery"]
 }

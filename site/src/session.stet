@@ -84,8 +84,11 @@ pub fn open_level(level: Level) {
 pub action open_saved(id: Int) {
   restart if running
 
-  cave = await saved_caves.with_season(saved_caves.shelf.design(id) else return)
-  choose(:made(id, cave), @mode, @water)
+  // It may be changed or deleted during the wait.
+  while saved_caves.shelf.design(id) is some(wanted) {
+    cave = await saved_caves.with_season(copy wanted)
+    if saved_caves.shelf.design(id) == cave.design { return choose(:made(id, cave), @mode, @water) }
+  }
 }
 
 pub action start_over() {
@@ -102,6 +105,26 @@ pub fn save_cave(id: Int?, cave: Playable) -> Int? {
   saved_id = try saved_caves.save(id, cave)
   if begins_anew { @current.choose(:made(saved_id, cave), @mode, @water) }
   saved_id
+}
+
+// Deleting the cave that's being played goes to the first one.
+pub action delete_cave(id: Int, name: Text) {
+  skip if running
+
+  if not await dialog.confirm(
+    "Delete “{name}”?",
+    detail: "Its pearls go with it.",
+    accept: "Delete",
+    decline: "Keep it",
+    is_destructive: true,
+  ) {
+    return
+  }
+
+  if @venue.saved_id() == id and not await may_abandon() { return }
+  if saved_caves.delete(id) and @venue.saved_id() == id {
+    @current.choose(:level(:nursery), @mode, @water)
+  }
 }
 
 fn may_abandon() -> Bool {

@@ -1,4 +1,4 @@
-.caves { display: grid; grid-template-columns: repeat(auto-fill, minmax(min(13rem, 40%), 1fr)); gap: 0.75rem; }
+.caves { display: grid; grid-template-columns: repeat(auto-fill, minmax(min(13rem, 40%), 1fr)); gap: 0.75rem; outline: none; }
 .cave { display: grid; grid-template-columns: minmax(0, 1fr); align-content: start; gap: 0.15rem; padding: 0.8rem; border: 1px solid var(--edge); border-radius: 12px; background: var(--deep); }
 .cave:hover, .cave[aria-pressed="true"] { border-color: var(--egg); }
 strong { margin-top: 0.4rem; color: var(--egg); }

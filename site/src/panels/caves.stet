@@ -22,7 +22,7 @@ pub view CavePicker(on.draw: (Int?, Design), on.close) {
         <Icon name={icons.plus}/>"Make a cave"
       </button>
     </div>
-    <div class="caves">
+    <div class="caves" tabindex="-1">
       for level in Level.all {
         <Tile
           id="cave-{level.name}"
@@ -70,6 +70,13 @@ view SavedCave(id: Int, design: Design, on.pick, on.edit) {
     />
     <div class="actions">
       <button class="small" aria-label="Edit {design.name}" on.click={on.edit()}>"Edit"</button>
+      <button
+        class="small"
+        aria-label="Delete {design.name}"
+        on.click={session.delete_cave(id, design.name)}
+      >
+        "Delete"
+      </button>
     </div>
   </div>
 }
