@@ -3,6 +3,7 @@ import storage
 import worker
 import widgets/toasts
 import ./making/design { Design }
+import ./making/faults { can_be_saved }
 import ./making/playable { Playable }
 import ./making/shelf { Shelf }
 
@@ -29,6 +30,15 @@ pub fn save(id: Int?, cave: Playable) -> Int? {
   if not is_kept(before) { return none }
   @worked_out.push(cave)
   saved_id
+}
+
+// Adds a shared cave, unless an identical one is here. Returns its id, unless it couldn't.
+pub fn receive(design: Design) -> Int? {
+  proved require can_be_saved(design)
+
+  before = copy @shelf
+  id = @slot.change(it => it.receive(design))
+  if @shelf == before or is_kept(before) { id } else { none }
 }
 
 // Returns false if it couldn't.

@@ -9,6 +9,7 @@ import ../session
 import ../venue { Venue }
 import ../words
 import ./overlay { Overlay }
+import ./share { Share }
 
 const sides: List<Mode> = [:octopus, :crab]
 
@@ -53,6 +54,8 @@ pub view CavePicker(on.draw: (Int?, Design), on.close) {
 }
 
 view SavedCave(id: Int, design: Design, on.pick, on.edit) {
+  var is_sharing = false
+
   task work_out {
     restart on design
 
@@ -70,6 +73,9 @@ view SavedCave(id: Int, design: Design, on.pick, on.edit) {
     />
     <div class="actions">
       <button class="small" aria-label="Edit {design.name}" on.click={on.edit()}>"Edit"</button>
+      <button class="small" aria-label="Share {design.name}" on.click={@is_sharing = true}>
+        "Share"
+      </button>
       <button
         class="small"
         aria-label="Delete {design.name}"
@@ -78,6 +84,7 @@ view SavedCave(id: Int, design: Design, on.pick, on.edit) {
         "Delete"
       </button>
     </div>
+    if @is_sharing { <Share design={design} on.close={@is_sharing = false}/> }
   </div>
 }
 
