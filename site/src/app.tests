@@ -133,3 +133,10 @@ const style_sheet: Str = embed "../style.css"
 test "the page styles no plain tag outside its own frame" {
   expect style_sheet.lines().filter(line => line.bytes.first() is some('a'..='z' | '*')) == []
 }
+
+test "How to play gives the limits on a cave of your own" {
+  tab = open_as("Two players")
+  tab.click("How to play")
+  expect tab.texts(css("#limits li"))[..2]
+    == ["a name of 1 to 30 characters;", "9 to 16 ledges, all joined up, by 24 links at most;"]
+}

@@ -11,5 +11,6 @@ small, .pearls { color: var(--faint); font-size: 0.8rem; }
 .won::before { border: none; background: radial-gradient(circle at 35% 30%, #fff, #cdb4e6); box-shadow: 0 0 8px #fff8; }
 
 .saved { display: grid; grid-template-columns: minmax(0, 1fr); grid-template-rows: 1fr auto; }
+.saved .cave { scroll-margin-bottom: 4rem; }
 .actions { display: flex; gap: 0.25rem; margin-top: 0.3rem; }
-.actions button { flex: auto; min-width: 0; padding-inline: 0.2rem; }
+.actions button { flex: auto; min-width: 0; min-height: 2.25rem; padding-inline: 0.2rem; }

@@ -1,5 +1,8 @@
 import widgets/shortcuts
+import ../editor_keys
 import ../keyboard
+import ../making/faults { longest_name, max_links, min_ledges }
+import ../rules/ledges { max_ledges }
 import ../scene/creatures { Crab, Egg, Mother }
 import ./overlay { Overlay }
 
@@ -30,5 +33,37 @@ pub view Help(on.close) {
     <h3>"Keys"</h3>
     <p class="muted">"A ledge's letter taps it."</p>
     <shortcuts.Sheet commands={keyboard.commands}/>
+    <MakingHelp/>
   </Overlay>
+}
+
+view MakingHelp() {
+  <h3>"Caves of your own"</h3>
+  <p>
+    <strong>"Make a cave, in the list of caves, opens a copy of the one you're playing. "</strong>
+    "Add, move and remove ledges, link them, place the arms, and choose a rest every 1, 2, 3 or 4 "
+    "nights. The page works out the season: warm is the most nights that she's sure to get through, "
+    "and cold is one more. Best opening places the arms for the longest one. To be saved, it needs:"
+  </p>
+  <ul id="limits">
+    <li>"a name of 1 to {longest_name} characters;"</li>
+    <li>"{min_ledges} to {max_ledges} ledges, all joined up, by {max_links} links at most;"</li>
+    <li>"eight arms on different ledges, with every egg in reach;"</li>
+    <li>
+      "no ledge off the board, over another or over the mother, and no link through a third ledge."
+    </li>
+  </ul>
+  <p>
+    <strong>"Saved caves follow the six, and each has its own two pearls. "</strong>
+    "Changing its links, opening or rests clears them, but renaming it or moving ledges doesn't. "
+    "Saving a change to the cave you're playing begins a new season, and deleting it goes to The "
+    "Nursery. Next cave stays among the six."
+  </p>
+  <p>
+    <strong>"Share gives an address that holds the whole cave. "</strong>
+    "Whoever opens it can play at once, and gets it in their list. It carries no pearls and no moves."
+  </p>
+  <h3>"Keys in the editor"</h3>
+  <p class="muted">"A ledge's letter taps it, and the arrows move the chosen one."</p>
+  <shortcuts.Sheet commands={editor_keys.commands}/>
 }
