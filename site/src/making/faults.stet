@@ -41,14 +41,15 @@ pub fn Fault.ledges(self) -> Ledges {
 pub spec fn can_be_saved(design: Design) -> Bool {
   is_good_cave(design.cave)
     and is_good_opening(design.cave, design.opening)
-    and is_well_drawn(design)
+    and are_ledges_clear(design)
+    and are_links_clear(design)
     and is_good_name(design.name)
 }
 
 pub fn faults(design: Design) -> List<Fault> {
   claim result.is_empty() == can_be_saved(design)
 
-  var found = season_faults(design) + drawing_faults(design)
+  var found = season_faults(design) + ledge_faults(design) + link_faults(design)
   if not is_good_name(design.name) { found.push(:bad_name) }
   found
 }
@@ -93,13 +94,21 @@ pub fn cave_faults(cave: Cave) -> List<Fault> {
   if cave.link_count() > max_links { found.push(:too_many_links(cave.link_count())) }
   if cave.ledges.list().max_by(ledge => cave.part_with(ledge).size()) is some(in_largest) {
     cut_off = cave.ledges.without(cave.part_with(in_largest))
+    prove every side: Ledges {
+      if cut_off == no_ledges and cave.is_sealed(side) and not side.has(in_largest) {
+        cave.ledges.without(side) == cave.ledges
+      }
+    } by {
+      prove cave.is_sealed(cave.ledges.without(side))
+    }
+
     if cut_off != no_ledges { found.push(:cut_off(cut_off)) }
   }
 
   found
 }
 
-spec fn is_well_drawn(design: Design) -> Bool {
+spec fn are_ledges_clear(design: Design) -> Bool {
   (cave, spots) = (design.cave, design.spots)
   every a in 0..max_ledges {
     if cave.ledges.has(a) {
@@ -108,15 +117,10 @@ spec fn is_well_drawn(design: Design) -> Bool {
       }
     }
   }
-    and every a in 0..max_ledges {
-      every b in a + 1..max_ledges {
-        if cave.is_linked(a, b) { crossed_by(design, a, b) == no_ledges }
-      }
-    }
 }
 
-fn drawing_faults(design: Design) -> List<Fault> {
-  claim result.is_empty() == is_well_drawn(design)
+fn ledge_faults(design: Design) -> List<Fault> {
+  claim result.is_empty() == are_ledges_clear(design)
 
   (all, spots) = (design.cave.ledges, design.spots)
   var found = List<Fault>()
@@ -126,7 +130,26 @@ fn drawing_faults(design: Design) -> List<Fault> {
   if central != no_ledges { found.push(:over_the_mother(central)) }
   crowded = all.filter(a => all.minus(a).list().any(b => are_overlapping(spots[a], spots[b])))
   if crowded != no_ledges { found.push(:overlapping(crowded)) }
-  for (a, b) in design.cave.pairs() {
+  found
+}
+
+spec fn are_links_clear(design: Design) -> Bool {
+  every a in 0..max_ledges {
+    every b in a + 1..max_ledges {
+      if design.cave.is_linked(a, b) { crossed_by(design, a, b) == no_ledges }
+    }
+  }
+}
+
+fn link_faults(design: Design) -> List<Fault> {
+  claim result.is_empty() == are_links_clear(design)
+
+  var found = List<Fault>()
+  links = design.cave.pairs()
+  for done, (a, b) in links {
+    invariant found.is_empty()
+      == every link in links[..done] { crossed_by(design, link.0, link.1) == no_ledges }
+
     crossed = crossed_by(design, a, b)
     if crossed != no_ledges { found.push(:link_through(a, b, crossed)) }
   }
@@ -136,6 +159,14 @@ fn drawing_faults(design: Design) -> List<Fault> {
 
 // The other ledges that a link between these two goes through.
 fn crossed_by(design: Design, a: Ledge, b: Ledge) -> Ledges {
+  claim every third in 0..max_ledges {
+    result.has(third)
+      == (design.cave.ledges.has(third)
+        and third != a
+        and third != b
+        and is_on_the_way(design.spots[third], design.spots[a], design.spots[b]))
+  }
+
   design.cave.ledges
     .minus(a)
     .minus(b)

@@ -80,10 +80,16 @@ pub fn Ledges.list(self) -> List<Ledge> {
   found
 }
 
-pub fn Ledges.filter(self, keeps: fn(Ledge) -> Bool) -> Ledges {
+pub fn Ledges.filter(self, keeps: pure fn(Ledge) -> Bool) -> Ledges {
+  claim every ledge in 0..max_ledges { result.has(ledge) == (@has(ledge) and keeps(ledge)) }
+
   var kept = no_ledges
-  for ledge in @list() {
-    if keeps(ledge) { kept = kept.plus(ledge) }
+  for ledge in 0..max_ledges {
+    invariant every done in 0..max_ledges {
+      kept.has(done) == (done < ledge and @has(done) and keeps(done))
+    }
+
+    if @has(ledge) and keeps(ledge) { kept = kept.plus(ledge) }
   }
 
   kept
