@@ -12,7 +12,7 @@ pub const commands: List<Command<EditorOrder>> = [
   Command { id: EditorOrder.take_up(:links), label: "Link and unlink", keys: "2" },
   Command { id: EditorOrder.take_up(:arms), label: "Place arms", keys: "3" },
   Command { id: EditorOrder.take_up(:eraser), label: "Remove ledges", keys: "4" },
-  Command { id: EditorOrder.add, label: "Add a ledge", keys: "plus" },
+  Command { id: EditorOrder.add, label: "Add a ledge", keys: "5" },
   Command { id: EditorOrder.place_arms, label: "Best opening", keys: "s" },
 ]
 

@@ -6,11 +6,7 @@ with test_tabs
 test "a cave can be drawn by keys alone" {
   tab = open_as("Two players")
   make_a_cave(tab)
-  for key in "4 b + 2 b i 3 b 1 a right right up down down".words() {
-    tab.key_down(key)
-    tab.key_up(key)
-  }
-
+  for key in "4 b 5 2 b i 3 b 1 a right right up down down".words() { tab.press(key) }
   wait(200ms)
   expect tab.count(css(".easel [data-link=BI]")) == 1 and editor_says(tab).starts_with("Warm")
   expect tab.attribute(css(".easel [data-link=AC]"), "d") == "M625 110L700 360"
@@ -25,7 +21,7 @@ test "a cave can be drawn by keys alone" {
 test "only an arrow repeats while it's held down" {
   tab = open_as("Two players")
   make_a_cave(tab)
-  for key in ["+", "a", "left"] {
+  for key in ["5", "a", "left"] {
     tab.key_down(key)
     tab.key_repeat(key)
     tab.key_up(key)
@@ -38,7 +34,7 @@ test "only an arrow repeats while it's held down" {
 test "typing a name draws nothing, and a key whose button is disabled does nothing" {
   tab = open_as("Two players")
   make_a_cave(tab)
-  for key in ["4", "b"] { tab.press_in("Name", key) }
+  for key in ["4", "b", "5"] { tab.press_in("Name", key) }
   expect tab.count(css(".easel .ledge")) == 10
   tab.click("Add a ledge")
   before = tab.screen()
