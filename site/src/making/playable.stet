@@ -22,7 +22,7 @@ pub fn Playable.from(design: Design, forecast: Forecast) -> Playable? {
   Playable { design, nights: forecast.warm_nights(design.opening) }
 }
 
-// This can take a second or two, so it's for a worker.
+// This can take a few seconds, so it's for a worker.
 pub fn Playable.work_out(design: Design) -> Playable {
   claim result.design == design
 

@@ -262,3 +262,19 @@ test "if the storage is full, the page says so, and the drawing can be saved lat
   tab.reload()
   expect in_the_list(tab, ".saved strong") == ["The Nursery"]
 }
+
+// A browser closes a dialog by itself at a second Escape, unless the page is careful.
+test "no number of Escapes loses a drawing" {
+  set_time_limit(120s)
+  tab = editing_the_nursery()
+  use_tool(tab, "Remove", "B")
+  for _ in 0..6 { tab.press("escape") }
+  expect tab.bounding_box(css(".canvas")).width > 0.0 and arms(tab) == "ACEFHIJ"
+}
+
+test "random clicking in the editor breaks nothing" {
+  set_time_limit(120s)
+  tab = editing_the_nursery()
+  use_tool(tab, "Links", "AJ")
+  tab.run_random_steps(40)
+}
