@@ -41,3 +41,19 @@ test "typing a name draws nothing, and a key whose button is disabled does nothi
   tab.press("s")
   expect tab.is_disabled("Best opening") and tab.screen() == before
 }
+
+test "keys go on working, and leave the game alone, when the focused control goes or is disabled" {
+  set_time_limit(120s)
+  tab = open_as("Two players")
+  make_a_cave(tab)
+  if each(true, false) { tab.click("Best opening") } else { tab.click(css("#spot-B")) }
+
+  // Measuring moves the test to Chromium, which takes the focus from a disabled button.
+  for key in ["4", "b", "g", "d"] {
+    tab.press(key)
+    expect tab.bounding_box(css(".canvas")).width > 0.0
+    wait(200ms)
+  }
+
+  expect marked(tab, css(".easel .ledge")) == "ACEFHIJ" and tab.count(css(".raided")) == 0
+}
