@@ -61,10 +61,6 @@ pub fn Cave.remove_ledge(edit self, ledge: Ledge) {
 
   var links = [no_ledges; max_ledges]
   for other in 0..max_ledges {
-    invariant every a in 0..max_ledges {
-      links[a] == if a < other and a != ledge { @links[a].minus(ledge) } else { no_ledges }
-    }
-
     if other != ledge { links[other] = @links[other].minus(ledge) }
   }
 

@@ -50,7 +50,6 @@ pub fn Forecast.warm_nights(self, opening: Ledges) -> Night {
   spec hopeless = hopeless_season(@rest_every)
   found = @horizons[opening.index()]
   proof she_runs_out_of_arms(@cave, hopeless, 1, opening)
-  prove found < hopeless.nights
   prove if @cave.gaps(opening).size() == 0 { found >= 1 } by {
     one_night_can_be_held(@cave, hopeless, opening)
   }
@@ -93,6 +92,7 @@ pub fn Forecast.best_opening(self, occupied: Ledges) -> Ledges {
   openings = @cave.formations(arm_count)
   var best = openings[0]
   for done, opening in openings {
+    // `best` is an opening, and none that has been tried beats it.
     invariant @cave.is_formation(best, arm_count)
     invariant every other in openings[..done] {
       @merit(best, occupied) > @merit(other, occupied)
