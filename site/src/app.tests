@@ -1,5 +1,5 @@
 import test_tabs { css, wait }
-import ./helpers { answer, held, instruction, headline, marked, open_as, tap }
+import ./helpers { answer, choose_cave, held, instruction, headline, marked, open_as, tap }
 
 with test_tabs
 
@@ -52,10 +52,18 @@ test "a held ledge can't be raided, and an arm can't go two links" {
   tab = open_as("Two players")
   tap(tab, "A")
   expect headline(tab) == "The crab is on the prowl"
-  tap(tab, "GE")
-  expect instruction(tab).starts_with("The arm on E is boxed in.")
-  tap(tab, "G")
+  tap(tab, "GH")
+  expect instruction(tab) == "Slide the arm on H to G."
+  tap(tab, "D")
   expect instruction(tab).starts_with("Too far.") and held(tab) == "ABCEFHIJ"
+}
+
+test "an arm that can't go anywhere is said to be boxed in" {
+  tab = open_as("Two players")
+  choose_cave(tab, "dark")
+  tap(tab, "BAJILJ")
+  expect instruction(tab).starts_with("The arm on J is boxed in.")
+  expect marked(tab, css(".invited")) == ""
 }
 
 test "a tap on a bare ledge asks which arm, or says that none is free" {

@@ -1,7 +1,8 @@
-// A reply that a person is putting together, one slide at a time.
+// A reply that a person is putting together, an arm or a row of arms at a time.
 import ./game { Game, is_legal }
 import ./ledges { Ledge, Ledges, max_ledges, no_ledges }
 import ./reply { Reply, after, is_answer, is_shuffle, keep_still, redirected }
+import ./rows { best_row, is_best_row, is_moved_up, is_row, moved_up }
 
 // What the latest tap has left open. An arm is named by the ledge that it began the night on.
 pub type Gesture =
@@ -43,26 +44,33 @@ pub spec fn Draft.has_room(self, arm: Ledge, to: Ledge) -> Bool {
     and not any other in 0..max_ledges { @game.formation.has(other) and @reply[other] == to }
 }
 
+// Whether `sent` is what the reply becomes when an arm is sent to a ledge. The best row moves up,
+// if there's one to a bare ledge that isn't next to the arm. Otherwise the arm goes alone, if it
+// may.
+pub spec fn Draft.sends(self, arm: Ledge, to: Ledge, sent: Reply) -> Bool {
+  (cave, arms, from) = (@game.cave, @game.formation, @reply[arm])
+  is_far_and_bare = not cave.is_linked(from, to) and not @covered().has(to)
+  if is_far_and_bare and any row: List<Ledge> { is_row(cave, arms, @reply, row, from, to) } {
+    any row: List<Ledge> {
+      is_best_row(cave, arms, @reply, row, from, to) and is_moved_up(arms, @reply, row, sent)
+    }
+  } else {
+    sent == if @has_room(arm, to) { redirected(@reply, arm, to) } else { @reply }
+  }
+}
+
 // Either order works: an arm and then a ledge, or a ledge and then an arm. A ledge that only one
 // arm could go to needs no second tap.
 pub fn Draft.tap(edit self, ledge: Ledge) {
   claim @game == old @game
 
-  // The arm that's in hand goes to the ledge, so long as rule 1 allows it.
-  claim if (old self).held_arm() is some(arm) {
-    @reply
-      == if (old self).has_room(arm, ledge) {
-        redirected(old @reply, arm, ledge)
-      } else {
-        old @reply
-      }
-  }
+  claim if (old self).held_arm() is some(arm) { (old self).sends(arm, ledge, @reply) }
 
   if @arm_on(ledge) is some(arm) {
     if @gesture is :asking_who(to) and @slide(arm, to) { return }
     @gesture = if @held_arm() == arm { :idle } else { :holding(arm) }
   } else if @held_arm() is some(arm) {
-    if not @slide(arm, ledge) { @gesture = :too_far(arm) }
+    @send(arm, ledge)
   } else {
     match @free_arms_near(ledge).list() {
       [] => @gesture = :nobody_near(ledge)
@@ -76,20 +84,34 @@ pub fn Draft.tap(edit self, ledge: Ledge) {
 pub fn Draft.drag(edit self, from: Ledge, to: Ledge) {
   claim @game == old @game
   claim every arm in 0..max_ledges {
-    if @game.formation.has(arm) and (old @reply)[arm] == from {
-      @reply
-        == if (old self).has_room(arm, to) { redirected(old @reply, arm, to) } else { old @reply }
-    }
+    if @game.formation.has(arm) and (old @reply)[arm] == from { (old self).sends(arm, to, @reply) }
   }
 
   arm = @arm_on(from) else return
-  if from == to or @slide(arm, to) { return }
+  if from == to { return }
+  if not @covered().has(to) { return @send(arm, to) }
   @gesture = if @game.cave.is_in_reach(arm, to) { :taken(to) } else { :too_far(arm) }
+}
+
+// Sends an arm to a bare ledge, by a row or else alone.
+fn Draft.send(edit self, arm: Ledge, to: Ledge) {
+  if @row_to(arm, to) is some(row) {
+    @reply = moved_up(@game.formation, @reply, row)
+    @gesture = :idle
+  } else if not @slide(arm, to) {
+    @gesture = :too_far(arm)
+  }
+}
+
+// A ledge that's next to the arm is a single slide, or none at all.
+fn Draft.row_to(self, arm: Ledge, to: Ledge) -> List<Ledge>? {
+  if @game.cave.is_linked(@reply[arm], to) { return none }
+  best_row(@game.cave, @game.formation, @reply, @reply[arm], to)
 }
 
 // Returns false, and does nothing, if the ledge is taken or out of the arm's reach.
 fn Draft.slide(edit self, arm: Ledge, to: Ledge) -> Bool {
-  if after(@game.formation, @reply).has(to) or not @game.cave.is_in_reach(arm, to) { return false }
+  if @covered().has(to) or not @game.cave.is_in_reach(arm, to) { return false }
   @reply = redirected(@reply, arm, to)
   @gesture = :idle
   true
@@ -104,12 +126,18 @@ pub fn Draft.held_arm(self) -> Ledge? {
 
 // The ledges that the next tap should be on.
 pub fn Draft.invited(self) -> Ledges {
-  if @held_arm() is some(arm) {
-    return @game.cave.reach(arm).without(after(@game.formation, @reply))
-  }
-
+  if @held_arm() is some(arm) { return @destinations(arm) }
   if @gesture is :asking_who(to) { @free_arms_near(to) } else { no_ledges }
 }
+
+// The ledges that an arm can be sent to, near or far.
+fn Draft.destinations(self, arm: Ledge) -> Ledges {
+  @game.cave.bare(@covered())
+    .filter(to => @game.cave.is_in_reach(arm, to) or @row_to(arm, to) is not none)
+}
+
+// The ledges that hold an arm, as the reply stands.
+pub fn Draft.covered(self) -> Ledges { after(@game.formation, @reply) }
 
 // The arms that haven't moved yet, and could go to a ledge.
 pub fn Draft.free_arms_near(self, to: Ledge) -> Ledges {

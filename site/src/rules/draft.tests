@@ -15,7 +15,7 @@ fn tapped(names: Str) -> Draft {
 test "an arm and a ledge can be tapped in either order" {
   expect tapped("FG") == Draft.from_reply(raided(), slides("FG")) and tapped("GF") == tapped("FG")
   expect tapped("G").invited().letters() == "F I"
-  expect tapped("C").invited().letters() == "D"
+  expect tapped("C").invited().letters() == "D G"
 }
 
 test "a ledge with one free arm beside it needs one tap" {
@@ -28,6 +28,27 @@ test "an arm that has moved can go back, but no further" {
   expect tapped("FGFEDEC").reply == slides("FG EF")
   expect tapped("FGGD").gesture == :too_far(5)
   expect tapped("IGHIH").gesture == :nobody_near(7)
+}
+
+test "a row moves up to a far ledge, and can be taken back from its front" {
+  expect tapped("AG") == Draft.from_reply(raided(), slides("AC CE EF FG"))
+  expect tapped("AGGA") == Draft(raided())
+  expect tapped("JGHJ").reply == slides("HI IG")
+}
+
+test "rows and single slides mix" {
+  expect tapped("ADHG").reply == slides("AC CD HI IG")
+  expect tapped("CDJG").reply == slides("CD JI IG")
+    and tapped("FGAF").reply == slides("AC CE EF FG")
+}
+
+test "no row takes an arm a second link" {
+  expect tapped("ADBG").reply == slides("AC CD") and tapped("ADB").invited().letters() == "A"
+}
+
+test "an arm that has moved still goes alone to another ledge beside the one that it began on" {
+  expect tapped("FGEFCDDE").reply == slides("FG EF CE")
+  expect tapped("FGEFADDE").reply == slides("FG EF AC CE")
 }
 
 test "a second tap lets go of an arm" { expect tapped("FF") == Draft(raided()) }

@@ -4,6 +4,13 @@ import ./ledges { Ledge, Ledges, max_ledges, no_ledges }
 // For each ledge, the ledges that are one step on from it.
 pub type Steps = [Ledges; max_ledges]
 
+// Whether `a` is shorter than `b`, or as short and no later in alphabetical order.
+pub spec fn is_no_worse(a: [Ledge], b: [Ledge]) -> Bool {
+  a.size < b.size or a.size == b.size and every i in 0..a.size {
+    a[i] <= b[i] or any earlier in 0..i { a[earlier] != b[earlier] }
+  }
+}
+
 // The shortest route, with both its ends. Among ties, it's the first in alphabetical order.
 pub fn best_route(steps: Steps, from: Ledge, to: Ledge) -> List<Ledge>? {
   // `near` spreads back from the end a step at a time, and `rings` keeps what it was before each.

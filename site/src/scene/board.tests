@@ -18,7 +18,7 @@ test "an arm goes back if it's dropped too far away, on another arm or on rock" 
   set_time_limit(120s)
   tab = open_as("Two players")
   tap(tab, "G")
-  tab.drag(css("#ledge-E"), css("#ledge-G"))
+  tab.drag(css("#ledge-H"), css("#ledge-D"))
   expect instruction(tab).starts_with("Too far.")
   tab.drag(css("#ledge-E"), css("#ledge-F"))
   expect instruction(tab).starts_with("Two arms can't share F.")
@@ -65,7 +65,7 @@ test "a tap on the rim of a ledge picks up its arm, even if the finger slips" {
   tab.finger_down(css(".pieces"), 498, 675)
   tab.finger_move(css(".pieces"), 507, 675)
   tab.finger_up()
-  expect instruction(tab) == "Slide the arm on F to G."
+  expect instruction(tab) == "Slide the arm on F to D or G."
 }
 
 type Pointer = mouse | finger
@@ -96,7 +96,7 @@ test "from anywhere on an arm's ledge, a slip is a tap and a pull to the next le
   for press in rim + [arm] {
     // That's about six pixels, away from the ledge's middle.
     stroke(tab, pointer, press, press.ahead(arm.angle_to(press), 17))
-    expect instruction(tab) == "Slide the arm on F to G."
+    expect instruction(tab) == "Slide the arm on F to D or G."
     tab.press("escape")
 
     stroke(tab, pointer, press, raid.ahead(raid.angle_to(arm), 52))
