@@ -55,7 +55,22 @@ test "a held ledge can't be raided, and an arm can't go two links" {
   tap(tab, "GH")
   expect instruction(tab) == "Slide the arm on H to G."
   tap(tab, "D")
-  expect instruction(tab).starts_with("Too far.") and held(tab) == "ABCEFHIJ"
+  expect instruction(tab) == "Too far. No row of arms leads from H to D."
+    and held(tab) == "ABCEFHIJ"
+}
+
+test "a row with an arm that has used its link stays put, and the picked arm stays in hand" {
+  tab = open_as("Two players")
+  tap(tab, "DADBG")
+  expect instruction(tab)
+    == "That row can't move up. The arm on C began the night on A, and can go only one link from there."
+  expect held(tab) == "BCDEFHIJ" and marked(tab, css(".invited")) == "A"
+  tap(tab, "CG")
+  expect instruction(tab)
+    == "Too far. That arm began the night on A, and can go only one link from there."
+  expect held(tab) == "BCDEFHIJ"
+  tap(tab, "A")
+  expect held(tab) == "ABDEFHIJ"
 }
 
 test "an arm that can't go anywhere is said to be boxed in" {

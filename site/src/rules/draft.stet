@@ -9,6 +9,8 @@ pub type Gesture =
   | idle
   | holding(arm: Ledge)
   | too_far(arm: Ledge)
+  | no_row(arm: Ledge, to: Ledge)
+  | held_up(arm: Ledge, blocker: Ledge)
   | taken(to: Ledge)
   | asking_who(to: Ledge)
   | nobody_near(to: Ledge)
@@ -16,7 +18,9 @@ pub type Gesture =
 pub type Draft { pub readonly game: Game, pub readonly reply: Reply, pub readonly gesture: Gesture }
   // Even half finished, a reply has no arm two links from where it began, and no shared ledge.
   claim is_shuffle(@game.cave, @game.formation, @reply)
-  claim if @gesture is :holding(arm) | :too_far(arm) { @game.formation.has(arm) }
+  claim if @gesture is :holding(arm) | :too_far(arm) | :no_row(arm, _) | :held_up(arm, _) {
+    @game.formation.has(arm)
+  }
 
 pub fn Draft.new(game: Game) -> Draft {
   claim result.game == game and result.reply == keep_still
@@ -99,8 +103,21 @@ fn Draft.send(edit self, arm: Ledge, to: Ledge) {
     @reply = moved_up(@game.formation, @reply, row)
     @gesture = :idle
   } else if not @slide(arm, to) {
-    @gesture = :too_far(arm)
+    @gesture = @refusal(arm, to)
   }
+}
+
+// Says why an arm can't be sent to a bare ledge. If a row leads there, it has an arm that has used
+// up its one link. That's found in the row that would be best if the night had begun like this.
+fn Draft.refusal(self, arm: Ledge, to: Ledge) -> Gesture {
+  row = best_row(@game.cave, @covered(), keep_still, @reply[arm], to) else return :no_row(arm, to)
+  for i in 1..row.size {
+    if @arm_on(row[i - 1]) is some(other) and not @game.cave.is_in_reach(other, row[i]) {
+      return if other == arm { :too_far(arm) } else { :held_up(arm, other) }
+    }
+  }
+
+  panic("that row would have done")
 }
 
 // A ledge that's next to the arm is a single slide, or none at all.
@@ -119,7 +136,7 @@ fn Draft.slide(edit self, arm: Ledge, to: Ledge) -> Bool {
 
 pub fn Draft.held_arm(self) -> Ledge? {
   match @gesture {
-    :holding(arm) | :too_far(arm) => arm
+    :holding(arm) | :too_far(arm) | :no_row(arm, _) | :held_up(arm, _) => arm
     else => none
   }
 }

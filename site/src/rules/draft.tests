@@ -26,7 +26,8 @@ test "a ledge with one free arm beside it needs one tap" {
 test "an arm that has moved can go back, but no further" {
   expect tapped("FGGF") == Draft(raided())
   expect tapped("FGFEDEC").reply == slides("FG EF")
-  expect tapped("FGGD").gesture == :too_far(5)
+  expect tapped("FGGD").gesture == :no_row(5, 3)
+  expect tapped("FDIGGF").gesture == :too_far(8)
   expect tapped("IGHIH").gesture == :nobody_near(7)
 }
 
@@ -43,6 +44,7 @@ test "rows and single slides mix" {
 }
 
 test "no row takes an arm a second link" {
+  expect tapped("ADBG").gesture == :held_up(1, 0) and tapped("ADCG").gesture == :too_far(0)
   expect tapped("ADBG").reply == slides("AC CD") and tapped("ADB").invited().letters() == "A"
 }
 
