@@ -21,6 +21,7 @@ pub view PlayBoard() {
     invited: @invited,
     starred: lantern.starred,
     chosen: session.plan.held_arm().map(arm => session.plan.reply[arm]),
+    drops: session.plan.drops(),
   }
 
   // Each cave gets a board of its own, so that a drag can't outlive the ledge that it began on.

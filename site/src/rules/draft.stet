@@ -147,6 +147,13 @@ pub fn Draft.invited(self) -> Ledges {
   if @gesture is :asking_who(to) { @free_arms_near(to) } else { no_ledges }
 }
 
+// For each ledge, where the arm that's now on it can be dragged to.
+pub fn Draft.drops(self) -> [Ledges; max_ledges] {
+  var found = [no_ledges; max_ledges]
+  for arm in @game.formation.list() { found[@reply[arm]] = @destinations(arm) }
+  found
+}
+
 // The ledges that an arm can be sent to, near or far.
 fn Draft.destinations(self, arm: Ledge) -> Ledges {
   @game.cave.bare(@covered())

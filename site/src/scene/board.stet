@@ -1,7 +1,7 @@
 // Draws a position. It reports taps, key presses and drags, and knows nothing of whose turn it is.
 import ../making/design { Design, Spot }
 import ../rules/game { Arms, Game, Phase, moved }
-import ../rules/ledges { Ledge, Ledges, no_ledges }
+import ../rules/ledges { Ledge, Ledges, max_ledges, no_ledges }
 import ../rules/reply { Reply, after, movers }
 import ./creatures { Crab, Egg, Mood, Mother }
 import ./grip { Grip }
@@ -24,7 +24,13 @@ table mood(phase: Phase) -> Mood {
 }
 
 // The ledges to draw attention to.
-pub data Marks { invited: Ledges = no_ledges, starred: Ledges = no_ledges, chosen: Ledge? = none }
+pub data Marks {
+  invited: Ledges = no_ledges,
+  starred: Ledges = no_ledges,
+  chosen: Ledge? = none,
+  // For each ledge, those that are invited while its arm is being dragged.
+  drops: [Ledges; max_ledges] = [no_ledges; max_ledges],
+}
 
 // The arms are drawn where `slides` would take them, with an arrow for each that moves.
 pub view Board(
@@ -43,6 +49,11 @@ pub view Board(
   var has_dropped = false
   live crab = crab_place(design, game)
   live held = after(game.formation, slides)
+  live shown = if can_drag and @grip is some(Grip { from, tip: some(_), .. }) {
+    Marks { ..marks, invited: marks.drops[from], chosen: from }
+  } else {
+    marks
+  }
 
   fn grab(ledge: Ledge, event: PointerEvent) {
     @has_dropped = false
@@ -85,9 +96,9 @@ pub view Board(
           ledge={ledge}
           phase={game.phase}
           cover={cover_of(game, @held, ledge)}
-          is_invited={marks.invited.has(ledge)}
-          is_starred={marks.starred.has(ledge)}
-          is_chosen={marks.chosen == ledge}
+          is_invited={@shown.invited.has(ledge)}
+          is_starred={@shown.starred.has(ledge)}
+          is_chosen={@shown.chosen == ledge}
           transform="translate({place(design, ledge).svg()})"
           on.pointerdown={grab(ledge, event)}
           on.pointermove={}

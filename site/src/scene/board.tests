@@ -1,5 +1,5 @@
 import test_tabs { BrowserTab, css }
-import ../helpers { headline, held, instruction, open_as, tap }
+import ../helpers { headline, held, instruction, marked, open_as, tap }
 import ../levels { Level }
 
 with test_tabs
@@ -28,6 +28,20 @@ test "an arm goes back if it's dropped too far away, on another arm or on rock" 
   expect tab.count(css(".pulled")) == 1
   tab.pointer_up()
   expect held(tab) == "ABCEFHIJ" and tab.count(css(".pulled")) == 0
+}
+
+test "an arm that's being dragged has its own ledges marked, whichever one was tapped before" {
+  set_time_limit(120s)
+  tab = open_as("Two players")
+  tap(tab, "DH")
+  tab.hover(css("#ledge-A"))
+  tab.pointer_down()
+  tab.point_at(css("h1"), 5, 5)
+  expect marked(tab, css(".invited")) == "DG"
+    and marked(tab, css(".ledge[aria-pressed=true]")) == "A"
+  tab.pointer_up()
+  expect marked(tab, css(".invited")) == "G"
+    and marked(tab, css(".ledge[aria-pressed=true]")) == "H"
 }
 
 // The letter of the ledge that a drawing's first point is beside.
