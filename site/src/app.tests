@@ -163,3 +163,9 @@ test "How to play gives the limits on a cave of your own" {
   expect tab.texts(css("#limits li"))[..2]
     == ["a name of 1 to 30 characters;", "9 to 16 ledges, all joined up, by 24 links at most;"]
 }
+
+test "How to play explains sliding a row" {
+  tab = open_as("Two players")
+  tab.click("How to play")
+  expect tab.is_visible("Drag an arm to a far ledge, and the arms between move up.")
+}

@@ -30,6 +30,19 @@ pub view Help(on.close) {
       "Against the page, you always start with a way to win. The octopus gets warm water, where a "
       "perfect defense just holds. The crab gets cold water, where the eggs need one night more."
     </p>
+    <h3>"Sliding a row"</h3>
+    <p>
+      <strong>"Drag an arm to a far ledge, and the arms between move up. "</strong>
+      "A row is a run of linked ledges that all hold an arm. If one leads from your arm to a bare "
+      "ledge, each arm in it moves up one place, so you give up only the ledge that you began on. "
+      "Tapping the arm and then the ledge does the same, and so do their keys."
+    </p>
+    <p>
+      "With an arm in hand, every ledge that it can be sent to is marked. The shortest row is taken, "
+      "or among ties the first in alphabetical order, but never one that would leave an arm two "
+      "links from where it began the night. Mix rows and single slides as you like: nothing is "
+      "played until Hold here, and Reset clears it all."
+    </p>
     <h3>"Keys"</h3>
     <p class="muted">"A ledge's letter taps it."</p>
     <shortcuts.Sheet commands={keyboard.commands}/>
