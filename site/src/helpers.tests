@@ -107,7 +107,12 @@ pub fn verdict(tab: BrowserTab) -> Text { tab.texts(css(".verdict > *")).join(":
 // cave, unless it's given a made one.
 pub fn beat_the_page(tab: BrowserTab, mode: Mode, made: Design? = none) {
   venue = made.map(design => Venue.made(1, Playable.work_out(design))) else Venue.level(:nursery)
-  var position = venue.start(mode.water else :warm)
+  win_from(tab, mode, venue.start(mode.water else :warm))
+}
+
+// The same, from the position that's on the board.
+pub fn win_from(tab: BrowserTab, mode: Mode, start: Game) {
+  var position = start
   solved = Survey(position.cave, position.season)
   while best_move(solved, position) is some(best) {
     if mover(mode, position.phase) == :page {

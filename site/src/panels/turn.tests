@@ -1,5 +1,12 @@
-import test_tabs { BrowserTab, css, wait }
-import ../helpers { answer, headline, held, open_as, tap }
+import test_tabs { BrowserTab, css, open_blank_tab, wait }
+import ../helpers {
+  answer, choose_cave, headline, held, in_the_list, instruction, make_a_cave, marked, open_as, tap,
+  use_tool, win_from,
+}
+import ../levels { Level }
+import ../rules/helpers as moves { played }
+import ../rules/ledges { ledge_named }
+import ../scene/layout { place }
 
 with test_tabs
 
@@ -93,4 +100,120 @@ test "a click that rests no arm holds nothing up" {
   tab = with_a_rest_due()
   tap(tab, "DAD")
   expect headline(tab) == "The crab raids D"
+}
+
+// Two players, with the lantern lit.
+fn with_the_lantern() -> BrowserTab {
+  tab = open_as("Two players")
+  tab.click("Lantern")
+  tab
+}
+
+// Drags an arm by the mouse, as in "AD".
+fn drag(tab: BrowserTab, ends: Str) {
+  tab.drag(css("#ledge-{Char(ends[0])}"), css("#ledge-{Char(ends[1])}"))
+}
+
+fn hint(tab: BrowserTab) -> Text { tab.texts(css("#hint")).join("") }
+
+// Plays the first night's reply, and reads it from the review.
+fn reviewed_reply(tab: BrowserTab) -> Text {
+  for control in ["Hold here", "Review", css(".bar:last-child")] { tab.click(control) }
+  caption = tab.texts(css("#caption")).join("")
+  tab.click("Back to the game")
+  caption.replace("Night 1: sliding ", "")
+}
+
+test "one drag slides a row, which the lantern judges and the review lists arm by arm" {
+  set_time_limit(120s)
+  tab = with_the_lantern()
+  tap(tab, "D")
+  drag(tab, "AD")
+  expect held(tab) == "BCDEFHIJ" and hint(tab) == "Holding here is safe."
+  expect reviewed_reply(tab) == "A→C, C→D"
+}
+
+test "the keys slide a row too, and Reset puts it back" {
+  set_time_limit(120s)
+  tab = with_the_lantern()
+  tap(tab, "G")
+  for name in ["a", "g"] { tab.press(name) }
+  expect held(tab) == "BCEFGHIJ" and headline(tab) == "The crab raids G"
+  tab.click("Reset")
+  expect held(tab) == "ABCEFHIJ"
+  drag(tab, "CG")
+  expect held(tab) == "ABEFGHIJ"
+  expect hint(tab) == "Holding here lets the crab force an egg by night 2."
+}
+
+test "an arm in hand has its far ledges marked, and a drop on another arm pushes no row" {
+  set_time_limit(120s)
+  tab = with_the_lantern()
+  tap(tab, "DA")
+  expect marked(tab, css(".invited")) == "DG"
+  tap(tab, "H")
+  expect marked(tab, css(".invited")) == "G"
+  drag(tab, "AC")
+  expect held(tab) == "ABCEFHIJ" and tab.count(css(".arrow")) == 0
+  expect instruction(tab).starts_with("Two arms can't share C.")
+}
+
+test "a reply can have two rows, or a row and a single slide" {
+  set_time_limit(120s)
+  tab = with_the_lantern()
+  tap(tab, "D")
+  for ends in ["AD", "HG"] { drag(tab, ends) }
+  expect held(tab) == "BCDEFGIJ" and reviewed_reply(tab) == "A→C, C→D, H→I, I→G"
+  tab.click("Undo")
+  for ends in ["CD", "JG"] { drag(tab, ends) }
+  expect held(tab) == "ABDEFGHI"
+}
+
+test "the shortest row is the one that slides" {
+  set_time_limit(120s)
+  tab = with_the_lantern()
+  choose_cave(tab, "hollow")
+  tap(tab, "K")
+  drag(tab, "HK")
+  expect held(tab) == "ACDEGJKL" and reviewed_reply(tab) == "H→J, J→K"
+}
+
+test "in a made cave, the first in alphabetical order of two equal rows slides" {
+  set_time_limit(120s)
+  tab = with_the_lantern()
+  make_a_cave(tab)
+  use_tool(tab, "Links", "AI")
+  tab.click("Save")
+  tab.click(css("#cave-1"))
+  wait(200ms)
+  tap(tab, "G")
+  drag(tab, "CG")
+  expect reviewed_reply(tab) == "A→I, C→A, I→G"
+}
+
+test "a row that a finger slides on a phone counts toward the pearl" {
+  set_time_limit(120s)
+  (raid, reply) = each(("D", "AC CD"), ("G", "AC CE EF FG"))
+  tab = open_blank_tab()
+  tab.add_touch_screen()
+  tab.resize(360, 740)
+  tab.visit("/")
+  tab.click("Lantern")
+  expect in_the_list(tab, ".won") == []
+  wait(1s)
+  while headline(tab) != "The crab raids {raid}" {
+    tab.click("New season")
+    wait(1s)
+  }
+
+  design = Level.nursery.design()
+  (from, to) = (place(design, 0), place(design, ledge_named(raid[0])))
+  tab.finger_down(css(".pieces"), from.x, from.y)
+  tab.finger_move(css(".pieces"), to.x, to.y)
+  tab.finger_up()
+  expect hint(tab) == "Holding here is safe."
+  tab.click("Hold here")
+  win_from(tab, :octopus, played(Level.nursery.start(:warm), "!{raid}, {reply}"))
+  expect tab.texts(css("#reward")) == ["You've won a pearl."]
+  expect in_the_list(tab, "#cave-nursery .won") == ["Octopus won"]
 }
