@@ -70,8 +70,7 @@ fn reply_instruction(plan: Draft, raid: Ledge) -> Text {
       "Too far. That arm began the night on {letter(arm)}, and can go only one link from there."
     :no_row(arm, to) =>
       "Too far. No row of arms leads from {letter(plan.reply[arm])} to {letter(to)}."
-    :held_up(_, blocker) =>
-      "That row can't move up. The arm on {letter(plan.reply[blocker])} began the night on {letter(blocker)}, and can go only one link from there."
+    :held_up(_, blocker) => "That row can't move up. The arm on {letter(plan.reply[blocker])} began the night on {letter(blocker)}, and can go only one link from there."
     :taken(to) => "Two arms can't share {letter(to)}. Move the one that's there first."
     :asking_who(to) => "Which arm goes to {letter(to)}: {choices}?"
     :nobody_near(to) => "No arm that's still free to move is next to {letter(to)}."

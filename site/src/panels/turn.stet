@@ -2,7 +2,7 @@
 import icons { Icon }
 import ../pearls
 import ../rules/draft { Draft }
-import ../rules/ledges { Ledges, no_ledges }
+import ../rules/ledges { Ledges, max_ledges, no_ledges }
 import ../scene/board { Board, Marks }
 import ../session
 import ../words
@@ -21,7 +21,7 @@ pub view PlayBoard() {
     invited: @invited,
     starred: lantern.starred,
     chosen: session.plan.held_arm().map(arm => session.plan.reply[arm]),
-    drops: session.plan.drops(),
+    drops: List.filled_by(max_ledges, from => session.plan.drops(from)),
   }
 
   // Each cave gets a board of its own, so that a drag can't outlive the ledge that it began on.

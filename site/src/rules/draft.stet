@@ -2,7 +2,10 @@
 import ./game { Game, is_legal }
 import ./ledges { Ledge, Ledges, max_ledges, no_ledges }
 import ./reply { Reply, after, is_answer, is_shuffle, keep_still, redirected }
-import ./rows { best_row, is_best_row, is_moved_up, is_row, moved_up }
+import ./rows {
+  a_single_slide_is_best, best_row, can_move_up, is_best_row, is_moved_up, is_row, is_traded,
+  moved_up, only_the_ends_change,
+}
 
 // What the latest tap has left open. An arm is named by the ledge that it began the night on.
 pub type Gesture =
@@ -63,12 +66,25 @@ pub spec fn Draft.sends(self, arm: Ledge, to: Ledge, sent: Reply) -> Bool {
   }
 }
 
+// Whether an arm that was sent to a ledge has traded its own for that one if it was marked, and
+// otherwise has moved nothing.
+pub spec fn Draft.heeds(self, earlier: Draft, arm: Ledge, marked: Ledges, to: Ledge) -> Bool {
+  if marked.has(to) {
+    is_traded(earlier.covered(), earlier.reply[arm], to, @covered())
+  } else {
+    @reply == earlier.reply
+  }
+}
+
 // Either order works: an arm and then a ledge, or a ledge and then an arm. A ledge that only one
 // arm could go to needs no second tap.
 pub fn Draft.tap(edit self, ledge: Ledge) {
   claim @game == old @game
 
   claim if (old self).held_arm() is some(arm) { (old self).sends(arm, ledge, @reply) }
+
+  // The arm in hand goes to each ledge that's marked for it, and a tap on any other moves nothing.
+  claim if (old self).held_arm() is some(arm) { @heeds(old self, arm, (old self).invited(), ledge) }
 
   if @arm_on(ledge) is some(arm) {
     if @gesture is :asking_who(to) and @slide(arm, to) { return }
@@ -91,6 +107,12 @@ pub fn Draft.drag(edit self, from: Ledge, to: Ledge) {
     if @game.formation.has(arm) and (old @reply)[arm] == from { (old self).sends(arm, to, @reply) }
   }
 
+  claim every arm in 0..max_ledges {
+    if @game.formation.has(arm) and (old @reply)[arm] == from {
+      @heeds(old self, arm, (old self).drops(from), to)
+    }
+  }
+
   arm = @arm_on(from) else return
   if from == to { return }
   if not @covered().has(to) { return @send(arm, to) }
@@ -99,8 +121,14 @@ pub fn Draft.drag(edit self, from: Ledge, to: Ledge) {
 
 // Sends an arm to a bare ledge, by a row or else alone.
 fn Draft.send(edit self, arm: Ledge, to: Ledge) {
+  proved require @game.formation.has(arm) and not @covered().has(to)
+  claim @game == old @game and (old self).sends(arm, to, @reply)
+  claim @heeds(old self, arm, (old self).destinations(arm), to)
+
   if @row_to(arm, to) is some(row) {
-    @reply = moved_up(@game.formation, @reply, row)
+    moved = moved_up(@game.formation, @reply, row)
+    proof only_the_ends_change(@game.cave, @game.formation, @reply, row, @reply[arm], to, moved)
+    @reply = moved
     @gesture = :idle
   } else if not @slide(arm, to) {
     @gesture = @refusal(arm, to)
@@ -110,13 +138,34 @@ fn Draft.send(edit self, arm: Ledge, to: Ledge) {
 // Says why an arm can't be sent to a bare ledge. If a row leads there, it has an arm that has used
 // up its one link. That's found in the row that would be best if the night had begun like this.
 fn Draft.refusal(self, arm: Ledge, to: Ledge) -> Gesture {
+  proved require @game.formation.has(arm) and not @covered().has(to)
+  proved require not @game.cave.is_in_reach(arm, to)
+  proved require @game.cave.is_linked(@reply[arm], to) or every row: List<Ledge> {
+    not is_row(@game.cave, @game.formation, @reply, row, @reply[arm], to)
+  }
+
+  claim result is :too_far(held) | :no_row(held, _) | :held_up(held, _) and held == arm
+  claim never panics
+
   row = best_row(@game.cave, @covered(), keep_still, @reply[arm], to) else return :no_row(arm, to)
+  proof a_single_slide_is_best(@game.cave, @covered(), keep_still, row, @reply[arm], to)
   for i in 1..row.size {
+    invariant every done in 1..i {
+      can_move_up(@game.cave, @game.formation, @reply, row[done - 1], row[done])
+    }
+
+    prove can_move_up(@game.cave, @covered(), keep_still, row[i - 1], row[i])
+    prove @covered().has(row[i - 1])
     if @arm_on(row[i - 1]) is some(other) and not @game.cave.is_in_reach(other, row[i]) {
       return if other == arm { :too_far(arm) } else { :held_up(arm, other) }
     }
   }
 
+  prove is_row(@game.cave, @game.formation, @reply, row, @reply[arm], to)
+  prove keep_still[@reply[arm]] == @reply[arm] and @covered().has(@reply[arm])
+  prove not can_move_up(@game.cave, @game.formation, @reply, @reply[arm], to)
+  prove row.size > 2
+  prove not @game.cave.is_linked(@reply[arm], to)
   panic("that row would have done")
 }
 
@@ -147,11 +196,9 @@ pub fn Draft.invited(self) -> Ledges {
   if @gesture is :asking_who(to) { @free_arms_near(to) } else { no_ledges }
 }
 
-// For each ledge, where the arm that's now on it can be dragged to.
-pub fn Draft.drops(self) -> [Ledges; max_ledges] {
-  var found = [no_ledges; max_ledges]
-  for arm in @game.formation.list() { found[@reply[arm]] = @destinations(arm) }
-  found
+// Where the arm that's now on a ledge can be dragged to.
+pub fn Draft.drops(self, from: Ledge) -> Ledges {
+  if @arm_on(from) is some(arm) { @destinations(arm) } else { no_ledges }
 }
 
 // The ledges that an arm can be sent to, near or far.
@@ -169,5 +216,10 @@ pub fn Draft.free_arms_near(self, to: Ledge) -> Ledges {
 }
 
 fn Draft.arm_on(self, ledge: Ledge) -> Ledge? {
+  claim match result {
+    some(arm) => @game.formation.has(arm) and @reply[arm] == ledge
+    none => not @covered().has(ledge)
+  }
+
   @game.formation.list().first_where(arm => @reply[arm] == ledge)
 }

@@ -3,8 +3,8 @@
 // `reply` has put them.
 import ./cave { Cave }
 import ./ledges { Ledge, Ledges, max_ledges, no_ledges }
-import ./reply { Reply }
-import ./routes { Steps, best_route, is_no_worse }
+import ./reply { Reply, after, is_shuffle }
+import ./routes { Steps, best_route, has_no_repeats, is_no_worse, is_route }
 
 // Whether there's an arm on `ledge` that can move up to `next`, and still keep rule 1.
 pub spec fn can_move_up(cave: Cave, arms: Ledges, reply: Reply, ledge: Ledge, next: Ledge) -> Bool {
@@ -52,21 +52,121 @@ pub spec fn is_moved_up(arms: Ledges, reply: Reply, row: [Ledge], moved: Reply) 
   }
 }
 
+// Whether `from` has been left bare and `to` newly covered, and no other ledge has changed.
+pub spec fn is_traded(before: Ledges, from: Ledge, to: Ledge, now: Ledges) -> Bool {
+  before.has(from) and not before.has(to) and every ledge in 0..max_ledges {
+    now.has(ledge) == (ledge == to or ledge != from and before.has(ledge))
+  }
+}
+
 pub fn best_row(cave: Cave, arms: Ledges, reply: Reply, from: Ledge, to: Ledge) -> List<Ledge>? {
-  var steps: Steps = [no_ledges; max_ledges]
-  for arm in arms.list() {
-    steps[reply[arm]] = cave.reach(arm).filter(next => cave.is_linked(reply[arm], next))
+  proved require is_shuffle(cave, arms, reply)
+  claim match result {
+    some(row) => is_best_row(cave, arms, reply, row, from, to) and has_no_repeats(row)
+    none => every row: List<Ledge> { not is_row(cave, arms, reply, row, from, to) }
+  }
+
+  steps = steps_up(cave, arms, reply)
+  prove every row: List<Ledge> {
+    is_row(cave, arms, reply, row, from, to) == is_route(steps, row, from, no_ledges.plus(to))
   }
 
   best_route(steps, from, to)
 }
 
-// The row has to lead to a bare ledge.
+fn steps_up(cave: Cave, arms: Ledges, reply: Reply) -> Steps {
+  proved require is_shuffle(cave, arms, reply)
+  claim every ledge in 0..max_ledges {
+    every next in 0..max_ledges {
+      result[ledge].has(next) == can_move_up(cave, arms, reply, ledge, next)
+    }
+  }
+
+  var steps: Steps = [no_ledges; max_ledges]
+  for arm in 0..max_ledges {
+    invariant every ledge in 0..max_ledges {
+      every next in 0..max_ledges {
+        steps[ledge].has(next)
+          == (cave.is_linked(ledge, next) and any done in 0..arm {
+            arms.has(done) and reply[done] == ledge and cave.is_in_reach(done, next)
+          })
+      }
+    }
+
+    if arms.has(arm) {
+      steps[reply[arm]] = cave.reach(arm).filter(next => cave.is_linked(reply[arm], next))
+    }
+  }
+
+  steps
+}
+
 pub fn moved_up(arms: Ledges, reply: Reply, row: [Ledge]) -> Reply {
+  proved require row.size > 0 and not after(arms, reply).has(row[row.size - 1])
+  claim is_moved_up(arms, reply, row, result)
+
   var moved = reply
   for arm in 0..max_ledges {
+    invariant every other in 0..max_ledges {
+      if other < arm and arms.has(other) and row.has(reply[other]) {
+        any i in 1..row.size { row[i - 1] == reply[other] and row[i] == moved[other] }
+      } else {
+        moved[other] == reply[other]
+      }
+    }
+
     if arms.has(arm) and row.find(reply[arm]) is some(place) { moved[arm] = row[place + 1] }
   }
 
   moved
+}
+
+// A row's slide keeps rule 1, bares only the ledge that it began on, and covers only its last.
+pub proof fn only_the_ends_change(
+  cave: Cave,
+  arms: Ledges,
+  reply: Reply,
+  row: [Ledge],
+  from: Ledge,
+  to: Ledge,
+  moved: Reply,
+) {
+  require is_shuffle(cave, arms, reply)
+    and is_row(cave, arms, reply, row, from, to)
+    and has_no_repeats(row)
+  require from != to and not after(arms, reply).has(to) and is_moved_up(arms, reply, row, moved)
+  claim is_shuffle(cave, arms, moved)
+  claim is_traded(after(arms, reply), from, to, after(arms, moved))
+
+  prove every i in 1..row.size {
+    after(arms, reply).has(row[i - 1]) and after(arms, moved).has(row[i])
+  }
+
+  prove every arm in 0..max_ledges {
+    if arms.has(arm) {
+      moved[arm] != from and (moved[arm] == to or after(arms, reply).has(moved[arm]))
+    }
+  }
+
+  prove every arm in 0..max_ledges {
+    if arms.has(arm) and reply[arm] != from { after(arms, moved).has(reply[arm]) }
+  }
+}
+
+pub proof fn a_single_slide_is_best(
+  cave: Cave,
+  arms: Ledges,
+  reply: Reply,
+  row: [Ledge],
+  from: Ledge,
+  to: Ledge,
+) {
+  require is_best_row(cave, arms, reply, row, from, to)
+  claim if can_move_up(cave, arms, reply, from, to) { row.size <= 2 }
+
+  if can_move_up(cave, arms, reply, from, to) {
+    direct: List<Ledge> = [from, to]
+    prove is_row(cave, arms, reply, direct, from, to)
+    prove is_no_worse(row, direct)
+  }
 }

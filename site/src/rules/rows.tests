@@ -94,7 +94,7 @@ test "drags, taps and marks agree with a model that tries every row" (seed: u32)
     from = model.places.values()[rng.below(8)]
     var in_hand = Draft.from_reply(draft.game, draft.reply)
     in_hand.tap(from)
-    expect draft.drops()[from] == in_hand.invited()
+    expect draft.drops(from) == in_hand.invited()
     for to in ledges {
       var by_model = copy model, by_tap = copy in_hand, by_drag = copy draft
       expect by_model.drag(from, to) == in_hand.invited().has(to)

@@ -29,7 +29,7 @@ pub data Marks {
   starred: Ledges = no_ledges,
   chosen: Ledge? = none,
   // For each ledge, those that are invited while its arm is being dragged.
-  drops: [Ledges; max_ledges] = [no_ledges; max_ledges],
+  drops: List<Ledges> = List.filled(max_ledges, no_ledges),
 }
 
 // The arms are drawn where `slides` would take them, with an arrow for each that moves.
