@@ -161,6 +161,7 @@ fn Draft.refusal(self, arm: Ledge, to: Ledge) -> Gesture {
     }
   }
 
+  // With no arm to hold it up, the row would have been slid, or else the arm alone.
   prove is_row(@game.cave, @game.formation, @reply, row, @reply[arm], to)
   prove keep_still[@reply[arm]] == @reply[arm] and @covered().has(@reply[arm])
   prove not can_move_up(@game.cave, @game.formation, @reply, @reply[arm], to)

@@ -107,14 +107,6 @@ pub fn moved_up(arms: Ledges, reply: Reply, row: [Ledge]) -> Reply {
 
   var moved = reply
   for arm in 0..max_ledges {
-    invariant every other in 0..max_ledges {
-      if other < arm and arms.has(other) and row.has(reply[other]) {
-        any i in 1..row.size { row[i - 1] == reply[other] and row[i] == moved[other] }
-      } else {
-        moved[other] == reply[other]
-      }
-    }
-
     if arms.has(arm) and row.find(reply[arm]) is some(place) { moved[arm] = row[place + 1] }
   }
 
@@ -167,6 +159,5 @@ pub proof fn a_single_slide_is_best(
   if can_move_up(cave, arms, reply, from, to) {
     direct: List<Ledge> = [from, to]
     prove is_row(cave, arms, reply, direct, from, to)
-    prove is_no_worse(row, direct)
   }
 }

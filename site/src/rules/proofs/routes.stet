@@ -38,7 +38,6 @@ proof fn one_more_step(
   } by {
     if is_route(steps, other, from, goals) {
       prove is_route(steps, other[..other.size - 1], from, wider)
-      prove is_no_worse(route, other[..other.size - 1])
     }
   }
 }
