@@ -8,7 +8,25 @@ const twoRings = "4.ACEGIKMO.A570x210-B640x90-C700x310-D860x250-E700x450-F860x51
 
 await onTheSite({ path: `/#cave=${twoRings}` }, async ({ see, click }) => {
   await see("#choose-cave", "Rings")
+  await click("Two players")
+  await see(".verdict", "Safe")
+  const tap = name => see(".ledge", name, ".dispatchEvent(new MouseEvent('click', { bubbles: true }))")
+  await tap("J")
+  await see(".prompt h2", "The crab raids J")
+  const picked = performance.now()
+  await tap("A")
+  await see("#instruction", "Slide the arm on A to B, D, F, H, J, L, N or P.")
+  await tap("J")
+  await see(".ledge.cover-held", "J")
+  console.log(`Picking up an arm and sliding its row took ${(performance.now() - picked).toFixed(0)} ms.`)
+  await click("Hold here")
+  await click("Review")
+  await see(".bar:last-child", "", ".click()")
+  await see("#caption", "sliding A→C, C→E, E→G, G→I, I→J")
+  await click("Back to the game")
+
   await click("Watch")
+  await click("Leave")
   await click("Cold: 21 nights")
   await see(".verdict p", "the crab takes an egg by night 21,")
   await click("Review")
