@@ -62,7 +62,8 @@ export async function onTheSite({ path = "/", isMissing = () => false }, play) {
 
     await play({ see, click: text => see("button:enabled", text, ".click()") })
   } finally {
-    browser.kill()
+    // If it were killed, its helpers might still be writing to the profile as that's removed.
+    call("Browser.close")
     await once(browser, "close")
     server.close()
     rmSync(profile, { recursive: true, maxRetries: 5 })
