@@ -1,5 +1,7 @@
 import json
 import test_tabs { BrowserTab, css, open_tab, wait }
+import ./levels { Level }
+import ./making/code { code_of }
 import ./making/design { Design }
 import ./making/playable { Playable }
 import ./making/shelf { Shelf }
@@ -52,6 +54,29 @@ pub fn in_the_list(tab: BrowserTab, selector: Str) -> List<Text> {
   found = tab.texts(css(selector))
   tab.click("Close")
   found
+}
+
+// The saved caves, after any of the six that has a pearl. Each has a star for each pearl.
+pub fn listing(tab: BrowserTab) -> List<Text> {
+  tab.click(css("#choose-cave"))
+  (names, pearls) = (tab.texts(css(".cave strong")), tab.texts(css(".pearls")))
+  tab.click("Close")
+  var found = List<Text>()
+  for i, name in names {
+    stars = "*".repeat(pearls[i].words().list().count(word => word.starts_with("won")))
+    if i >= Level.all.size or stars != "" { found.push(name + stars) }
+  }
+
+  found
+}
+
+pub fn path_to(design: Design) -> Text { "/#cave={code_of(design)}" }
+
+// Opens a cave's address in a new tab, and gives the solver time to finish.
+pub fn open_shared(design: Design) -> BrowserTab {
+  tab = open_tab(path_to(design))
+  wait(200ms)
+  tab
 }
 
 // Opens the editor on a copy of the cave that's being played.
@@ -110,7 +135,14 @@ pub fn beat_the_page(tab: BrowserTab, mode: Mode, made: Design? = none) {
   win_from(tab, mode, venue.start(mode.water else :warm))
 }
 
-// The same, from the position that's on the board.
+// Chooses one of the six, and wins it as the octopus.
+pub fn win_level(tab: BrowserTab, level: Level) {
+  choose_cave(tab, level.name)
+  tab.click("New season")
+  win_from(tab, :octopus, level.start(:warm))
+}
+
+// Plays perfectly from the position that's on the board.
 pub fn win_from(tab: BrowserTab, mode: Mode, start: Game) {
   var position = start
   solved = Survey(position.cave, position.season)

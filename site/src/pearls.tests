@@ -1,5 +1,5 @@
 import test_tabs { BrowserTab, css, wait }
-import ./helpers { headline, marked, open_as, tap }
+import ./helpers { headline, listing, marked, open_as, tap, win_level }
 
 with test_tabs
 
@@ -65,4 +65,22 @@ test "a new season can win the pearl, even with the lantern, Undo and Retry" {
   tab.click("New season")
   finish_the_best_attack(tab)
   expect tab.has_text(css("#reward"), "No pearl") and won(tab) == ["Crab won"]
+}
+
+test "after a pearl of the six was refused, both tabs keep and list the later ones" {
+  set_time_limit(120s)
+  tabs = [open_as("Octopus"), open_as("Octopus")]
+  tabs[0].set_storage_full(true)
+  win_level(tabs[0], :nursery)
+  tabs[0].set_storage_full(false)
+  win_level(tabs[1], :hollow)
+  win_level(tabs[0], :stair)
+  for tab in tabs {
+    expect listing(tab) == ["Limpet Hollow*", "Urchin Stair*"]
+    tab.reload()
+    expect listing(tab) == ["Limpet Hollow*", "Urchin Stair*"]
+  }
+
+  win_level(tabs[0], :nursery)
+  expect listing(tabs[1]) == ["The Nursery*", "Limpet Hollow*", "Urchin Stair*"]
 }

@@ -2,9 +2,9 @@ import json
 import test_tabs { css, wait }
 import ./helpers {
   answer, held, beat_the_page, choose_cave, headline, instruction, marked, tap, in_the_list,
-  open_made, open_with, verdict,
+  listing, make_a_cave, open_as, open_made, open_shared, open_with, verdict,
 }
-import ./making/helpers as designs { loop_cave, poor_cathedral, star }
+import ./making/helpers as designs { loop_cave, outer, poor_cathedral, short_loop, star }
 import ./modes { Mode }
 import ./venue { Venue }
 
@@ -190,4 +190,31 @@ test "a cave that's deleted while its season is being worked out isn't played" {
 
   wait(200ms)
   expect tab.texts(css("#choose-cave")) == ["The Nursery"]
+}
+
+test "a drawing that was refused can be saved once there's room, after another tab has saved" {
+  set_time_limit(120s)
+  tab = open_as("Octopus")
+  tab.set_storage_full(true)
+  make_a_cave(tab)
+  tab.click("Save")
+  expect tab.has_text(css(".toast"), "That couldn't be saved.")
+  tab.set_storage_full(false)
+  _ = open_shared(outer())
+  tab.click("Save")
+  expect tab.texts(css(".saved strong")) == ["Outer", "The Nursery"]
+}
+
+test "after a saved cave's pearl was refused, the tab still lists, saves and deletes" {
+  set_time_limit(120s)
+  tab = open_shared(short_loop())
+  tab.set_storage_full(true)
+  beat_the_page(tab, :octopus, made: short_loop())
+  tab.set_storage_full(false)
+  other = open_shared(outer())
+  expect listing(tab) == ["Loop", "Outer"]
+  make_a_cave(tab)
+  tab.type("Name", "New")
+  for control in ["Save", "Delete Loop", "Delete", "Close"] { tab.click(control) }
+  expect listing(tab) == ["Outer", "New"] and listing(other) == ["Outer", "New"]
 }

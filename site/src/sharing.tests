@@ -1,6 +1,6 @@
 import test_tabs { BrowserTab, css, open_tab, wait }
 import ./helpers {
-  answer, beat_the_page, held, in_the_list, open_as, open_made, open_with, verdict,
+  answer, beat_the_page, held, in_the_list, open_as, open_made, open_with, path_to, verdict,
 }
 import ./making/helpers as designs { loop_cave, relinked, star }
 
@@ -8,8 +8,6 @@ with test_tabs
 
 const odd_name = "<b>Zoë & #1</b>"
 const refusal = "That address doesn't hold a cave that can be played."
-
-fn path_to(design: Design) -> Text { "/#cave={code_of(design)}" }
 
 fn cave_name(tab: BrowserTab) -> Text { tab.texts(css("#choose-cave"))[0] }
 

@@ -49,3 +49,13 @@ pub fn two_rings() -> Design {
     ],
   )
 }
+
+// The Nursery, with a link from A to I and a rest every night. Its warm season is 6 nights.
+pub fn short_loop() -> Design {
+  Design { ..relinked(Level.nursery.design(), "AI"), name: "Loop", rest_every: 1 }
+}
+
+// An arm lies along each of its eight spokes. Its warm season is 20 nights.
+pub fn outer() -> Design {
+  Design { ..two_rings(), name: "Outer", opening: ledges_named("BDFHJLNP") }
+}
