@@ -1,0 +1,103 @@
+// Two tabs share a storage that's sometimes full, and are compared with a plain model of the list.
+import random
+import test_tabs { BrowserTab, css, open_tab, wait }
+import ./helpers { beat_the_page, edit_cave, listing, make_a_cave, path_to, win_level }
+import ./levels { Level }
+import ./making/design { Design }
+import ./making/helpers as designs { short_loop }
+
+with test_tabs
+
+// Those that need a saved cave are done to the oldest.
+type Deed = draw | open_address | rename | delete | win_saved | win_nursery | win_hollow
+
+data Listed { name: Text, has_pearl: Bool = false }
+data Model { won: List<Level> = [], caves: List<Listed> = [] }
+
+fn Model.listing(self) -> List<Text> {
+  Level.all.filter(level => @won.has(level)).map(level => "{level.title}*")
+    + @caves.map(cave => if cave.has_pearl { "{cave.name}*" } else { cave.name })
+}
+
+fn Model.apply(edit self, deed: Deed, name: Str) {
+  match deed {
+    :draw | :open_address => @caves.push(Listed { name })
+    :rename => @caves[0].name = name
+    :delete => @caves.remove(0)
+    :win_saved => @caves[0].has_pearl = true
+    :win_nursery => @won.push(:nursery)
+    :win_hollow => @won.push(:hollow)
+  }
+}
+
+fn play_saved(tab: BrowserTab, name: Str) {
+  tab.click(css("#choose-cave"))
+  tab.click(css(".saved strong", text: name))
+  wait(200ms)
+}
+
+fn save_as(tab: BrowserTab, name: Str) {
+  tab.type("Name", name)
+  tab.click("Save")
+
+  // The editor stays open if that was refused.
+  if tab.is_visible("Best opening") {
+    for control in ["Close", "Discard"] { tab.click(control) }
+  }
+
+  tab.click("Close")
+}
+
+// Every saved cave is a copy of Loop, which is quick to win.
+fn carry_out(tab: BrowserTab, deed: Deed, oldest: Str, name: Str) {
+  match deed {
+    :draw => {
+      play_saved(tab, oldest)
+      make_a_cave(tab)
+      save_as(tab, name)
+    }
+    :open_address => tab.visit(path_to(Design { ..short_loop(), name }))
+    :rename => {
+      edit_cave(tab, oldest)
+      save_as(tab, name)
+    }
+    :delete => for control in [css("#choose-cave"), "Delete {oldest}", "Delete", "Close"] {
+      tab.click(control)
+    }
+    :win_saved => {
+      play_saved(tab, oldest)
+      tab.click("New season")
+      beat_the_page(tab, :octopus, made: short_loop())
+    }
+    :win_nursery => win_level(tab, :nursery)
+    :win_hollow => win_level(tab, :hollow)
+  }
+
+  wait(200ms)
+}
+
+// A run takes seconds, so there are only a few. Each has every deed, both with room and without.
+test "each tab lists just the changes that were made with room, as a reload does" {
+  set_time_limit(120s)
+  var rng = random.new(each(0..4))
+  var steps = Deed.all.map(deed => (deed, true)) + Deed.all.map(deed => (deed, false))
+  rng.shuffle(edit steps)
+  tabs = [open_tab(path_to(short_loop())), open_tab("/")]
+  var model = Model { caves: [Listed { name: "Loop" }] }
+  for i, (deed, is_full) in steps {
+    tab = tabs[rng.below(2)]
+    if model.caves.is_empty() {
+      carry_out(tab, :open_address, "", "Spare")
+      model.apply(:open_address, "Spare")
+    }
+
+    tab.set_storage_full(is_full)
+    carry_out(tab, deed, model.caves[0].name, "Cave {i}")
+    tab.set_storage_full(false)
+    if not is_full { model.apply(deed, "Cave {i}") }
+    expect tabs.map(listing) == [model.listing(), model.listing()]
+  }
+
+  tabs[0].reload()
+  expect listing(tabs[0]) == model.listing()
+}
