@@ -1,6 +1,7 @@
 import icons { Icon }
 import widgets/dialog
 import widgets/toasts
+import ./kept
 import ./keyboard
 import ./making/design { Design }
 import ./panels/atlas { Atlas }
@@ -25,6 +26,9 @@ claim before Sitting.retry(_, _, _, has_consent) {
 
 // No cave is deleted without a yes.
 claim before saved_caves.delete(_) { dialog.confirm returned true }
+
+// Only `kept` writes to the storage, so no other code can hold a change that was refused.
+claim never uses Storage.set except [kept.store]
 
 type Sheet = caves | atlas | help | editor(id: Int?, original: Design)
 

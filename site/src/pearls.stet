@@ -2,6 +2,7 @@
 // Those of the six caves are here, and a saved cave's are kept with it.
 import json { Json }
 import storage
+import ./kept
 import ./levels { Level }
 import ./modes { Mode }
 import ./saved_caves
@@ -24,7 +25,12 @@ pub fn award(sitting: Sitting) {
   match sitting.venue {
     :level(level) => {
       pearl = pearl_for(level, sitting.mode)
-      @saved.change(won => if not won.has(pearl) { won.push(pearl) })
+      @saved.read_again()
+      if not @saved.value.has(pearl) {
+        _ = kept.store("pearls", json.encode(@saved.value + [pearl]))
+      }
+
+      @saved.read_again()
     }
     :made(id, cave) => saved_caves.award(id, cave.design, sitting.mode.name)
   }

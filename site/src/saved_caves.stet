@@ -1,13 +1,14 @@
 // Keeps the shelf in the browser, and works out its caves' seasons as they're needed.
+import json
 import storage
 import worker
-import widgets/toasts
+import ./kept
 import ./making/design { Design }
 import ./making/faults { can_be_saved }
 import ./making/playable { Playable }
 import ./making/shelf { Shelf }
 
-live slot = storage.slot("caves", Shelf(), shows_notice: false)
+live slot = storage.slot("caves", Shelf())
 
 pub live shelf: Shelf = @slot.value
 
@@ -25,9 +26,9 @@ pub fn with_season(design: Design) -> Playable {
 
 // Saves over the cave that has this id, or else adds one. Returns its id, unless it couldn't.
 pub fn save(id: Int?, cave: Playable) -> Int? {
-  before = copy @shelf
-  saved_id = @slot.change(it => it.save(id, cave.design))
-  if not is_kept(before) { return none }
+  var changed = newest()
+  saved_id = changed.save(id, cave.design)
+  if not keep(changed) { return none }
   @worked_out.push(cave)
   saved_id
 }
@@ -36,36 +37,32 @@ pub fn save(id: Int?, cave: Playable) -> Int? {
 pub fn receive(design: Design) -> Int? {
   proved require can_be_saved(design)
 
-  before = copy @shelf
-  id = @slot.change(it => it.receive(design))
-  if @shelf == before or is_kept(before) { id } else { none }
+  var changed = newest()
+  id = changed.receive(design)
+  if keep(changed) { id } else { none }
 }
 
 // Returns false if it couldn't.
 pub fn delete(id: Int) -> Bool {
-  before = copy @shelf
-  @slot.change(it => it.remove(id))
-  is_kept(before)
+  var changed = newest()
+  changed.remove(id)
+  keep(changed)
 }
 
 pub fn award(id: Int, played: Design, side: Str) {
-  @slot.change(it => it.award(id, played, side))
-  if @slot.has_failed { report_failure() }
+  var changed = newest()
+  changed.award(id, played, side)
+  _ = keep(changed)
 }
 
-// If the browser refused the latest change, this takes it back, so that the list doesn't show what
-// a reload would lose.
-fn is_kept(before: Shelf) -> Bool {
-  if not @slot.has_failed { return true }
-  @slot.change(it => it = copy before)
-  report_failure()
-  false
+fn newest() -> Shelf {
+  @slot.read_again()
+  @shelf
 }
 
-fn report_failure() {
-  toasts.show(
-    "That couldn't be saved. This browser's storage may be full, or turned off.",
-    kind: :error,
-    duration: 15s,
-  )
+// Returns false if the browser refused. It needs no room if nothing has changed.
+fn keep(changed: Shelf) -> Bool {
+  is_kept = changed == @shelf or kept.store("caves", json.encode(changed))
+  @slot.read_again()
+  is_kept
 }
