@@ -126,6 +126,8 @@ pub fn headline(tab: BrowserTab) -> Text { tab.texts(css(".prompt h2")).join("")
 
 pub fn instruction(tab: BrowserTab) -> Text { tab.texts(css("#instruction")).join("") }
 
+pub fn reward(tab: BrowserTab) -> Text { tab.texts(css("#reward")).join("") }
+
 pub fn verdict(tab: BrowserTab) -> Text { tab.texts(css(".verdict > *")).join(": ") }
 
 // Plays a perfect game by tapping, and reads the page's moves off the board. It's in the first

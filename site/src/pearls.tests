@@ -1,5 +1,8 @@
 import test_tabs { BrowserTab, css, wait }
-import ./helpers { headline, listing, marked, open_as, tap, win_level }
+import ./helpers {
+  beat_the_page, headline, listing, marked, open_as, open_shared, reward, tap, win_level,
+}
+import ./making/helpers as designs { short_loop }
 
 with test_tabs
 
@@ -83,4 +86,22 @@ test "after a pearl of the six was refused, both tabs keep and list the later on
 
   win_level(tabs[0], :nursery)
   expect listing(tabs[1]) == ["The Nursery*", "Limpet Hollow*", "Urchin Stair*"]
+}
+
+test "a pearl that's refused isn't said to be won or stored later, but can be won again" {
+  set_time_limit(120s)
+  (made, name) = each((none, "The Nursery"), (some(short_loop()), "Loop"))
+  tab = if made is some(design) { open_shared(design) } else { open_as("Octopus") }
+  before = listing(tab)
+  tab.set_storage_full(true)
+  beat_the_page(tab, :octopus, made: made)
+  expect reward(tab) == "You won, but the pearl couldn't be kept." and listing(tab) == before
+
+  tab.set_storage_full(false)
+  tap(tab, "A")
+  expect reward(tab) == "You won, but the pearl couldn't be kept." and listing(tab) == before
+
+  tab.click("New season")
+  beat_the_page(tab, :octopus, made: made)
+  expect reward(tab) == "You've won a pearl." and listing(tab) == ["{name}*"]
 }
