@@ -1,7 +1,7 @@
 // Two tabs share a storage that's sometimes full, and are compared with a plain model of the list.
 import random
 import test_tabs { BrowserTab, css, open_tab, wait }
-import ./helpers { beat_the_page, edit_cave, listing, make_a_cave, path_to, win_level }
+import ./helpers { beat_the_page, edit_cave, listing, make_a_cave, path_to, reward, tap, win_level }
 import ./levels { Level }
 import ./making/design { Design }
 import ./making/helpers as designs { short_loop }
@@ -28,6 +28,25 @@ fn Model.apply(edit self, deed: Deed, name: Str) {
     :win_nursery => @won.push(:nursery)
     :win_hollow => @won.push(:hollow)
   }
+}
+
+// What the panel should say once the deed is done, if it's a win.
+fn Model.reward(self, deed: Deed) -> Text? {
+  has_pearl = match deed {
+    :win_saved => @caves[0].has_pearl
+    :win_nursery => @won.has(:nursery)
+    :win_hollow => @won.has(:hollow)
+    else => return none
+  }
+
+  if has_pearl { "You've won a pearl." } else { "You won, but the pearl couldn't be kept." }
+}
+
+// Uses each control of a finished game that leaves it finished.
+fn fidget(tab: BrowserTab) {
+  tap(tab, "AD")
+  for key in ["a", "shift+enter", "s", "escape"] { tab.press(key) }
+  for control in ["Review", "Back to the game"] { tab.click(control) }
 }
 
 fn play_saved(tab: BrowserTab, name: Str) {
@@ -77,7 +96,7 @@ fn carry_out(tab: BrowserTab, deed: Deed, oldest: Str, name: Str) {
 }
 
 // A run takes seconds, so there are only a few. Each has every deed, both with room and without.
-test "each tab lists just the changes that were made with room, as a reload does" {
+test "each tab shows just the changes that were made with room, as a reload does" {
   set_time_limit(120s)
   var rng = random.new(each(0..4))
   var steps = Deed.all.map(deed => (deed, true)) + Deed.all.map(deed => (deed, false))
@@ -95,6 +114,11 @@ test "each tab lists just the changes that were made with room, as a reload does
     carry_out(tab, deed, model.caves[0].name, "Cave {i}")
     tab.set_storage_full(false)
     if not is_full { model.apply(deed, "Cave {i}") }
+    if model.reward(deed) is some(expected) {
+      fidget(tab)
+      expect reward(tab) == expected
+    }
+
     expect tabs.map(listing) == [model.listing(), model.listing()]
   }
 
