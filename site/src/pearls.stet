@@ -17,7 +17,12 @@ live saved = storage.slot("pearls", List<Pearl>())
 
 fn pearl_for(level: Level, mode: Mode) -> Pearl { Pearl { cave: level.name, side: mode.name } }
 
-pub fn has(level: Level, mode: Mode) -> Bool { @saved.value.has(pearl_for(level, mode)) }
+pub fn has(venue: Venue, mode: Mode) -> Bool {
+  match venue {
+    :level(level) => @saved.value.has(pearl_for(level, mode))
+    :made(id, _) => saved_caves.shelf.has_pearl(id, mode.name)
+  }
+}
 
 pub fn award(sitting: Sitting) {
   proved require sitting.earns_pearl()

@@ -133,8 +133,9 @@ fn may_abandon() -> Bool {
 }
 
 pub fn tap(ledge: Ledge) {
+  was_over = @position.is_over()
   @current.tap(ledge)
-  reward_a_win()
+  reward_a_win(was_over)
 }
 
 // A tap by the mouse or a finger. With two players, a double click would raid the ledge that its
@@ -148,12 +149,14 @@ pub fn click(ledge: Ledge) {
 }
 
 pub fn confirm_reply() {
+  was_over = @position.is_over()
   @current.confirm_reply()
-  reward_a_win()
+  reward_a_win(was_over)
 }
 
-fn reward_a_win() {
-  if @current.earns_pearl() { pearls.award(@current) }
+// Only the winning move is rewarded, so a pearl that was refused has to be won again.
+fn reward_a_win(was_over: Bool) {
+  if not was_over and @current.earns_pearl() { pearls.award(@current) }
 }
 
 pub fn drag(from: Ledge, to: Ledge) { @current.drag(from, to) }

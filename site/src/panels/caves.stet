@@ -29,7 +29,7 @@ pub view CavePicker(on.draw: (Int?, Design), on.close) {
           id="cave-{level.name}"
           design={level.design()}
           venue={Venue.level(level)}
-          won={sides.filter(mode => pearls.has(level, mode))}
+          won={sides.filter(mode => pearls.has(:level(level), mode))}
           aria-pressed={session.venue == :level(level)}
           on.click={
             session.open_level(level)

@@ -67,10 +67,12 @@ pub view Prompt() {
         }
         if not session.earns_pearl {
           <span id="reward">"No pearl this time, since a review's line moved for you."</span>
-        } else if pearls.can_be_won_in(session.venue) {
+        } else if not pearls.can_be_won_in(session.venue) {
+          <span id="reward">"No pearl, since this cave has been changed or deleted."</span>
+        } else if pearls.has(session.venue, session.mode) {
           <span id="reward" class="safe">"You've won a pearl."</span>
         } else {
-          <span id="reward">"No pearl, since this cave has been changed or deleted."</span>
+          <span id="reward">"You won, but the pearl couldn't be kept."</span>
         }
       </div>
     } else if session.position.is_over() {
