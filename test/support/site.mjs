@@ -10,16 +10,21 @@ import { setTimeout as sleep } from "node:timers/promises"
 
 const types = { ".html": "text/html", ".js": "text/javascript", ".svg": "image/svg+xml" }
 
-// Opens `path`, and gives `play` the means to read the page and click on it. The server pretends
-// not to have any file that `isMissing`.
-export async function onTheSite({ path = "/", isMissing = () => false }, play) {
+// Opens `path`, and gives `play` that tab.
+export function onTheSite({ path = "/", ...options }, play) {
+  return inChromium(options, async newProfile => play(await (await newProfile()).open(path)))
+}
+
+// Gives `play` a function that makes a profile with nothing stored, in which it can open tabs. The
+// server pretends not to have any file that `isMissing`.
+export async function inChromium({ isMissing = () => false }, play) {
   const server = createServer((request, response) => {
     const file = join(process.env.SITE, request.url === "/" ? "index.html" : request.url)
     if (isMissing(request.url) || !existsSync(file)) return response.writeHead(404).end()
     response.writeHead(200, { "content-type": types[extname(file)] }).end(readFileSync(file))
   }).listen(0, "127.0.0.1").unref()
   await once(server, "listening")
-  const url = `http://127.0.0.1:${server.address().port}${path}`
+  const origin = `http://127.0.0.1:${server.address().port}`
 
   const profile = mkdtempSync(join(tmpdir(), "eight-arms-"))
   const browser = spawn(
@@ -44,28 +49,61 @@ export async function onTheSite({ path = "/", isMissing = () => false }, play) {
     })
   }
 
-  try {
-    const { targetId } = await call("Target.createTarget", { url })
-    const { sessionId } = await call("Target.attachToTarget", { targetId, flatten: true })
-
-    // Waits for an element that has this text, and does the action to it.
-    async function see(selector, text, action = "") {
-      const expression = `[...document.querySelectorAll("${selector}")]
-        .filter(element => element.textContent.includes("${text}"))
-        .map(element => element${action}).length`
-      for (let tries = 0; tries < 300; tries++) {
-        if ((await call("Runtime.evaluate", { expression }, sessionId))?.result.value) return
-        await sleep(100)
-      }
-      assert.fail(`"${text}" never showed in ${selector}`)
+  async function newProfile() {
+    const { browserContextId } = await call("Target.createBrowserContext")
+    return {
+      async open(path) {
+        const { targetId } = await call("Target.createTarget", { url: origin + path, browserContextId })
+        const { sessionId } = await call("Target.attachToTarget", { targetId, flatten: true })
+        return tabOf((method, params) => call(method, params, sessionId))
+      },
+      close: () => call("Target.disposeBrowserContext", { browserContextId }),
     }
+  }
 
-    await play({ see, click: text => see("button:enabled", text, ".click()") })
+  try {
+    await play(newProfile)
   } finally {
     // If it were killed, its helpers might still be writing to the profile as that's removed.
     call("Browser.close")
     await once(browser, "close")
     server.close()
     rmSync(profile, { recursive: true, maxRetries: 5 })
+  }
+}
+
+// The means to read a page and click on it.
+function tabOf(call) {
+  async function evaluate(expression) {
+    const options = { expression, awaitPromise: true, returnByValue: true }
+    return (await call("Runtime.evaluate", options))?.result.value
+  }
+
+  async function until(expression, complaint) {
+    for (let tries = 0; tries < 600; tries++) {
+      if (await evaluate(expression) === true) return
+      await sleep(50)
+    }
+    assert.fail(complaint)
+  }
+
+  // Waits for an element that has this text, and does the action to it.
+  function see(selector, text, action = "") {
+    const expression = `[...document.querySelectorAll("${selector}")]
+      .filter(element => element.textContent.includes("${text}"))
+      .map(element => element${action}).length > 0`
+    return until(expression, `"${text}" never showed in ${selector}`)
+  }
+
+  return {
+    call,
+    evaluate,
+    see,
+    click: text => see("button:enabled", text, ".click()"),
+    texts: selector => evaluate(`[...document.querySelectorAll("${selector}")].map(element => element.textContent)`),
+    async reload() {
+      await evaluate("window.isStale = true; location.reload()")
+      await until("!window.isStale", "the page never reloaded")
+    },
   }
 }
