@@ -1,8 +1,9 @@
-import test_tabs { BrowserTab, css, open_tab, wait }
+import test_tabs { BrowserTab, css, open_blank_tab, open_tab, wait }
 import ./helpers {
-  answer, beat_the_page, held, in_the_list, open_as, open_made, open_with, path_to, verdict,
+  answer, beat_the_page, edit_cave, held, in_the_list, listing, open_as, open_made, open_shared,
+  set_rests, open_with, path_to, verdict,
 }
-import ./making/helpers as designs { loop_cave, relinked, star }
+import ./making/helpers as designs { loop_cave, relinked, short_loop, star }
 
 with test_tabs
 
@@ -84,4 +85,83 @@ test "an address that's pasted in during a game asks before it ends the season" 
   expect cave_name(tab) == name
     and held(tab) == arms
     and in_the_list(tab, ".saved strong") == ["Loop"]
+}
+
+// The name and the nights of the cave that's being played.
+fn playing(tab: BrowserTab) -> (Text, Int) { (cave_name(tab), tab.count(css(".night"))) }
+
+fn contents(tab: BrowserTab) -> List<(Text, Text?)> {
+  tab.stored_keys(:local).map(key => (key, tab.stored(:local, key)))
+}
+
+// Opens each address in a tab that sees what `earlier` has stored, but none of the others' writes
+// until it has made its own. Those then reach every tab, and the last to each key stands.
+fn open_at_once(earlier: BrowserTab, caves: [Design]) -> List<BrowserTab> {
+  before = contents(earlier)
+  var tabs = List<BrowserTab>(), writes = List<(Text, Text?)>()
+  for i, design in caves {
+    tab = open_blank_tab(browser: "racer {i}")
+    for (key, text) in before { tab.store(:local, key, text) }
+    tab.visit(path_to(design))
+    writes += contents(tab).filter(entry => not before.has(entry))
+    tabs.push(tab)
+  }
+
+  for tab in tabs {
+    for (key, text) in writes { tab.store(:local, key, text) }
+  }
+
+  wait(200ms)
+  tabs
+}
+
+// What became of Loop before its address is opened again.
+type Past = unseen | kept | renamed | deleted
+
+test "whichever addresses are opened at once, each plays its own cave, and each is listed once" {
+  set_time_limit(120s)
+  past = each(Past.all)
+  earlier = if past == :unseen { open_tab("/") } else { open_shared(short_loop()) }
+  if past == :renamed {
+    edit_cave(earlier, "Loop")
+    earlier.type("Name", "Hoop")
+    earlier.click("Save")
+  } else if past == :deleted {
+    for control in [css("#choose-cave"), "Delete Loop", "Delete"] { earlier.click(control) }
+  }
+
+  choices = [(short_loop(), 6), (star(1), 8), (loop_cave("Ring"), 11)]
+  opened = each([0, 0, 0], [0, 1, 0], [1, 0, 2], [2, 1, 1]).map(i => choices[i])
+  tabs = open_at_once(earlier, opened.map(((design, _)) => design))
+
+  var names = Set.of(opened.map(((design, _)) => design.name))
+  if past == :kept { names.add("Loop") }
+  if past == :renamed { names.add("Hoop") }
+  for i, (design, nights) in opened {
+    expect playing(tabs[i]) == (design.name, nights)
+    expect listing(tabs[i]).sorted() == names.keys().sorted()
+      and listing(tabs[i]) == listing(tabs[0])
+  }
+}
+
+test "an address plays its own cave, even if another tab changes that while it's being opened" {
+  other = open_shared(short_loop())
+  edit_cave(other, "Loop")
+  set_rests(other, 2)
+  tab = open_tab(path_to(short_loop()))
+  other.click("Save")
+  wait(200ms)
+  expect playing(tab) == ("Loop", 6) and playing(other) == ("Loop", 11)
+}
+
+test "an address that's pasted in over another's question plays its own cave" {
+  tab = open_as("Two players")
+  answer(tab, "GFG")
+  for design in [short_loop(), star(1)] {
+    tab.visit(path_to(design))
+    wait(200ms)
+  }
+
+  tab.click("Leave")
+  expect playing(tab) == ("Star", 8) and listing(tab) == ["Loop", "Star"]
 }
