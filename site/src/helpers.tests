@@ -3,8 +3,9 @@ import test_tabs { BrowserTab, css, open_tab, wait }
 import ./levels { Level }
 import ./making/code { code_of }
 import ./making/design { Design }
+import ./making/filing { Card }
 import ./making/playable { Playable }
-import ./making/shelf { Shelf }
+import ./making/shelf { Entry }
 import ./modes { Mode, mover }
 import ./rules/game { Game, Move }
 import ./rules/ledges { ledge_named, ledges_named, letter }
@@ -24,12 +25,20 @@ pub fn open_as(mode: Str) -> BrowserTab {
 
 // Opens the page in a browser that has saved these caves, whose ids count from 1.
 pub fn open_with(designs: [Design]) -> BrowserTab {
-  var shelf = Shelf()
-  for design in designs { _ = shelf.save(none, design) }
   tab = open_tab("/")
-  tab.store(:local, "caves", json.encode(shelf))
+  for i, design in designs { store_cave(tab, i + 1, design) }
   tab.reload()
   tab
+}
+
+// The page hears of it as another tab's write.
+pub fn store_cave(tab: BrowserTab, id: Int, design: Design) {
+  card = Card { place: id, entry: Entry { code: code_of(design) } }
+  tab.store(:local, "cave/{id}", json.encode(card))
+}
+
+pub fn all_stored(tab: BrowserTab) -> List<(Text, Text?)> {
+  tab.stored_keys(:local).map(key => (key, tab.stored(:local, key)))
 }
 
 // Chooses one of the six by its name, as in "hollow", or a saved cave by its id.

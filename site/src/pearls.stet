@@ -9,17 +9,22 @@ import ./saved_caves
 import ./sitting { Sitting }
 import ./venue { Venue }
 
-// These are saved by name, so that a pearl from a cave that's gone doesn't spoil the others.
+// Earlier versions of the page kept them all in one list, which is now only read.
 data Pearl { cave: Text, side: Text }
 Pearl is Json
 
-live saved = storage.slot("pearls", List<Pearl>())
+const prefix = "pearl/"
 
-fn pearl_for(level: Level, mode: Mode) -> Pearl { Pearl { cave: level.name, side: mode.name } }
+live old_list = storage.slot("pearls", List<Pearl>())
+live saved = kept.folder(prefix)
+
+// Each has a key of its own, so that no tab writes over another's.
+fn key_for(level: Level, mode: Mode) -> Text { "{prefix}{level.name}/{mode.name}" }
 
 pub fn has(venue: Venue, mode: Mode) -> Bool {
   match venue {
-    :level(level) => @saved.value.has(pearl_for(level, mode))
+    :level(level) => @saved.texts.has(key_for(level, mode))
+      or @old_list.value.has(Pearl { cave: level.name, side: mode.name })
     :made(id, _) => saved_caves.shelf.has_pearl(id, mode.name)
   }
 }
@@ -28,13 +33,8 @@ pub fn award(sitting: Sitting) {
   proved require sitting.earns_pearl()
 
   match sitting.venue {
-    :level(level) => {
-      pearl = pearl_for(level, sitting.mode)
-      @saved.read_again()
-      if not @saved.value.has(pearl) {
-        _ = kept.store("pearls", json.encode(@saved.value + [pearl]))
-      }
-
+    :level(level) => if not has(sitting.venue, sitting.mode) {
+      _ = kept.store(key_for(level, sitting.mode), "won")
       @saved.read_again()
     }
     :made(id, cave) => saved_caves.award(id, cave.design, sitting.mode.name)

@@ -1,16 +1,18 @@
 // Keeps the shelf in the browser, and works out its caves' seasons as they're needed.
-import json
 import storage
 import worker
 import ./kept
 import ./making/design { Design }
 import ./making/faults { can_be_saved }
+import ./making/filing { Filing, OldList, card_prefix, old_list_key }
 import ./making/playable { Playable }
 import ./making/shelf { Shelf }
 
-live slot = storage.slot("caves", Shelf())
+live old_list = storage.slot(old_list_key, OldList { entries: Map(), next_id: 1 })
+live cards = kept.folder(card_prefix)
+live filed = Filing(@old_list.value, @cards.texts)
 
-pub live shelf: Shelf = @slot.value
+pub live shelf: Shelf = @filed.shelf()
 
 // The caves whose seasons have been worked out since the page was loaded.
 var worked_out: List<Playable> = []
@@ -28,7 +30,7 @@ pub fn with_season(design: Design) -> Playable {
 pub fn save(id: Int?, cave: Playable) -> Int? {
   var changed = newest()
   saved_id = changed.save(id, cave.design)
-  if not keep(changed) { return none }
+  if not keep(changed, saved_id) { return none }
   @worked_out.push(cave)
   saved_id
 }
@@ -39,30 +41,39 @@ pub fn receive(design: Design) -> Int? {
 
   var changed = newest()
   id = changed.receive(design)
-  if keep(changed) { id } else { none }
+  if keep(changed, id) { id } else { none }
 }
 
 // Returns false if it couldn't.
 pub fn delete(id: Int) -> Bool {
   var changed = newest()
   changed.remove(id)
-  keep(changed)
+  keep(changed, id)
 }
 
 pub fn award(id: Int, played: Design, side: Str) {
   var changed = newest()
   changed.award(id, played, side)
-  _ = keep(changed)
+  _ = keep(changed, id)
 }
 
+fn read_again() {
+  @old_list.read_again()
+  @cards.read_again()
+}
+
+// Another tab may have made a change that this one hasn't heard of yet.
 fn newest() -> Shelf {
-  @slot.read_again()
+  read_again()
   @shelf
 }
 
-// Returns false if the browser refused. It needs no room if nothing has changed.
-fn keep(changed: Shelf) -> Bool {
-  is_kept = changed == @shelf or kept.store("caves", json.encode(changed))
-  @slot.read_again()
+// Stores the one cave that differs, if it does. Returns false if the browser refused.
+fn keep(changed: Shelf, id: Int) -> Bool {
+  entry = copy changed.entries.get(id)
+  if entry == @shelf.entries.get(id) { return true }
+  (key, text) = @filed.write_for(id, entry)
+  is_kept = kept.store(key, text)
+  read_again()
   is_kept
 }

@@ -1,8 +1,7 @@
-import json
-import test_tabs { css, wait }
+import test_tabs { BrowserTab, css, open_blank_tab, wait }
 import ./helpers {
   answer, held, beat_the_page, choose_cave, headline, instruction, marked, tap, in_the_list,
-  listing, make_a_cave, open_as, open_made, open_shared, open_with, verdict,
+  listing, make_a_cave, open_as, open_made, open_shared, open_with, path_to, store_cave, verdict,
 }
 import ./making/helpers as designs { loop_cave, outer, poor_cathedral, short_loop, star }
 import ./modes { Mode }
@@ -52,9 +51,7 @@ test "the last of the six doesn't lead on to a saved cave" {
 test "a cave that another tab has changed is played out as it was, and wins no pearl" {
   set_time_limit(120s)
   tab = open_made(loop_cave(), "Crab")
-  var changed = Shelf()
-  _ = changed.save(none, star(1))
-  tab.store(:local, "caves", json.encode(changed))
+  store_cave(tab, 1, star(1))
   beat_the_page(tab, :crab, made: loop_cave())
   expect tab.texts(css("#reward")) == ["No pearl, since this cave has been changed or deleted."]
   expect in_the_list(tab, ".won") == []
@@ -73,7 +70,7 @@ test "a cave that's chosen while another's season is being worked out is the one
 
 test "a cave that's been tampered with in the storage isn't listed, and spoils no other" {
   tab = open_with([loop_cave(), star(1)])
-  tab.store(:local, "caves", tab.stored(:local, "caves")?.replace("2.ABCEFHIJ", "4.ABCEFHIJ"))
+  tab.store(:local, "cave/1", tab.stored(:local, "cave/1")?.replace("2.ABCEFHIJ", "4.ABCEFHIJ"))
   tab.reload()
   expect in_the_list(tab, ".saved strong") == ["Star"]
 }
@@ -217,4 +214,42 @@ test "after a saved cave's pearl was refused, the tab still lists, saves and del
   tab.type("Name", "New")
   for control in ["Save", "Delete Loop", "Delete", "Close"] { tab.click(control) }
   expect listing(tab) == ["Outer", "New"] and listing(other) == ["Outer", "New"]
+}
+
+// What the page stored while it kept one list of caves and one of pearls, after The Nursery had
+// been won, Loop opened and won, and Outer opened.
+const old_pearls = `[{"cave":"nursery","side":"octopus"}]`
+const old_caves = `{"entries":[[1,{"code":"1.ABCEFHIJ.A605x100-B800x155-C700x360-D840x515-E580x555-F445x675-G320x505-H110x405-I280x310-J265x110.AC-AI-BC-CD-CE-EF-FG-GI-HI-IJ.TG9vcA.5f148c34","pearls":["octopus"]}],[2,{"code":"4.BDFHJLNP.A570x210-B640x90-C700x310-D860x250-E700x450-F860x510-G570x550-H640x670-I390x550-J320x670-K260x450-L100x510-M260x310-N100x250-O390x210-P320x90.AB-AC-AO-BD-BP-CD-CE-DF-EF-EG-FH-GH-GI-HJ-IJ-IK-JL-KL-KM-LN-MN-MO-NP-OP.T3V0ZXI.74f2144d","pearls":[]}]],"next_id":3}`
+
+fn open_with_old_lists(is_full: Bool) -> BrowserTab {
+  tab = open_blank_tab()
+  tab.store(:local, "pearls", old_pearls)
+  tab.store(:local, "caves", old_caves)
+  tab.set_storage_full(is_full)
+  tab.visit("/")
+  tab
+}
+
+test "an earlier version's caves and pearls are all there, even with no room, and can be deleted" {
+  set_time_limit(120s)
+  tab = open_with_old_lists(each(true, false))
+  tab.visit(path_to(short_loop()))
+  wait(200ms)
+  expect tab.texts(css("#choose-cave")) == ["Loop"]
+  expect listing(tab) == ["The Nursery*", "Loop*", "Outer"]
+  expect in_the_list(tab, ".won") == ["Octopus won", "Octopus won"]
+
+  tab.set_storage_full(false)
+  for control in [css("#choose-cave"), "Delete Loop", "Delete"] { tab.click(control) }
+  tab.reload()
+  expect listing(tab) == ["The Nursery*", "Outer"]
+  tab.visit(path_to(short_loop()))
+  expect listing(tab) == ["The Nursery*", "Outer", "Loop"]
+}
+
+test "a change begins from what's stored, even if the tab hasn't heard of another's write" {
+  tab = open_with([loop_cave(), star(1)])
+  tab.store(:local, "cave/1", `{"place":1}`, is_heard: false)
+  tab.visit(path_to(loop_cave()))
+  expect listing(tab) == ["Star", "Loop"]
 }

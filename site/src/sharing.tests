@@ -1,7 +1,7 @@
 import test_tabs { BrowserTab, css, open_blank_tab, open_tab, wait }
 import ./helpers {
-  answer, beat_the_page, edit_cave, held, in_the_list, listing, open_as, open_made, open_shared,
-  set_rests, open_with, path_to, verdict,
+  all_stored, answer, beat_the_page, edit_cave, held, in_the_list, listing, open_as, open_made,
+  open_shared, set_rests, open_with, path_to, verdict,
 }
 import ./making/helpers as designs { loop_cave, relinked, short_loop, star }
 
@@ -49,7 +49,7 @@ test "an address that's cut short, is malformed or holds a faulty cave is refuse
     )
   )
   wait(200ms)
-  expect tab.has_text(css(".toast"), refusal) and tab.stored(:local, "caves") is none
+  expect tab.has_text(css(".toast"), refusal) and all_stored(tab) == []
   expect cave_name(tab) == "The Nursery" and verdict(tab).starts_with("Safe")
 }
 
@@ -90,20 +90,16 @@ test "an address that's pasted in during a game asks before it ends the season" 
 // The name and the nights of the cave that's being played.
 fn playing(tab: BrowserTab) -> (Text, Int) { (cave_name(tab), tab.count(css(".night"))) }
 
-fn contents(tab: BrowserTab) -> List<(Text, Text?)> {
-  tab.stored_keys(:local).map(key => (key, tab.stored(:local, key)))
-}
-
 // Opens each address in a tab that sees what `earlier` has stored, but none of the others' writes
 // until it has made its own. Those then reach every tab, and the last to each key stands.
 fn open_at_once(earlier: BrowserTab, caves: [Design]) -> List<BrowserTab> {
-  before = contents(earlier)
+  before = all_stored(earlier)
   var tabs = List<BrowserTab>(), writes = List<(Text, Text?)>()
   for i, design in caves {
     tab = open_blank_tab(browser: "racer {i}")
     for (key, text) in before { tab.store(:local, key, text) }
     tab.visit(path_to(design))
-    writes += contents(tab).filter(entry => not before.has(entry))
+    writes += all_stored(tab).filter(entry => not before.has(entry))
     tabs.push(tab)
   }
 

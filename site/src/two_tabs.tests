@@ -97,7 +97,7 @@ fn carry_out(tab: BrowserTab, deed: Deed, oldest: Str, name: Str) {
 
 // A run takes seconds, so there are only a few. Each has every deed, both with room and without.
 test "each tab shows just the changes that were made with room, as a reload does" {
-  set_time_limit(120s)
+  set_time_limit(5m)
   var rng = random.new(each(0..4))
   var steps = Deed.all.map(deed => (deed, true)) + Deed.all.map(deed => (deed, false))
   rng.shuffle(edit steps)

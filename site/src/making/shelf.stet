@@ -1,5 +1,6 @@
 // The caves that someone has saved, each with its own pearls.
 import json { Json }
+import sha256
 import ./code { code_of, design_in }
 import ./design { Design }
 import ./faults { can_be_saved }
@@ -7,15 +8,19 @@ import ./faults { can_be_saved }
 // The design is kept as its code, so that one that can't be read doesn't spoil the others. A pearl
 // is the name of the side that won it.
 pub data Entry { code: Text, pearls: List<Text> = [] }
-Entry is Json
+pub Entry is Json
 
 // The entries are in the order that they were first saved, and an id is never used again.
-pub type Shelf { pub readonly entries: Map<Int, Entry>, next_id: Int }
-  claim every id, _ in @entries { id < @next_id }
+pub type Shelf { pub readonly entries: Map<Int, Entry>, used_ids: Set<Int> }
+  claim every id, _ in @entries { @used_ids.has(id) }
 
-pub Shelf is Json
+pub fn Shelf.new() -> Shelf { Shelf { entries: Map(), used_ids: Set() } }
 
-pub fn Shelf.new() -> Shelf { Shelf { entries: Map(), next_id: 1 } }
+// Puts back a cave that was stored, or with none, just the id of one that was deleted.
+pub fn Shelf.restore(edit self, id: Int, entry: Entry?) {
+  @used_ids.add(id)
+  if entry is some(stored) { @entries[id] = stored }
+}
 
 pub fn Shelf.design(self, id: Int) -> Design? {
   claim if result is some(design) { can_be_saved(design) }
@@ -49,7 +54,7 @@ pub fn Shelf.save(edit self, id: Int?, design: Design) -> Int {
   claim if id is some(edited) and (old @entries).has(edited) {
     result == edited
   } else {
-    not (old @entries).has(result)
+    not (old @entries).has(result) and not (old @used_ids).has(result)
   }
 
   // It keeps its pearls unless its links, its opening or its rests have changed.
@@ -69,9 +74,19 @@ pub fn Shelf.save(edit self, id: Int?, design: Design) -> Int {
     return edited
   }
 
-  @next_id += 1
-  @entries[@next_id - 1] = Entry { code: code_of(design) }
-  @next_id - 1
+  code = code_of(design)
+  var added = first_id_for(code)
+  while @used_ids.has(added) { added += 1 }
+  @restore(added, Entry { code })
+  added
+}
+
+// Two tabs may each add a cave before they've heard of the other's. Since the id comes from the
+// code, they pick the same one for the same cave, and different ones for different caves.
+fn first_id_for(code: Str) -> Int {
+  var id = 0
+  for byte in sha256.sha256(code)[..6] { id = id * 256 + byte }
+  id
 }
 
 // Adds a cave that someone has shared, unless an identical one is here. Returns its id.

@@ -5,8 +5,8 @@ import ./helpers { loop_cave, relinked, star }
 // Two copies of Loop, with the ids 1 and 2, and a pearl in each.
 fn twins() -> Shelf {
   var shelf = Shelf()
-  for _ in 0..2 {
-    shelf.award(shelf.save(none, loop_cave()), loop_cave(), "crab")
+  for id in 1..=2 {
+    shelf.restore(id, Entry { code: code_of(loop_cave()), pearls: ["crab"] })
   }
 
   shelf
@@ -39,15 +39,15 @@ test "a change to the links, the opening or the rests clears that cave's pearls,
 test "a shared cave is added unless one is the same in every way" {
   var shelf = twins()
   expect shelf.receive(loop_cave()) == 1 and shelf.has_pearl(1, "crab")
-  expect shelf.receive(loop_cave("loop")) == 3 and shelf.receive(with_a_moved()) == 4
-  expect not shelf.has_pearl(3, "crab")
+  (renamed, moved) = (shelf.receive(loop_cave("loop")), shelf.receive(with_a_moved()))
+  expect shelf.entries.keys() == [1, 2, renamed, moved] and not shelf.has_pearl(renamed, "crab")
 }
 
 test "deleting keeps the order of the rest, and saving a deleted cave makes a new one" {
   var shelf = twins()
-  _ = shelf.save(none, star(1))
+  third = shelf.save(none, star(1))
   shelf.remove(1)
-  expect shelf.save(1, loop_cave()) == 4 and not shelf.has_pearl(4, "crab")
-  expect shelf.entries.keys() == [2, 3, 4]
-  expect json.decode<Shelf>(json.encode(shelf)).entries.keys() == [2, 3, 4]
+  fourth = shelf.save(1, loop_cave())
+  expect fourth != 1 and not shelf.has_pearl(fourth, "crab")
+  expect shelf.entries.keys() == [2, third, fourth]
 }

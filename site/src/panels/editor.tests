@@ -1,7 +1,7 @@
 import test_tabs { BrowserTab, css, wait }
 import ../helpers {
-  answer, beat_the_page, edit_cave, in_the_list, open_with, tap, verdict, choose_cave, editor_says,
-  held, make_a_cave, marked, open_as, open_made, set_rests, use_tool,
+  all_stored, answer, beat_the_page, edit_cave, in_the_list, open_with, tap, verdict, choose_cave,
+  editor_says, held, make_a_cave, marked, open_as, open_made, set_rests, use_tool,
 }
 import ../levels { Level }
 import ../making/helpers as designs { loop_cave, star, two_rings }
@@ -146,8 +146,8 @@ test "an unchanged copy of each of the six has its season, and is saved beside i
   make_a_cave(tab)
   expect editor_says(tab) == warm([10, 9, 12, 13, 10, 11][Int(level)])
   tab.click("Save")
-  expect tab.is_focused(css("#cave-1"))
-  expect tab.texts(css("#cave-1")) == tab.texts(css("#cave-{level.name}"))
+  expect tab.is_focused(css(".saved .cave"))
+  expect tab.texts(css(".saved .cave")) == tab.texts(css("#cave-{level.name}"))
   expect tab.attribute(css("#cave-{level.name}"), "aria-pressed") == "true"
 }
 
@@ -165,7 +165,7 @@ test "a pearl outlasts a new name, but not new rests" {
   use_tool(tab, "Links", "AJ")
   tab.type("Name", "Loop")
   tab.click("Save")
-  tab.click(css("#cave-1"))
+  tab.click(css(".saved .cave"))
   wait(200ms)
   beat_the_page(tab, :octopus, made: loop_cave())
   edit_cave(tab, "Loop")
@@ -173,7 +173,7 @@ test "a pearl outlasts a new name, but not new rests" {
   expect not tab.is_visible("Saving this change clears the cave's pearls.")
   tab.click("Save")
   tab.reload()
-  expect in_the_list(tab, "#cave-1 .won") == ["Octopus won"]
+  expect in_the_list(tab, ".saved .cave .won") == ["Octopus won"]
     and in_the_list(tab, "#cave-nursery .won") == []
 
   edit_cave(tab, "The Nursery")
@@ -181,7 +181,8 @@ test "a pearl outlasts a new name, but not new rests" {
   expect editor_says(tab) == warm(16)
     and tab.is_visible("Saving this change clears the cave's pearls.")
   tab.click("Save")
-  expect tab.texts(css("#cave-1 small")) == ["10 ledges, 16 nights"] and tab.count(css(".won")) == 0
+  expect tab.texts(css(".saved .cave small")) == ["10 ledges, 16 nights"]
+    and tab.count(css(".won")) == 0
 }
 
 test "the other ledges keep their letters when one is removed, and a new one takes its letter" {
@@ -192,7 +193,7 @@ test "the other ledges keep their letters when one is removed, and a new one tak
   tab.click("Best opening")
   expect arms(tab) == "ACDEFHIJ" and editor_says(tab) == warm(10)
   tab.click("Save")
-  tab.click(css("#cave-1"))
+  tab.click(css(".saved .cave"))
   wait(200ms)
   expect marked(tab, css(".ledge")) == "ACDEFGHIJ"
   answer(tab, "GFG")
@@ -209,13 +210,13 @@ test "the other ledges keep their letters when one is removed, and a new one tak
 test "saving a change to the cave being played asks first, and then begins a new season there" {
   tab = open_made(loop_cave(), "Two players")
   answer(tab, "GFG")
-  stored = tab.stored(:local, "caves")
+  stored = all_stored(tab)
   edit_cave(tab, "Loop")
   is_renamed = each(true, false)
   if is_renamed { tab.type("Name", "Noose") } else { set_rests(tab, 3) }
   tab.click("Save")
   tab.click("Keep playing")
-  expect tab.stored(:local, "caves") == stored and tab.texts(css(".tonight")) == ["2"]
+  expect all_stored(tab) == stored and tab.texts(css(".tonight")) == ["2"]
   for control in ["Save", "Leave", "Close"] { tab.click(control) }
   wait(200ms)
   expect held(tab) == "ABCEFHIJ" and verdict(tab).starts_with("Safe")

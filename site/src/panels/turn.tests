@@ -184,7 +184,7 @@ test "in a made cave, the first in alphabetical order of two equal rows slides" 
   make_a_cave(tab)
   use_tool(tab, "Links", "AI")
   tab.click("Save")
-  tab.click(css("#cave-1"))
+  tab.click(css(".saved .cave"))
   wait(200ms)
   tap(tab, "G")
   drag(tab, "CG")
