@@ -80,15 +80,22 @@ pub fn open_level(level: Level) {
   choose(:level(level), @mode, @water)
 }
 
-// A saved cave can't be played until its season has been worked out.
-pub action open_saved(id: Int) {
+// A saved cave can't be played until its season has been worked out. `shared` is the cave that an
+// address holds, if that's what opened it.
+pub action open_saved(id: Int, shared: Design? = none) {
   restart if running
 
   // It may be changed or deleted during the wait.
-  while saved_caves.shelf.design(id) is some(wanted) {
+  while to_open(id, shared) is some(wanted) {
     cave = await saved_caves.with_season(copy wanted)
-    if saved_caves.shelf.design(id) == cave.design { return choose(:made(id, cave), @mode, @water) }
+    if to_open(id, shared) == cave.design { return choose(:made(id, cave), @mode, @water) }
   }
+}
+
+// An address plays its own cave, however the saved one has changed. Neither plays once it's deleted.
+fn to_open(id: Int, shared: Design?) -> Design? {
+  saved = try saved_caves.shelf.design(id)
+  shared else saved
 }
 
 pub action start_over() {

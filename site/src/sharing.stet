@@ -21,7 +21,7 @@ task open_shared_cave {
   }
 
   if design_in(fragment.strip_prefix(marker) else "") is some(design) {
-    if saved_caves.receive(design) is some(id) { session.open_saved(id) }
+    if saved_caves.receive(design) is some(id) { session.open_saved(id, shared: design) }
   } else {
     toasts.show(
       "That address doesn't hold a cave that can be played. It may have been cut short. Nothing was saved.",
