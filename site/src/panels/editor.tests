@@ -1,12 +1,15 @@
 import test_tabs { BrowserTab, css, wait }
 import ../helpers {
   all_stored, answer, beat_the_page, edit_cave, in_the_list, open_with, tap, verdict, choose_cave,
-  editor_says, held, make_a_cave, marked, open_as, open_made, set_rests, use_tool,
+  editor_says, held, make_a_cave, marked, open_as, open_made, open_shared, headline, set_rests,
+  use_tool,
 }
 import ../levels { Level }
-import ../making/helpers as designs { loop_cave, star, two_rings }
+import ../making/helpers as designs { loop_cave, short_loop, star, two_rings }
 
 with test_tabs
+
+const pearl_warning = "Saving this change clears the cave's pearls."
 
 fn editing_the_nursery() -> BrowserTab {
   tab = open_as("Two players")
@@ -170,7 +173,7 @@ test "a pearl outlasts a new name, but not new rests" {
   beat_the_page(tab, :octopus, made: loop_cave())
   edit_cave(tab, "Loop")
   tab.type("Name", "The Nursery")
-  expect not tab.is_visible("Saving this change clears the cave's pearls.")
+  expect not tab.is_visible(pearl_warning)
   tab.click("Save")
   tab.reload()
   expect in_the_list(tab, ".saved .cave .won") == ["Octopus won"]
@@ -178,8 +181,7 @@ test "a pearl outlasts a new name, but not new rests" {
 
   edit_cave(tab, "The Nursery")
   set_rests(tab, 3)
-  expect editor_says(tab) == warm(16)
-    and tab.is_visible("Saving this change clears the cave's pearls.")
+  expect editor_says(tab) == warm(16) and tab.is_visible(pearl_warning)
   tab.click("Save")
   expect tab.texts(css(".saved .cave small")) == ["10 ledges, 16 nights"]
     and tab.count(css(".won")) == 0
@@ -251,6 +253,36 @@ test "two tabs that draw at once each keep their cave" {
   for tab in tabs {
     expect tab.texts(css(".saved strong")) == ["From tab 0", "From tab 1"]
   }
+}
+
+test "Save with no change leaves the rests and the pearl that another tab gave the cave" {
+  set_time_limit(120s)
+  (tab, other) = (open_shared(short_loop()), open_shared(short_loop()))
+  edit_cave(tab, "Loop")
+  edit_cave(other, "Loop")
+  set_rests(other, 2)
+  for control in ["Save", "Close"] { other.click(control) }
+  wait(200ms)
+  beat_the_page(other, :octopus, made: Design { ..short_loop(), rest_every: 2 })
+  expect not tab.is_visible(pearl_warning)
+  tab.click("Save")
+  wait(200ms)
+  expect tab.texts(css(".saved small")) == ["10 ledges, 11 nights"]
+    and tab.texts(css(".saved .won")) == ["Octopus won"]
+}
+
+test "Save with no change ends no game, even if another tab has renamed its cave" {
+  (tab, other) = (open_shared(short_loop()), open_shared(short_loop()))
+  tab.click("Two players")
+  answer(tab, "DCD")
+  edit_cave(other, "Loop")
+  other.type("Name", "Hoop")
+  other.click("Save")
+  edit_cave(tab, "Hoop")
+  tab.click("Save")
+  expect not tab.is_visible("Keep playing") and tab.texts(css(".saved strong")) == ["Hoop"]
+  tab.click("Close")
+  expect headline(tab) == "An arm must rest" and tab.texts(css(".tonight")) == ["1"]
 }
 
 test "if the storage is full, the page says so, and the drawing can be saved later" {
