@@ -31,9 +31,9 @@ pub fn open_with(designs: [Design]) -> BrowserTab {
   tab
 }
 
-// The page hears of it as another tab's write.
-pub fn store_cave(tab: BrowserTab, id: Int, design: Design) {
-  card = Card { place: id, entry: Entry { code: code_of(design) } }
+// Saves a cave as another tab would, or with none, deletes it.
+pub fn store_cave(tab: BrowserTab, id: Int, design: Design?, pearls: List<Text> = []) {
+  card = Card { place: id, entry: design.map(saved => Entry { code: code_of(saved), pearls }) }
   tab.store(:local, "cave/{id}", json.encode(card))
 }
 

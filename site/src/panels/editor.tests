@@ -1,11 +1,11 @@
 import test_tabs { BrowserTab, css, wait }
 import ../helpers {
   all_stored, answer, beat_the_page, edit_cave, in_the_list, open_with, tap, verdict, choose_cave,
-  editor_says, held, make_a_cave, marked, open_as, open_made, open_shared, headline, set_rests,
-  use_tool,
+  editor_says, held, make_a_cave, marked, open_as, open_made, open_shared, listing, store_cave,
+  headline, set_rests, use_tool,
 }
 import ../levels { Level }
-import ../making/helpers as designs { loop_cave, short_loop, star, two_rings }
+import ../making/helpers as designs { loop_cave, relinked, short_loop, star, two_rings }
 
 with test_tabs
 
@@ -283,6 +283,40 @@ test "Save with no change ends no game, even if another tab has renamed its cave
   expect not tab.is_visible("Keep playing") and tab.texts(css(".saved strong")) == ["Hoop"]
   tab.click("Close")
   expect headline(tab) == "An arm must rest" and tab.texts(css(".tonight")) == ["1"]
+}
+
+type Drawn = nothing | undone | new_name
+
+test "whatever another tab did, and whenever, Save acts just if the drawing changed or its cave is gone" {
+  set_time_limit(120s)
+  elsewhere: Design? =
+    each(short_loop(), Design { ..short_loop(), name: "Hoop" }, relinked(short_loop(), "AB"), none)
+  is_before_editing = elsewhere is not none and each(true, false)
+  drawn = each(Drawn.all)
+  tab = open_made(short_loop(), "Two players")
+  answer(tab, "DCD")
+  if is_before_editing { store_cave(tab, 1, elsewhere, pearls: ["crab"]) }
+  opened = if is_before_editing { elsewhere else short_loop() } else { short_loop() }
+  edit_cave(tab, opened.name)
+  store_cave(tab, 1, elsewhere, pearls: ["crab"])
+  if drawn == :undone { use_tool(tab, "Links", "BDBD") }
+  if drawn == :new_name { tab.type("Name", "Mine") }
+
+  stored = all_stored(tab)
+  loses_pearl = drawn == :new_name and elsewhere is some(saved) and saved.cave != opened.cave
+  expect tab.is_visible(pearl_warning) == loses_pearl
+  tab.click("Save")
+  expect tab.is_visible("Keep playing") == (drawn == :new_name)
+  if drawn == :new_name { tab.click("Leave") }
+  tab.click("Close")
+  expect (headline(tab) == "An arm must rest") == (drawn != :new_name)
+  if drawn == :new_name {
+    expect listing(tab) == [if loses_pearl or elsewhere is none { "Mine" } else { "Mine*" }]
+  } else if elsewhere is none {
+    expect listing(tab) == ["Loop"]
+  } else {
+    expect all_stored(tab) == stored
+  }
 }
 
 test "if the storage is full, the page says so, and the drawing can be saved later" {
