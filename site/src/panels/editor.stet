@@ -25,8 +25,13 @@ pub view Editor(id: Int?, original: Design, on.save: Int, on.close) {
   live question = @easel.question()
   live finished = @easel.finished()
   live is_changed = @easel.design != original
-  live loses_pearls =
-    id is some(edited) and saved_caves.shelf.would_lose_pearls(edited, @easel.design)
+
+  // With no change, Save leaves a listed cave as it is, whatever another tab has made of it.
+  live is_idle =
+    not @is_changed and id is some(edited) and saved_caves.shelf.design(edited) is not none
+  live loses_pearls = not @is_idle
+    and id is some(edited)
+    and saved_caves.shelf.would_lose_pearls(edited, @easel.design)
   live title = if id is none { "Make a cave" } else { "Edit a cave" }
 
   task forecast {
@@ -51,7 +56,8 @@ pub view Editor(id: Int?, original: Design, on.save: Int, on.close) {
   action save() {
     skip if running
 
-    if await session.save_cave(id, @finished else return) is some(saved) { await on.save(saved) }
+    saved_id = if @is_idle { id } else { await session.save_cave(id, @finished else return) }
+    if saved_id is some(saved) { await on.save(saved) }
   }
 
   action close() {
