@@ -100,6 +100,7 @@ function tabOf(call) {
     evaluate,
     see,
     click: text => see("button:enabled", text, ".click()"),
+    tap: ledge => see(ledge, "", ".dispatchEvent(new MouseEvent('click', { bubbles: true }))"),
     texts: selector => evaluate(`[...document.querySelectorAll("${selector}")].map(element => element.textContent)`),
     async reload() {
       await evaluate("window.isStale = true; location.reload()")
