@@ -92,7 +92,8 @@ pub action open_saved(id: Int, shared: Design? = none) {
   }
 }
 
-// An address plays its own cave, however the saved one has changed. Neither plays once it's deleted.
+// An address plays its own cave, however the saved one has changed. Neither plays once it's
+// deleted.
 fn to_open(id: Int, shared: Design?) -> Design? {
   saved = try saved_caves.shelf.design(id)
   shared else saved

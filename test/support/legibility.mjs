@@ -15,7 +15,8 @@ export async function hiddenOnTheBoard(tab) {
   const showCreatures = visibility => tab.evaluate(`document.querySelectorAll(".arm, .mother, .raider")
     .forEach(creature => creature.style.visibility = "${visibility}")`)
 
-  await tab.evaluate("scrollTo(0, 0)")
+  // A ledge's color still fades, and would differ between the two pictures.
+  await tab.evaluate("scrollTo(0, 0); document.getAnimations().forEach(fade => fade.finish())")
   const whole = await picture()
   await showCreatures("hidden")
   const bare = await picture()

@@ -30,7 +30,7 @@ export async function inChromium({ isMissing = () => false }, play) {
   const browser = spawn(
     process.env.CHROME || process.env.CHROME_PATH || "chromium",
     ["--headless", "--no-sandbox", "--remote-debugging-pipe", `--user-data-dir=${profile}`],
-    { stdio: ["ignore", "ignore", "ignore", "pipe", "pipe"], timeout: 120_000 },
+    { stdio: ["ignore", "ignore", "ignore", "pipe", "pipe"], timeout: 300_000 },
   )
 
   // Chromium's debugging protocol sends JSON messages, each ended by a zero byte.

@@ -1,20 +1,19 @@
 // Draws a position. It reports taps, key presses and drags, and knows nothing of whose turn it is.
-import ../making/design { Design, Spot }
+import ../making/design { Design }
 import ../rules/game { Arms, Game, Phase, moved }
 import ../rules/ledges { Ledge, Ledges, max_ledges, no_ledges }
 import ../rules/reply { Reply, after, movers }
+import ./crab_place { crab_place, egg_height }
 import ./creatures { Crab, Egg, Mood, Mother }
 import ./grip { Grip }
 import ./layout { den, place, scene_height, scene_width }
+import ./links { Links }
 import ./perch { Perch, cover_of }
 import ./point { Point }
 import ./rock { Rock }
 import ./tentacle { coiled_round, curled_up }
 
 const ledge_radius = 60.0
-
-// The crab waits at least this far from any ledge, if there's room.
-const crab_room = 100
 
 table mood(phase: Phase) -> Mood {
   :raided(_) => :alarmed
@@ -47,7 +46,7 @@ pub view Board(
 
   // A browser ends a drag with a click, which mustn't count as a tap.
   var has_dropped = false
-  live crab = crab_place(design, game)
+  live crab = crab_place(design, game.phase)
   live held = after(game.formation, slides)
   live shown = if can_drag and @grip is some(Grip { from, tip: some(_), .. }) {
     Marks { ..marks, invited: marks.drops[from], chosen: from }
@@ -88,6 +87,15 @@ pub view Board(
       <g transform="translate({den.svg()})">
         <Mother mood={mood(game.phase)} gaze={den.angle_to(@crab)}/>
       </g>
+      <g class="raider" transform="translate({@crab.svg()})">
+        if game.phase is :robbed(_) {
+          <g transform="translate(0 {-egg_height}) scale(0.9)"><Egg/></g>
+        }
+        <Crab/>
+      </g>
+
+      // No creature comes after this, so none can hide a link or a letter.
+      <Links design={design}/>
       for arm in movers(game.formation, slides) {
         <Arrow from={place(design, arm)} to={place(design, slides[arm])}/>
       }
@@ -107,10 +115,6 @@ pub view Board(
           on.keydown.space.prevent={if not event.repeat { on.press(ledge) }}
         />
       }
-      <g class="raider" transform="translate({@crab.svg()})">
-        if game.phase is :robbed(_) { <g transform="translate(0 -42) scale(0.9)"><Egg/></g> }
-        <Crab/>
-      </g>
     </svg>
   </div>
 }
@@ -120,22 +124,6 @@ pub fn ledge_near(design: Design, point: Point) -> Ledge? {
   design.cave.ledges.list()
     .filter(ledge => point.distance_to(place(design, ledge)) <= ledge_radius)
     .min_by(ledge => point.distance_to(place(design, ledge)))
-}
-
-// The crab creeps up on a ledge from the side that's away from the mother.
-fn crab_place(design: Design, game: Game) -> Point {
-  match game.phase {
-    :raided(ledge) => place(design, ledge).ahead(den.angle_to(place(design, ledge)), 66)
-    :robbed(ledge) => place(design, ledge)
-    else => crab_lair(design)
-  }
-}
-
-// It waits in the top left corner, or further along an edge if it would hide a ledge there.
-fn crab_lair(design: Design) -> Point {
-  lairs = List.filled_by(84, i => Spot(70 + i % 42 * 20, if i < 42 { 70 } else { 690 }))
-  lair = lairs.min_by(spot => -design.squared_room_at(spot, crab_room)) else panic("there are 84")
-  Point(F64(lair.x), F64(lair.y))
 }
 
 pub view Tentacles(design: Design, arms: Arms, grip: Grip?) {

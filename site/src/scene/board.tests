@@ -1,6 +1,7 @@
 import test_tabs { BrowserTab, css }
 import ../helpers { headline, held, instruction, marked, open_as, tap }
 import ../levels { Level }
+import ../making/design { Spot }
 
 with test_tabs
 
@@ -160,13 +161,6 @@ test "whatever takes back the raid during a drag, no arm is left hanging and the
   expect tab.count(css(".pulled")) == 0
   tap(tab, "G")
   expect headline(tab) == "The crab raids G"
-}
-
-test "the crab waits in its corner, unless a ledge is there" {
-  expect Level.all.all(level => crab_lair(level.design()) == Point(70, 70))
-  var cornered = Level.nursery.design()
-  cornered.spots[9] = Spot(80, 80)
-  expect crab_lair(cornered) == Point(190, 70)
 }
 
 test "an arm that's dropped between two close ledges goes to the nearer" {

@@ -69,11 +69,15 @@ pub view Egg() {
   </g>
 }
 
+// It looks out of the lower half of its egg.
 pub view Hatchling() {
-  <g class="hatchling">
-    <path class="legs" d="M-9 6Q-11 17-18 16M-3 8Q-3 17-7 21M3 8Q3 17 7 21M9 6Q11 17 18 16"/>
-    <ellipse class="skin" cy="-5" rx="15" ry="16"/>
-    <circle class="pupil" cx="-6" cy="-1" r="2.5"/>
-    <circle class="pupil" cx="6" cy="-1" r="2.5"/>
+  <g transform="translate(0 -18)">
+    <g class="hatchling">
+      <path class="legs" d="M-10 6Q-22 14-25 3M10 6Q22 14 25 3M-4 8V22M4 8V22"/>
+      <ellipse class="skin" cy="-1" rx="15" ry="15"/>
+      <circle class="pupil" cx="-6" cy="1" r="2.5"/>
+      <circle class="pupil" cx="6" cy="1" r="2.5"/>
+    </g>
   </g>
+  <path class="egg" d="M-21-7L-14-1L-7-7L0-2L7-7L14-1L21-7C24 16 13 29 0 29C-13 29-24 16-21-7Z"/>
 }

@@ -5,8 +5,6 @@
 .scenery, .warning-ring { pointer-events: none; }
 
 .bounds { fill: none; stroke: var(--edge); stroke-width: 2; stroke-dasharray: 8 10; }
-.link { stroke: #9ceee6; stroke-width: 4; stroke-linecap: round; opacity: 0.6; }
-.loose { stroke: #fff; stroke-dasharray: 10 12; opacity: 1; }
-.faulty { stroke: var(--broken); stroke-width: 7; opacity: 1; }
+.loose { stroke: #fff; stroke-width: 4; stroke-linecap: round; stroke-dasharray: 10 12; }
 .warning-ring { fill: none; }
 .at-fault .warning-ring { fill: #ff7d8522; stroke: var(--broken); stroke-width: 4; }

@@ -9,6 +9,7 @@ import ./board { Tentacles, ledge_near }
 import ./creatures { Mother }
 import ./grip { Grip, in_scene }
 import ./layout { den, place }
+import ./links { Links }
 import ./perch { Cover, Perch }
 import ./point { Point, path_through }
 import ./rock { Rock }
@@ -54,6 +55,8 @@ pub view DrawingBoard(
   }
 
   live found = faults(@shown)
+  live faulty_links =
+    @found.filter_map(fault => if fault is :link_through(a, b, _) { some((a, b)) } else { none })
 
   fn grab(ledge: Ledge, event: PointerEvent) {
     if event.button == 0 and easel.tool != :eraser { @grip = Grip(ledge, event) }
@@ -107,19 +110,9 @@ pub view DrawingBoard(
           grip={if easel.tool == :links { none } else { @grip }}
         />
         <g transform="translate({den.svg()})"><Mother/></g>
-
-        // Links are drawn over her here, so that none is hidden.
-        for (a, b) in @shown.cave.pairs() key "{a}-{b}" {
-          <path
-            class="link"
-            class.faulty={@found.any(
-              fault => fault is :link_through(from, to, _) and (from, to) == (a, b)
-            )}
-            d={path_through([place(@shown, a), place(@shown, b)])}
-          />
-        }
+        <Links design={@shown} faulty={@faulty_links}/>
         if easel.tool == :links and @grip is some(Grip { from, tip: some(tip), .. }) {
-          <path class="link loose" d={path_through([place(@shown, from), tip])}/>
+          <path class="loose" d={path_through([place(@shown, from), tip])}/>
         }
       </g>
       for ledge in @shown.cave.ledges.list() {

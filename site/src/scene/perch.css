@@ -1,5 +1,6 @@
 .ledge { cursor: pointer; outline: none; -webkit-tap-highlight-color: transparent; }
 text { font-size: 25px; font-weight: 700; text-anchor: middle; fill: #4a3a1c; }
+.alone { fill: var(--egg); }
 .shelf { fill: #0a2636; stroke-width: 4; transition: fill 0.3s; }
 .star { fill: #ffe066; stroke: var(--deep); stroke-width: 2; }
 .halo { fill: transparent; stroke-width: 3; }

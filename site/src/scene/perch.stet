@@ -48,8 +48,10 @@ pub view Perch(
       <Hatchling/>
     } else if phase != :robbed(ledge) {
       <Egg/>
-      <text y="11">{letter(ledge)}</text>
     }
+    <text y={if phase == :hatched { 21 } else { 11 }} class.alone={phase == :robbed(ledge)}>
+      {letter(ledge)}
+    </text>
     if is_starred {
       <path class="star" d="M38-60l6 16l16 6l-16 6l-6 16l-6-16l-16-6l16-6z"/>
     }

@@ -16,6 +16,12 @@ pub fn Point.toward(self, other: Point, share: F64) -> Point {
   Point(@x + (other.x - @x) * share, @y + (other.y - @y) * share)
 }
 
+// To the nearest point between two ends, which must differ.
+pub fn Point.distance_to_line(self, from: Point, to: Point) -> F64 {
+  along = from.distance_to(self) * (from.angle_to(self) - from.angle_to(to)).cos()
+  @distance_to(from.toward(to, (along / from.distance_to(to)).clamp(0.0, 1.0)))
+}
+
 // As a path or a transform takes it.
 pub fn Point.svg(self) -> Text { "{@x.round_to(1)} {@y.round_to(1)}" }
 

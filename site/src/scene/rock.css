@@ -5,4 +5,3 @@ circle { fill: currentColor; }
 .water { color: #17566a; }
 .water .den { color: #081724; }
 .speck { color: #7fe3e0; opacity: 0.18; }
-.tunnel { stroke: #9ceee6; stroke-width: 4; stroke-linecap: round; stroke-dasharray: 0.1 10; }

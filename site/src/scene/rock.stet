@@ -2,7 +2,6 @@
 // pieces, so that its filters aren't run again whenever an arm moves.
 import random
 import ../making/design { Design }
-import ../rules/ledges { letter }
 import ./layout { den, place, scene_height, scene_width }
 import ./point { Point, path_through }
 
@@ -25,13 +24,6 @@ pub view Rock(design: Design) {
     </g>
     for i, speck in specks() key i {
       <circle class="speck" cx={speck.x} cy={speck.y} r={1 + i % 2}/>
-    }
-    for (a, b) in design.cave.pairs() key "{a}-{b}" {
-      <path
-        class="tunnel"
-        data-link="{letter(a)}{letter(b)}"
-        d={path_through([place(design, a), place(design, b)])}
-      />
     }
   </svg>
 }
