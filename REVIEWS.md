@@ -1,5 +1,8 @@
 # Reviews
 
+The bugs of both reviews below have since been fixed, and the owner has answered their questions.
+README.md has the rules as they stand.
+
 ## 2027-01-08, of e462b81
 
 Two bugs, and both need the browser's storage to refuse a pearl. None in sliding a row, the solver or
