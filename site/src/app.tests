@@ -1,5 +1,5 @@
 import test_tabs { css, wait }
-import ./helpers { answer, choose_cave, held, instruction, headline, marked, open_as, tap }
+import ./helpers { answer, choose_cave, headline, held, instruction, marked, open_as, tap }
 
 with test_tabs
 
@@ -133,8 +133,7 @@ test "the longest season fits a phone, in play and in review" {
   set_time_limit(120s)
   tab = open_as("Crab")
   tab.resize(360, 740)
-  tab.click("The Nursery")
-  tab.click(css("#cave-dark"))
+  choose_cave(tab, "dark")
   tap(tab, "B")
   wait(2s)
   expect not tab.overflows_horizontally(css(".calendar"))

@@ -13,6 +13,7 @@ import ./rules/reply { Reply, movers }
 import ./rules/shuffles { shuffles }
 import ./rules/strategy { best_move }
 import ./rules/survey { Survey }
+import ./scene/point { Point }
 import ./venue { Venue }
 
 // Opens the first cave in one of the modes, and gives the solver time to finish.
@@ -101,6 +102,17 @@ pub fn edit_cave(tab: BrowserTab, name: Str) {
   wait(200ms)
 }
 
+// Saves the drawing as the only saved cave, and plays it.
+pub fn save_and_play(tab: BrowserTab) {
+  for control in ["Save", css(".saved .cave")] { tab.click(control) }
+  wait(200ms)
+}
+
+// Says yes to the question, and leaves the list of caves open.
+pub fn delete_cave(tab: BrowserTab, name: Str) {
+  for control in [css("#choose-cave"), "Delete {name}", "Delete"] { tab.click(control) }
+}
+
 // Taps ledges in the editor with one of its tools, and gives the solver time to finish.
 pub fn use_tool(tab: BrowserTab, tool: Str, names: Str) {
   tab.click(tool)
@@ -126,14 +138,38 @@ pub fn answer(tab: BrowserTab, names: Str) {
   tab.click("Hold here")
 }
 
+pub type Pointer = mouse | finger
+
+// Presses at one point of the editor's drawing, or else the game's, and lets go at another.
+pub fn stroke(tab: BrowserTab, pointer: Pointer, from: Point, to: Point) {
+  drawing = if tab.is_visible(css(".canvas")) { css(".canvas") } else { css(".pieces") }
+  match pointer {
+    :mouse => {
+      tab.point_at(drawing, from.x, from.y)
+      tab.pointer_down()
+      tab.point_at(drawing, to.x, to.y)
+      tab.pointer_up()
+    }
+    :finger => {
+      tab.finger_down(drawing, from.x, from.y)
+      if to != from { tab.finger_move(drawing, to.x, to.y) }
+      tab.finger_up()
+    }
+  }
+}
+
 // The letters of the ledges that match.
 pub fn marked(tab: BrowserTab, ledges: Str) -> Text { tab.texts(ledges).join("") }
 
 pub fn held(tab: BrowserTab) -> Text { marked(tab, css(".cover-held")) }
 
+pub fn cave_name(tab: BrowserTab) -> Text { tab.texts(css("#choose-cave")).join("") }
+
 pub fn headline(tab: BrowserTab) -> Text { tab.texts(css(".prompt h2")).join("") }
 
 pub fn instruction(tab: BrowserTab) -> Text { tab.texts(css("#instruction")).join("") }
+
+pub fn hint(tab: BrowserTab) -> Text { tab.texts(css("#hint")).join("") }
 
 pub fn reward(tab: BrowserTab) -> Text { tab.texts(css("#reward")).join("") }
 

@@ -1,6 +1,6 @@
 import test_tabs { BrowserTab, css, wait }
 import ./helpers {
-  beat_the_page, headline, listing, marked, open_as, open_shared, reward, tap, win_level,
+  beat_the_page, cave_name, headline, listing, marked, open_as, open_shared, reward, tap, win_level,
 }
 import ./making/helpers as designs { short_loop }
 
@@ -31,9 +31,9 @@ test "finishing the review's best attack wins no pearl, and the page says why" {
   finish_the_best_attack(tab)
   expect headline(tab).starts_with("The crab takes egg") and tab.texts(css(".tonight")) == ["11"]
   expect won(tab) == []
-  expect tab.texts(css("#reward")) == ["No pearl this time, since a review's line moved for you."]
+  expect reward(tab) == "No pearl this time, since a review's line moved for you."
   tab.click("Next cave")
-  expect tab.texts(css("#choose-cave")) == ["Limpet Hollow"]
+  expect cave_name(tab) == "Limpet Hollow"
   tab.reload()
   expect won(tab) == []
 }
@@ -62,12 +62,12 @@ test "a new season can win the pearl, even with the lantern, Undo and Retry" {
   }
 
   while headline(tab) == "The crab is on the prowl" { raid_a_star(tab) }
-  expect tab.texts(css("#reward")) == ["You've won a pearl."] and won(tab) == ["Crab won"]
+  expect reward(tab) == "You've won a pearl." and won(tab) == ["Crab won"]
 
   // It stays won, after a win that earns none.
   tab.click("New season")
   finish_the_best_attack(tab)
-  expect tab.has_text(css("#reward"), "No pearl") and won(tab) == ["Crab won"]
+  expect reward(tab).starts_with("No pearl") and won(tab) == ["Crab won"]
 }
 
 test "after a pearl of the six was refused, both tabs keep and list the later ones" {

@@ -1,7 +1,8 @@
 import test_tabs { BrowserTab, css, open_blank_tab, wait }
 import ./helpers {
-  answer, held, beat_the_page, choose_cave, headline, instruction, marked, tap, in_the_list,
-  listing, make_a_cave, open_as, open_made, open_shared, open_with, path_to, store_cave, verdict,
+  answer, beat_the_page, cave_name, choose_cave, delete_cave, headline, held, in_the_list,
+  instruction, listing, make_a_cave, marked, open_as, open_made, open_shared, open_with, path_to,
+  reward, store_cave, tap, verdict,
 }
 import ./making/helpers as designs { loop_cave, outer, poor_cathedral, short_loop, star }
 import ./modes { Mode }
@@ -20,7 +21,7 @@ test "saved caves follow the six, and each is given its season" {
 
 test "a saved cave's warm season is safe, its cold one is breakable, and its formations are listed" {
   tab = open_made(loop_cave(), "Two players")
-  expect tab.texts(css("#choose-cave")) == ["Loop"] and tab.count(css("[data-link=AJ]")) == 1
+  expect cave_name(tab) == "Loop" and tab.count(css("[data-link=AJ]")) == 1
   expect verdict(tab).starts_with("Safe:") and tab.count(css(".night")) == 11
   tab.click("Safe formations")
   tab.click("Night 9")
@@ -38,7 +39,7 @@ test "a saved cave has its own pearls, whatever it's called, and no next cave" {
   mode = each(Mode.octopus, Mode.crab)
   tab = open_made(loop_cave("The Nursery"), mode.label)
   beat_the_page(tab, mode, made: loop_cave())
-  expect tab.is_visible("You've won a pearl.") and not tab.is_visible("Next cave")
+  expect reward(tab) == "You've won a pearl." and not tab.is_visible("Next cave")
   tab.reload()
   expect in_the_list(tab, "#cave-1 .won") == ["{mode.label} won"]
     and in_the_list(tab, ".won").size == 1
@@ -53,7 +54,7 @@ test "a cave that another tab has changed is played out as it was, and wins no p
   tab = open_made(loop_cave(), "Crab")
   store_cave(tab, 1, star(1))
   beat_the_page(tab, :crab, made: loop_cave())
-  expect tab.texts(css("#reward")) == ["No pearl, since this cave has been changed or deleted."]
+  expect reward(tab) == "No pearl, since this cave has been changed or deleted."
   expect in_the_list(tab, ".won") == []
 }
 
@@ -64,8 +65,7 @@ test "a cave that's chosen while another's season is being worked out is the one
   expect tab.is_visible("Working out the cave's season…")
   (cave, name) = each(("2", "Loop"), ("hollow", "Limpet Hollow"), ("nursery", "The Nursery"))
   choose_cave(tab, cave)
-  expect tab.texts(css("#choose-cave")) == [name]
-    and not tab.is_visible("Working out the cave's season…")
+  expect cave_name(tab) == name and not tab.is_visible("Working out the cave's season…")
 }
 
 test "a cave that's been tampered with in the storage isn't listed, and spoils no other" {
@@ -166,7 +166,7 @@ test "deleting the cave being played goes to The Nursery, and asks again if that
   tab = open_made(loop_cave(), "Two players")
   has_moves = each(true, false)
   if has_moves { answer(tab, "GFG") }
-  for control in [css("#choose-cave"), "Delete Loop", "Delete"] { tab.click(control) }
+  delete_cave(tab, "Loop")
   if has_moves {
     tab.click("Keep playing")
     expect tab.texts(css(".saved strong")) == ["Loop"] and held(tab) == "ABCEGHIJ"
@@ -174,19 +174,15 @@ test "deleting the cave being played goes to The Nursery, and asks again if that
   }
 
   expect tab.count(css(".saved")) == 0 and held(tab) == "ABCEFHIJ"
-  expect tab.texts(css("#choose-cave")) == ["The Nursery"]
+  expect cave_name(tab) == "The Nursery"
 }
 
 test "a cave that's deleted while its season is being worked out isn't played" {
   tab = open_with([loop_cave()])
-  for control in [
-    css("#choose-cave"), css("#cave-1"), css("#choose-cave"), "Delete Loop", "Delete",
-  ] {
-    tab.click(control)
-  }
-
+  for control in [css("#choose-cave"), css("#cave-1")] { tab.click(control) }
+  delete_cave(tab, "Loop")
   wait(200ms)
-  expect tab.texts(css("#choose-cave")) == ["The Nursery"]
+  expect cave_name(tab) == "The Nursery"
 }
 
 test "a drawing that was refused can be saved once there's room, after another tab has saved" {
@@ -235,12 +231,12 @@ test "an earlier version's caves and pearls are all there, even with no room, an
   tab = open_with_old_lists(each(true, false))
   tab.visit(path_to(short_loop()))
   wait(200ms)
-  expect tab.texts(css("#choose-cave")) == ["Loop"]
+  expect cave_name(tab) == "Loop"
   expect listing(tab) == ["The Nursery*", "Loop*", "Outer"]
   expect in_the_list(tab, ".won") == ["Octopus won", "Octopus won"]
 
   tab.set_storage_full(false)
-  for control in [css("#choose-cave"), "Delete Loop", "Delete"] { tab.click(control) }
+  delete_cave(tab, "Loop")
   tab.reload()
   expect listing(tab) == ["The Nursery*", "Outer"]
   tab.visit(path_to(short_loop()))

@@ -1,7 +1,7 @@
 import test_tabs { BrowserTab, css, open_blank_tab, open_tab, wait }
 import ./helpers {
-  all_stored, answer, beat_the_page, edit_cave, held, in_the_list, listing, open_as, open_made,
-  open_shared, set_rests, open_with, path_to, verdict,
+  all_stored, answer, beat_the_page, cave_name, delete_cave, edit_cave, held, in_the_list, listing,
+  open_as, open_made, open_shared, open_with, path_to, set_rests, verdict,
 }
 import ./making/helpers as designs { loop_cave, relinked, short_loop, star }
 
@@ -9,8 +9,6 @@ with test_tabs
 
 const odd_name = "<b>Zoë & #1</b>"
 const refusal = "That address doesn't hold a cave that can be played."
-
-fn cave_name(tab: BrowserTab) -> Text { tab.texts(css("#choose-cave"))[0] }
 
 test "a shared cave opens in another browser with no pearls, once, and stays deleted" {
   set_time_limit(120s)
@@ -31,7 +29,7 @@ test "a shared cave opens in another browser with no pearls, once, and stays del
   friend.visit(path)
   expect in_the_list(friend, ".saved strong") == [odd_name] and in_the_list(friend, ".won") == []
 
-  for control in [css("#choose-cave"), "Delete {odd_name}", "Delete"] { friend.click(control) }
+  delete_cave(friend, odd_name)
   friend.reload()
   expect in_the_list(friend, ".saved") == [] and cave_name(friend) == "The Nursery"
 }
@@ -123,7 +121,7 @@ test "whichever addresses are opened at once, each plays its own cave, and each 
     earlier.type("Name", "Hoop")
     earlier.click("Save")
   } else if past == :deleted {
-    for control in [css("#choose-cave"), "Delete Loop", "Delete"] { earlier.click(control) }
+    delete_cave(earlier, "Loop")
   }
 
   choices = [(short_loop(), 6), (star(1), 8), (loop_cave("Ring"), 11)]

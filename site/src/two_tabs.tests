@@ -1,7 +1,9 @@
 // Two tabs share a storage that's sometimes full, and are compared with a plain model of the list.
 import random
 import test_tabs { BrowserTab, css, open_tab, wait }
-import ./helpers { beat_the_page, edit_cave, listing, make_a_cave, path_to, reward, tap, win_level }
+import ./helpers {
+  beat_the_page, delete_cave, edit_cave, listing, make_a_cave, path_to, reward, tap, win_level,
+}
 import ./levels { Level }
 import ./making/design { Design }
 import ./making/helpers as designs { short_loop }
@@ -80,8 +82,9 @@ fn carry_out(tab: BrowserTab, deed: Deed, oldest: Str, name: Str) {
       edit_cave(tab, oldest)
       save_as(tab, name)
     }
-    :delete => for control in [css("#choose-cave"), "Delete {oldest}", "Delete", "Close"] {
-      tab.click(control)
+    :delete => {
+      delete_cave(tab, oldest)
+      tab.click("Close")
     }
     :win_saved => {
       play_saved(tab, oldest)

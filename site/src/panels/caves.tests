@@ -1,5 +1,7 @@
 import test_tabs { css, wait }
-import ../helpers { answer, beat_the_page, held, headline, open_as, tap, verdict }
+import ../helpers {
+  answer, beat_the_page, cave_name, headline, held, open_as, reward, tap, verdict,
+}
 
 with test_tabs
 
@@ -23,7 +25,7 @@ test "beating the page wins that side's pearl, which outlasts a reload" {
   beat_the_page(tab, mode)
   expect (headline(tab) == "The eggs have hatched!") == (mode == :octopus)
   tab.click("Next cave")
-  expect tab.texts(css("#choose-cave")) == ["Limpet Hollow"]
+  expect cave_name(tab) == "Limpet Hollow"
   tab.reload()
   tab.click(css("#choose-cave"))
   expect tab.texts(css("#cave-nursery .won")) == ["{mode.label} won"]
@@ -43,7 +45,7 @@ test "beating a friend wins nothing" {
   tab = open_as("Two players")
   answer(tab, "GFGFE")
   tap(tab, "D")
-  expect headline(tab) == "The crab takes egg D" and not tab.is_visible("You've won a pearl.")
+  expect headline(tab) == "The crab takes egg D" and reward(tab) == ""
   tab.click(css("#choose-cave"))
   expect tab.count(css(".won")) == 0
 }

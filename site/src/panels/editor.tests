@@ -1,11 +1,12 @@
 import test_tabs { BrowserTab, css, wait }
 import ../helpers {
-  all_stored, answer, beat_the_page, edit_cave, in_the_list, open_with, tap, verdict, choose_cave,
-  editor_says, held, make_a_cave, marked, open_as, open_made, open_shared, listing, store_cave,
-  headline, set_rests, use_tool,
+  Pointer, all_stored, answer, beat_the_page, cave_name, choose_cave, edit_cave, editor_says,
+  headline, held, in_the_list, listing, make_a_cave, marked, open_as, open_made, open_shared,
+  open_with, save_and_play, set_rests, store_cave, stroke, use_tool, verdict,
 }
 import ../levels { Level }
 import ../making/helpers as designs { loop_cave, relinked, short_loop, star, two_rings }
+import ../scene/point { Point }
 
 with test_tabs
 
@@ -103,38 +104,19 @@ test "the page makes no move while a cave is being drawn" {
   expect tab.is_enabled("Review")
 }
 
-type Pointer = mouse | finger
-
-// Presses at one point of the drawing, and lets go at another.
-fn stroke(tab: BrowserTab, pointer: Pointer, from: (F64, F64), to: (F64, F64)) {
-  match pointer {
-    :mouse => {
-      tab.point_at(css(".canvas"), from.0, from.1)
-      tab.pointer_down()
-      tab.point_at(css(".canvas"), to.0, to.1)
-      tab.pointer_up()
-    }
-    :finger => {
-      tab.finger_down(css(".canvas"), from.0, from.1)
-      if to != from { tab.finger_move(css(".canvas"), to.0, to.1) }
-      tab.finger_up()
-    }
-  }
-}
-
 test "on a phone's screen, a mouse or a finger adds and moves ledges, and drags links and arms" {
   set_time_limit(120s)
   pointer = each(Pointer.all)
   tab = editing_the_nursery()
   tab.resize(390, 800)
-  stroke(tab, pointer, (130.0, 620.0), (130.0, 620.0))
-  stroke(tab, pointer, (130.0, 620.0), (130.0, 740.0))
+  stroke(tab, pointer, Point(130, 620), Point(130, 620))
+  stroke(tab, pointer, Point(130, 620), Point(130, 740))
   expect tab.texts(css(".fault")).last() == "K is off the board."
-  stroke(tab, pointer, (130.0, 740.0), (150.0, 580.0))
+  stroke(tab, pointer, Point(130, 740), Point(150, 580))
   tab.click("Links")
-  stroke(tab, pointer, (150.0, 580.0), (320.0, 505.0))
+  stroke(tab, pointer, Point(150, 580), Point(320, 505))
   tab.click("Arms")
-  stroke(tab, pointer, (445.0, 675.0), (320.0, 505.0))
+  stroke(tab, pointer, Point(445, 675), Point(320, 505))
   wait(200ms)
   expect arms(tab) == "ABCEGHIJ" and tab.count(css(".easel [data-link=GK]")) == 1
   expect tab.texts(css("#counts")) == ["11 of 16 ledges, 10 of 24 links"]
@@ -167,9 +149,7 @@ test "a pearl outlasts a new name, but not new rests" {
   make_a_cave(tab)
   use_tool(tab, "Links", "AJ")
   tab.type("Name", "Loop")
-  tab.click("Save")
-  tab.click(css(".saved .cave"))
-  wait(200ms)
+  save_and_play(tab)
   beat_the_page(tab, :octopus, made: loop_cave())
   edit_cave(tab, "Loop")
   tab.type("Name", "The Nursery")
@@ -194,9 +174,7 @@ test "the other ledges keep their letters when one is removed, and a new one tak
     and tab.is_disabled("Save")
   tab.click("Best opening")
   expect arms(tab) == "ACDEFHIJ" and editor_says(tab) == warm(10)
-  tab.click("Save")
-  tab.click(css(".saved .cave"))
-  wait(200ms)
+  save_and_play(tab)
   expect marked(tab, css(".ledge")) == "ACDEFGHIJ"
   answer(tab, "GFG")
   expect held(tab) == "ACDEGHIJ"
@@ -222,7 +200,7 @@ test "saving a change to the cave being played asks first, and then begins a new
   for control in ["Save", "Leave", "Close"] { tab.click(control) }
   wait(200ms)
   expect held(tab) == "ABCEFHIJ" and verdict(tab).starts_with("Safe")
-  expect (tab.texts(css("#choose-cave"))[0], tab.count(css(".night")))
+  expect (cave_name(tab), tab.count(css(".night")))
     == if is_renamed { ("Noose", 11) } else { ("Loop", 16) }
 }
 

@@ -1,9 +1,7 @@
 import test_tabs { BrowserTab, css }
-import ../helpers { answer, held, marked, open_as, tap }
+import ../helpers { answer, held, hint, marked, open_as, tap }
 
 with test_tabs
-
-fn hint(tab: BrowserTab) -> Text { tab.texts(css("#hint")).join("") }
 
 test "the lantern judges a reply before it's made, and then stars the raid that wins" {
   tab = open_as("Two players")

@@ -1,5 +1,5 @@
 import test_tabs { BrowserTab, css, wait }
-import ../helpers { answer, headline, held, open_as, tap, verdict }
+import ../helpers { answer, choose_cave, headline, held, open_as, tap, verdict }
 
 with test_tabs
 
@@ -65,8 +65,7 @@ test "a review pauses the page's play, and choosing a cave ends it" {
   tab.click("Back to the game")
   expect tab.texts(css(".tonight")) == ["1"]
   tab.click("Review")
-  tab.click(css("#choose-cave"))
-  tab.click(css("#cave-hollow"))
+  choose_cave(tab, "hollow")
   expect held(tab) == "ACDEGHJL" and not tab.is_visible("Safe so far")
 }
 
@@ -148,9 +147,7 @@ test "Retry asks before it throws away the crab's nights, and a no changes nothi
 // Two players in Urchin Stair. Her first reply leaves C out of reach.
 fn slip_on_the_stair() -> BrowserTab {
   tab = open_as("Two players")
-  tab.click(css("#choose-cave"))
-  tab.click(css("#cave-stair"))
-  wait(100ms)
+  choose_cave(tab, "stair")
   answer(tab, "ABA")
   tab
 }

@@ -1,7 +1,7 @@
 import test_tabs { BrowserTab, css, open_blank_tab, wait }
 import ../helpers {
-  answer, choose_cave, headline, held, in_the_list, instruction, make_a_cave, marked, open_as, tap,
-  use_tool, win_from,
+  answer, choose_cave, headline, held, hint, in_the_list, instruction, make_a_cave, marked, open_as,
+  reward, save_and_play, stroke, tap, use_tool, win_from,
 }
 import ../levels { Level }
 import ../rules/helpers as moves { played }
@@ -114,8 +114,6 @@ fn drag(tab: BrowserTab, ends: Str) {
   tab.drag(css("#ledge-{Char(ends[0])}"), css("#ledge-{Char(ends[1])}"))
 }
 
-fn hint(tab: BrowserTab) -> Text { tab.texts(css("#hint")).join("") }
-
 // Plays the first night's reply, and reads it from the review.
 fn reviewed_reply(tab: BrowserTab) -> Text {
   for control in ["Hold here", "Review", css(".bar:last-child")] { tab.click(control) }
@@ -183,9 +181,7 @@ test "in a made cave, the first in alphabetical order of two equal rows slides" 
   tab = with_the_lantern()
   make_a_cave(tab)
   use_tool(tab, "Links", "AI")
-  tab.click("Save")
-  tab.click(css(".saved .cave"))
-  wait(200ms)
+  save_and_play(tab)
   tap(tab, "G")
   drag(tab, "CG")
   expect reviewed_reply(tab) == "A→I, C→A, I→G"
@@ -207,13 +203,10 @@ test "a row that a finger slides on a phone counts toward the pearl" {
   }
 
   design = Level.nursery.design()
-  (from, to) = (place(design, 0), place(design, ledge_named(raid[0])))
-  tab.finger_down(css(".pieces"), from.x, from.y)
-  tab.finger_move(css(".pieces"), to.x, to.y)
-  tab.finger_up()
+  stroke(tab, :finger, place(design, 0), place(design, ledge_named(raid[0])))
   expect hint(tab) == "Holding here is safe."
   tab.click("Hold here")
   win_from(tab, :octopus, played(Level.nursery.start(:warm), "!{raid}, {reply}"))
-  expect tab.texts(css("#reward")) == ["You've won a pearl."]
+  expect reward(tab) == "You've won a pearl."
   expect in_the_list(tab, "#cave-nursery .won") == ["Octopus won"]
 }

@@ -36,7 +36,7 @@ test "all eight arms can move up at once" {
     == slides("AB BC CD DE EF FG GH HI")
 }
 
-// A slow model, from the ticket's words. Each arm is named by the ledge that it began on.
+// A slow model of README.md's rules for a row. Each arm is named by the ledge that it began on.
 type Model { cave: Cave, places: Map<Ledge, Ledge> }
 
 fn Model.arm_on(self, ledge: Ledge) -> Ledge? {

@@ -1,5 +1,7 @@
 import test_tabs { BrowserTab, css }
-import ../helpers { headline, held, instruction, marked, open_as, tap }
+import ../helpers {
+  Pointer, choose_cave, headline, held, instruction, marked, open_as, stroke, tap,
+}
 import ../levels { Level }
 import ../making/design { Spot }
 
@@ -77,29 +79,8 @@ fn raided_on_a_phone() -> BrowserTab {
 test "a tap on the rim of a ledge picks up its arm, even if the finger slips" {
   set_time_limit(120s)
   tab = raided_on_a_phone()
-  tab.finger_down(css(".pieces"), 498, 675)
-  tab.finger_move(css(".pieces"), 507, 675)
-  tab.finger_up()
+  stroke(tab, :finger, Point(498, 675), Point(507, 675))
   expect instruction(tab) == "Slide the arm on F to D or G."
-}
-
-type Pointer = mouse | finger
-
-// Presses at one point of the drawing, and lets go at another.
-fn stroke(tab: BrowserTab, pointer: Pointer, from: Point, to: Point) {
-  match pointer {
-    :mouse => {
-      tab.point_at(css(".pieces"), from.x, from.y)
-      tab.pointer_down()
-      tab.point_at(css(".pieces"), to.x, to.y)
-      tab.pointer_up()
-    }
-    :finger => {
-      tab.finger_down(css(".pieces"), from.x, from.y)
-      tab.finger_move(css(".pieces"), to.x, to.y)
-      tab.finger_up()
-    }
-  }
 }
 
 test "from anywhere on an arm's ledge, a slip is a tap and a pull to the next ledge is a drag" {
@@ -123,8 +104,7 @@ test "from anywhere on an arm's ledge, a slip is a tap and a pull to the next le
 // Urchin Stair, with the crab at A. The mouse is down on M, a ledge that the first cave lacks.
 fn gripping() -> BrowserTab {
   tab = open_as("Two players")
-  tab.click(css("#choose-cave"))
-  tab.click(css("#cave-stair"))
+  choose_cave(tab, "stair")
   tap(tab, "A")
   tab.hover(css("#ledge-M"))
   tab.pointer_down()
