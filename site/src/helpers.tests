@@ -66,18 +66,24 @@ pub fn in_the_list(tab: BrowserTab, selector: Str) -> List<Text> {
   found
 }
 
-// The saved caves, after any of the six that has a pearl. Each has a star for each pearl.
+// The saved caves and the pearls that the list shows, as in ["nursery: Crab", "Loop: Octopus",
+// "Star"]. One of the six is given only if it has a pearl, and by its id, since a saved cave may
+// have its title.
 pub fn listing(tab: BrowserTab) -> List<Text> {
   tab.click(css("#choose-cave"))
-  (names, pearls) = (tab.texts(css(".cave strong")), tab.texts(css(".pearls")))
+  shown = tab.texts(css(".cave strong, .cave .won"))
+  expect not tab.texts(css(".pearl:not(.won)")).any(label => label.ends_with("won"))
   tab.click("Close")
   var found = List<Text>()
-  for i, name in names {
-    stars = "*".repeat(pearls[i].words().list().count(word => word.starts_with("won")))
-    if i >= Level.all.size or stars != "" { found.push(name + stars) }
+  for text in shown {
+    if text.strip_suffix(" won") is some(side) {
+      found[found.size - 1] += ": {side}"
+    } else {
+      found.push(Level.all.get(found.size)?.name else text)
+    }
   }
 
-  found
+  found[..Level.all.size].filter(line => line.has(':')) + found[Level.all.size..]
 }
 
 pub fn path_to(design: Design) -> Text { "/#cave={code_of(design)}" }

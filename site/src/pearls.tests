@@ -6,14 +6,6 @@ import ./making/helpers as designs { short_loop }
 
 with test_tabs
 
-// The pearls that the list of caves shows.
-fn won(tab: BrowserTab) -> List<Text> {
-  tab.click(css("#choose-cave"))
-  found = tab.texts(css(".won"))
-  tab.click("Close")
-  found
-}
-
 // The crab raids once, and then makes only the last raid of the review's best attack.
 fn finish_the_best_attack(tab: BrowserTab) {
   tap(tab, "D")
@@ -30,12 +22,12 @@ test "finishing the review's best attack wins no pearl, and the page says why" {
   tab = open_as("Crab")
   finish_the_best_attack(tab)
   expect headline(tab).starts_with("The crab takes egg") and tab.texts(css(".tonight")) == ["11"]
-  expect won(tab) == []
+  expect listing(tab) == []
   expect reward(tab) == "No pearl this time, since a review's line moved for you."
   tab.click("Next cave")
   expect cave_name(tab) == "Limpet Hollow"
   tab.reload()
-  expect won(tab) == []
+  expect listing(tab) == []
 }
 
 // Raids a ledge that the lantern stars, and waits for her reply and any rest.
@@ -62,12 +54,12 @@ test "a new season can win the pearl, even with the lantern, Undo and Retry" {
   }
 
   while headline(tab) == "The crab is on the prowl" { raid_a_star(tab) }
-  expect reward(tab) == "You've won a pearl." and won(tab) == ["Crab won"]
+  expect reward(tab) == "You've won a pearl." and listing(tab) == ["nursery: Crab"]
 
   // It stays won, after a win that earns none.
   tab.click("New season")
   finish_the_best_attack(tab)
-  expect reward(tab).starts_with("No pearl") and won(tab) == ["Crab won"]
+  expect reward(tab).starts_with("No pearl") and listing(tab) == ["nursery: Crab"]
 }
 
 test "after a pearl of the six was refused, both tabs keep and list the later ones" {
@@ -79,18 +71,18 @@ test "after a pearl of the six was refused, both tabs keep and list the later on
   win_level(tabs[1], :hollow)
   win_level(tabs[0], :stair)
   for tab in tabs {
-    expect listing(tab) == ["Limpet Hollow*", "Urchin Stair*"]
+    expect listing(tab) == ["hollow: Octopus", "stair: Octopus"]
     tab.reload()
-    expect listing(tab) == ["Limpet Hollow*", "Urchin Stair*"]
+    expect listing(tab) == ["hollow: Octopus", "stair: Octopus"]
   }
 
   win_level(tabs[0], :nursery)
-  expect listing(tabs[1]) == ["The Nursery*", "Limpet Hollow*", "Urchin Stair*"]
+  expect listing(tabs[1]) == ["nursery: Octopus", "hollow: Octopus", "stair: Octopus"]
 }
 
 test "a pearl that's refused isn't said to be won or stored later, but can be won again" {
   set_time_limit(120s)
-  (made, name) = each((none, "The Nursery"), (some(short_loop()), "Loop"))
+  (made, name) = each((none, "nursery"), (some(short_loop()), "Loop"))
   tab = if made is some(design) { open_shared(design) } else { open_as("Octopus") }
   before = listing(tab)
   tab.set_storage_full(true)
@@ -103,5 +95,5 @@ test "a pearl that's refused isn't said to be won or stored later, but can be wo
 
   tab.click("New season")
   beat_the_page(tab, :octopus, made: made)
-  expect reward(tab) == "You've won a pearl." and listing(tab) == ["{name}*"]
+  expect reward(tab) == "You've won a pearl." and listing(tab) == ["{name}: Octopus"]
 }

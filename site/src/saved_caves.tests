@@ -41,8 +41,7 @@ test "a saved cave has its own pearls, whatever it's called, and no next cave" {
   beat_the_page(tab, mode, made: loop_cave())
   expect reward(tab) == "You've won a pearl." and not tab.is_visible("Next cave")
   tab.reload()
-  expect in_the_list(tab, "#cave-1 .won") == ["{mode.label} won"]
-    and in_the_list(tab, ".won").size == 1
+  expect listing(tab) == ["The Nursery: {mode.label}"]
 }
 
 test "the last of the six doesn't lead on to a saved cave" {
@@ -55,7 +54,7 @@ test "a cave that another tab has changed is played out as it was, and wins no p
   store_cave(tab, 1, star(1))
   beat_the_page(tab, :crab, made: loop_cave())
   expect reward(tab) == "No pearl, since this cave has been changed or deleted."
-  expect in_the_list(tab, ".won") == []
+  expect listing(tab) == ["Star"]
 }
 
 test "a cave that's chosen while another's season is being worked out is the one that's played" {
@@ -72,7 +71,7 @@ test "a cave that's been tampered with in the storage isn't listed, and spoils n
   tab = open_with([loop_cave(), star(1)])
   tab.store(:local, "cave/1", tab.stored(:local, "cave/1")?.replace("2.ABCEFHIJ", "4.ABCEFHIJ"))
   tab.reload()
-  expect in_the_list(tab, ".saved strong") == ["Star"]
+  expect listing(tab) == ["Star"]
 }
 
 test "a poor opening is blamed, and not the cave, when other openings are safe" {
@@ -159,7 +158,7 @@ test "deleting asks first, and leaves the game and the other caves alone" {
   for control in ["Delete Star", "Delete", "Close"] { tab.click(control) }
   expect held(tab) == "ABCEGHIJ"
   tab.reload()
-  expect in_the_list(tab, ".saved strong") == ["Loop"]
+  expect listing(tab) == ["Loop"]
 }
 
 test "deleting the cave being played goes to The Nursery, and asks again if that ends a season" {
@@ -232,15 +231,14 @@ test "an earlier version's caves and pearls are all there, even with no room, an
   tab.visit(path_to(short_loop()))
   wait(200ms)
   expect cave_name(tab) == "Loop"
-  expect listing(tab) == ["The Nursery*", "Loop*", "Outer"]
-  expect in_the_list(tab, ".won") == ["Octopus won", "Octopus won"]
+  expect listing(tab) == ["nursery: Octopus", "Loop: Octopus", "Outer"]
 
   tab.set_storage_full(false)
   delete_cave(tab, "Loop")
   tab.reload()
-  expect listing(tab) == ["The Nursery*", "Outer"]
+  expect listing(tab) == ["nursery: Octopus", "Outer"]
   tab.visit(path_to(short_loop()))
-  expect listing(tab) == ["The Nursery*", "Outer", "Loop"]
+  expect listing(tab) == ["nursery: Octopus", "Outer", "Loop"]
 }
 
 test "a change begins from what's stored, even if the tab hasn't heard of another's write" {

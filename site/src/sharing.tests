@@ -14,9 +14,10 @@ test "a shared cave opens in another browser with no pearls, once, and stays del
   set_time_limit(120s)
   tab = open_made(loop_cave(odd_name), "Crab")
   beat_the_page(tab, :crab, made: loop_cave())
+  expect listing(tab) == ["{odd_name}: Crab"]
   for control in [css("#choose-cave"), "Share {odd_name}", "Copy"] { tab.click(control) }
   address = tab.value("Address")
-  expect tab.copied() == address and tab.is_visible("Copied.") and tab.count(css(".won")) == 1
+  expect tab.copied() == address and tab.is_visible("Copied.")
   expect address.starts_with("http") and address.ends_with(path_to(loop_cave(odd_name)))
 
   path = path_to(loop_cave(odd_name))
@@ -27,11 +28,11 @@ test "a shared cave opens in another browser with no pearls, once, and stays del
   expect held(friend) == "ABCEFHIJ"
     and friend.attribute(css("[data-link=AJ]"), "d") == "M605 100L265 110"
   friend.visit(path)
-  expect in_the_list(friend, ".saved strong") == [odd_name] and in_the_list(friend, ".won") == []
+  expect listing(friend) == [odd_name]
 
   delete_cave(friend, odd_name)
   friend.reload()
-  expect in_the_list(friend, ".saved") == [] and cave_name(friend) == "The Nursery"
+  expect listing(friend) == [] and cave_name(friend) == "The Nursery"
 }
 
 test "an address that's cut short, is malformed or holds a faulty cave is refused" {
@@ -63,7 +64,7 @@ test "a shared cave that the browser has no room for isn't opened" {
   tab.visit(path_to(loop_cave()))
   wait(200ms)
   expect tab.has_text(css(".toast"), "That couldn't be saved.") and cave_name(tab) == "The Nursery"
-  expect in_the_list(tab, ".saved") == []
+  expect listing(tab) == []
 }
 
 test "a shared cave changes no other, even one with its name" {
@@ -80,9 +81,7 @@ test "an address that's pasted in during a game asks before it ends the season" 
   (choice, name, arms) =
     each(("Keep playing", "The Nursery", "ABCEGHIJ"), ("Leave", "Loop", "ABCEFHIJ"))
   tab.click(choice)
-  expect cave_name(tab) == name
-    and held(tab) == arms
-    and in_the_list(tab, ".saved strong") == ["Loop"]
+  expect cave_name(tab) == name and held(tab) == arms and listing(tab) == ["Loop"]
 }
 
 // The name and the nights of the cave that's being played.

@@ -17,8 +17,8 @@ data Listed { name: Text, has_pearl: Bool = false }
 data Model { won: List<Level> = [], caves: List<Listed> = [] }
 
 fn Model.listing(self) -> List<Text> {
-  Level.all.filter(level => @won.has(level)).map(level => "{level.title}*")
-    + @caves.map(cave => if cave.has_pearl { "{cave.name}*" } else { cave.name })
+  Level.all.filter(level => @won.has(level)).map(level => "{level.name}: Octopus")
+    + @caves.map(cave => if cave.has_pearl { "{cave.name}: Octopus" } else { cave.name })
 }
 
 fn Model.apply(edit self, deed: Deed, name: Str) {

@@ -1,6 +1,6 @@
 import test_tabs { css, wait }
 import ../helpers {
-  answer, beat_the_page, cave_name, headline, held, open_as, reward, tap, verdict,
+  answer, beat_the_page, cave_name, headline, held, listing, open_as, reward, tap, verdict,
 }
 
 with test_tabs
@@ -27,9 +27,7 @@ test "beating the page wins that side's pearl, which outlasts a reload" {
   tab.click("Next cave")
   expect cave_name(tab) == "Limpet Hollow"
   tab.reload()
-  tab.click(css("#choose-cave"))
-  expect tab.texts(css("#cave-nursery .won")) == ["{mode.label} won"]
-  expect tab.count(css(".won")) == 1
+  expect listing(tab) == ["nursery: {mode.label}"]
 }
 
 test "watching wins nothing" {
@@ -37,8 +35,7 @@ test "watching wins nothing" {
   tab = open_as("Watch")
   wait(40s)
   expect headline(tab) == "The eggs have hatched!" and not tab.is_visible("Next cave")
-  tab.click(css("#choose-cave"))
-  expect tab.count(css(".won")) == 0
+  expect listing(tab) == []
 }
 
 test "beating a friend wins nothing" {
@@ -46,13 +43,11 @@ test "beating a friend wins nothing" {
   answer(tab, "GFGFE")
   tap(tab, "D")
   expect headline(tab) == "The crab takes egg D" and reward(tab) == ""
-  tab.click(css("#choose-cave"))
-  expect tab.count(css(".won")) == 0
+  expect listing(tab) == []
 }
 
 test "a game that's only begun wins nothing" {
   tab = open_as("Crab")
   tap(tab, "D")
-  tab.click(css("#choose-cave"))
-  expect tab.count(css(".won")) == 0
+  expect listing(tab) == []
 }

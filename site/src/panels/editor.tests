@@ -156,15 +156,15 @@ test "a pearl outlasts a new name, but not new rests" {
   expect not tab.is_visible(pearl_warning)
   tab.click("Save")
   tab.reload()
-  expect in_the_list(tab, ".saved .cave .won") == ["Octopus won"]
-    and in_the_list(tab, "#cave-nursery .won") == []
+  expect listing(tab) == ["The Nursery: Octopus"]
 
   edit_cave(tab, "The Nursery")
   set_rests(tab, 3)
   expect editor_says(tab) == warm(16) and tab.is_visible(pearl_warning)
   tab.click("Save")
   expect tab.texts(css(".saved .cave small")) == ["10 ledges, 16 nights"]
-    and tab.count(css(".won")) == 0
+  tab.click("Close")
+  expect listing(tab) == ["The Nursery"]
 }
 
 test "the other ledges keep their letters when one is removed, and a new one takes its letter" {
@@ -246,7 +246,8 @@ test "Save with no change leaves the rests and the pearl that another tab gave t
   tab.click("Save")
   wait(200ms)
   expect tab.texts(css(".saved small")) == ["10 ledges, 11 nights"]
-    and tab.texts(css(".saved .won")) == ["Octopus won"]
+  tab.click("Close")
+  expect listing(tab) == ["Loop: Octopus"]
 }
 
 test "Save with no change ends no game, even if another tab has renamed its cave" {
@@ -289,7 +290,7 @@ test "whatever another tab did, and whenever, Save acts just if the drawing chan
   tab.click("Close")
   expect (headline(tab) == "An arm must rest") == (drawn != :new_name)
   if drawn == :new_name {
-    expect listing(tab) == [if loses_pearl or elsewhere is none { "Mine" } else { "Mine*" }]
+    expect listing(tab) == [if loses_pearl or elsewhere is none { "Mine" } else { "Mine: Crab" }]
   } else if elsewhere is none {
     expect listing(tab) == ["Loop"]
   } else {
@@ -305,7 +306,7 @@ test "if the storage is full, the page says so, and the drawing can be saved lat
   tab.set_storage_full(false)
   tab.click("Save")
   tab.reload()
-  expect in_the_list(tab, ".saved strong") == ["The Nursery"]
+  expect listing(tab) == ["The Nursery"]
 }
 
 // A browser closes a dialog by itself at a second Escape, unless the page is careful.

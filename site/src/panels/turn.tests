@@ -1,6 +1,6 @@
 import test_tabs { BrowserTab, css, open_blank_tab, wait }
 import ../helpers {
-  answer, choose_cave, headline, held, hint, in_the_list, instruction, make_a_cave, marked, open_as,
+  answer, choose_cave, headline, held, hint, instruction, listing, make_a_cave, marked, open_as,
   reward, save_and_play, stroke, tap, use_tool, win_from,
 }
 import ../levels { Level }
@@ -195,7 +195,7 @@ test "a row that a finger slides on a phone counts toward the pearl" {
   tab.resize(360, 740)
   tab.visit("/")
   tab.click("Lantern")
-  expect in_the_list(tab, ".won") == []
+  expect listing(tab) == []
   wait(1s)
   while headline(tab) != "The crab raids {raid}" {
     tab.click("New season")
@@ -208,5 +208,5 @@ test "a row that a finger slides on a phone counts toward the pearl" {
   tab.click("Hold here")
   win_from(tab, :octopus, played(Level.nursery.start(:warm), "!{raid}, {reply}"))
   expect reward(tab) == "You've won a pearl."
-  expect in_the_list(tab, "#cave-nursery .won") == ["Octopus won"]
+  expect listing(tab) == ["nursery: Octopus"]
 }
