@@ -2,7 +2,7 @@ import test_tabs { BrowserTab, css, wait }
 import ./helpers {
   beat_the_page, cave_name, headline, listing, marked, open_as, open_shared, reward, tap, win_level,
 }
-import ./making/helpers as designs { short_loop }
+import ./making/helpers as designs { loop_cave }
 
 with test_tabs
 
@@ -82,7 +82,7 @@ test "after a pearl of the six was refused, both tabs keep and list the later on
 
 test "a pearl that's refused isn't said to be won or stored later, but can be won again" {
   set_time_limit(120s)
-  (made, name) = each((none, "nursery"), (some(short_loop()), "Loop"))
+  (made, name) = each((none, "nursery"), (some(loop_cave()), "Loop"))
   tab = if made is some(design) { open_shared(design) } else { open_as("Octopus") }
   before = listing(tab)
   tab.set_storage_full(true)

@@ -4,24 +4,24 @@ import ./helpers {
   instruction, listing, make_a_cave, marked, open_as, open_made, open_shared, open_with, path_to,
   reward, store_cave, tap, verdict,
 }
-import ./making/helpers as designs { loop_cave, outer, poor_cathedral, short_loop, star }
+import ./making/helpers as designs { lasso, loop_cave, outer, poor_cathedral, star }
 import ./modes { Mode }
 import ./venue { Venue }
 
 with test_tabs
 
 test "saved caves follow the six, and each is given its season" {
-  tab = open_with([star(1), loop_cave()])
+  tab = open_with([star(1), lasso()])
   tab.click(css("#choose-cave"))
-  expect tab.texts(css(".cave strong"))[5..] == ["The Cathedral", "Star", "Loop"]
+  expect tab.texts(css(".cave strong"))[5..] == ["The Cathedral", "Star", "Lasso"]
   expect tab.texts(css("#cave-2 small")) == ["10 ledges, counting nights…"]
   wait(200ms)
   expect tab.texts(css(".saved small")) == ["9 ledges, 8 nights", "10 ledges, 11 nights"]
 }
 
 test "a saved cave's warm season is safe, its cold one is breakable, and its formations are listed" {
-  tab = open_made(loop_cave(), "Two players")
-  expect cave_name(tab) == "Loop" and tab.count(css("[data-link=AJ]")) == 1
+  tab = open_made(lasso(), "Two players")
+  expect cave_name(tab) == "Lasso" and tab.count(css("[data-link=AJ]")) == 1
   expect verdict(tab).starts_with("Safe:") and tab.count(css(".night")) == 11
   tab.click("Safe formations")
   tab.click("Night 9")
@@ -37,8 +37,8 @@ test "a saved cave's warm season is safe, its cold one is breakable, and its for
 test "a saved cave has its own pearls, whatever it's called, and no next cave" {
   set_time_limit(120s)
   mode = each(Mode.octopus, Mode.crab)
-  tab = open_made(loop_cave("The Nursery"), mode.label)
-  beat_the_page(tab, mode, made: loop_cave())
+  tab = open_made(lasso("The Nursery"), mode.label)
+  beat_the_page(tab, mode, made: lasso())
   expect reward(tab) == "You've won a pearl." and not tab.is_visible("Next cave")
   tab.reload()
   expect listing(tab) == ["The Nursery: {mode.label}"]
@@ -50,25 +50,25 @@ test "the last of the six doesn't lead on to a saved cave" {
 
 test "a cave that another tab has changed is played out as it was, and wins no pearl" {
   set_time_limit(120s)
-  tab = open_made(loop_cave(), "Crab")
+  tab = open_made(lasso(), "Crab")
   store_cave(tab, 1, star(1))
-  beat_the_page(tab, :crab, made: loop_cave())
+  beat_the_page(tab, :crab, made: lasso())
   expect reward(tab) == "No pearl, since this cave has been changed or deleted."
   expect listing(tab) == ["Star"]
 }
 
 test "a cave that's chosen while another's season is being worked out is the one that's played" {
-  tab = open_with([star(1), loop_cave()])
+  tab = open_with([star(1), lasso()])
   tab.click(css("#choose-cave"))
   tab.click(css("#cave-1"))
   expect tab.is_visible("Working out the cave's season…")
-  (cave, name) = each(("2", "Loop"), ("hollow", "Limpet Hollow"), ("nursery", "The Nursery"))
+  (cave, name) = each(("2", "Lasso"), ("hollow", "Limpet Hollow"), ("nursery", "The Nursery"))
   choose_cave(tab, cave)
   expect cave_name(tab) == name and not tab.is_visible("Working out the cave's season…")
 }
 
 test "a cave that's been tampered with in the storage isn't listed, and spoils no other" {
-  tab = open_with([loop_cave(), star(1)])
+  tab = open_with([lasso(), star(1)])
   tab.store(:local, "cave/1", tab.stored(:local, "cave/1")?.replace("2.ABCEFHIJ", "4.ABCEFHIJ"))
   tab.reload()
   expect listing(tab) == ["Star"]
@@ -149,27 +149,27 @@ test "the longest season can be read on a phone, in play, in review and in the s
 }
 
 test "deleting asks first, and leaves the game and the other caves alone" {
-  tab = open_with([loop_cave(), star(1)])
+  tab = open_with([lasso(), star(1)])
   tab.click("Two players")
   choose_cave(tab, "1")
   answer(tab, "GFG")
   for control in [css("#choose-cave"), "Delete Star", "Keep it"] { tab.click(control) }
-  expect tab.texts(css(".saved strong")) == ["Loop", "Star"]
+  expect tab.texts(css(".saved strong")) == ["Lasso", "Star"]
   for control in ["Delete Star", "Delete", "Close"] { tab.click(control) }
   expect held(tab) == "ABCEGHIJ"
   tab.reload()
-  expect listing(tab) == ["Loop"]
+  expect listing(tab) == ["Lasso"]
 }
 
 test "deleting the cave being played goes to The Nursery, and asks again if that ends a season" {
-  tab = open_made(loop_cave(), "Two players")
+  tab = open_made(lasso(), "Two players")
   has_moves = each(true, false)
   if has_moves { answer(tab, "GFG") }
-  delete_cave(tab, "Loop")
+  delete_cave(tab, "Lasso")
   if has_moves {
     tab.click("Keep playing")
-    expect tab.texts(css(".saved strong")) == ["Loop"] and held(tab) == "ABCEGHIJ"
-    for control in ["Delete Loop", "Delete", "Leave"] { tab.click(control) }
+    expect tab.texts(css(".saved strong")) == ["Lasso"] and held(tab) == "ABCEGHIJ"
+    for control in ["Delete Lasso", "Delete", "Leave"] { tab.click(control) }
   }
 
   expect tab.count(css(".saved")) == 0 and held(tab) == "ABCEFHIJ"
@@ -177,9 +177,9 @@ test "deleting the cave being played goes to The Nursery, and asks again if that
 }
 
 test "a cave that's deleted while its season is being worked out isn't played" {
-  tab = open_with([loop_cave()])
+  tab = open_with([lasso()])
   for control in [css("#choose-cave"), css("#cave-1")] { tab.click(control) }
-  delete_cave(tab, "Loop")
+  delete_cave(tab, "Lasso")
   wait(200ms)
   expect cave_name(tab) == "The Nursery"
 }
@@ -199,9 +199,9 @@ test "a drawing that was refused can be saved once there's room, after another t
 
 test "after a saved cave's pearl was refused, the tab still lists, saves and deletes" {
   set_time_limit(120s)
-  tab = open_shared(short_loop())
+  tab = open_shared(loop_cave())
   tab.set_storage_full(true)
-  beat_the_page(tab, :octopus, made: short_loop())
+  beat_the_page(tab, :octopus, made: loop_cave())
   tab.set_storage_full(false)
   other = open_shared(outer())
   expect listing(tab) == ["Loop", "Outer"]
@@ -228,7 +228,7 @@ fn open_with_old_lists(is_full: Bool) -> BrowserTab {
 test "an earlier version's caves and pearls are all there, even with no room, and can be deleted" {
   set_time_limit(120s)
   tab = open_with_old_lists(each(true, false))
-  tab.visit(path_to(short_loop()))
+  tab.visit(path_to(loop_cave()))
   wait(200ms)
   expect cave_name(tab) == "Loop"
   expect listing(tab) == ["nursery: Octopus", "Loop: Octopus", "Outer"]
@@ -237,13 +237,13 @@ test "an earlier version's caves and pearls are all there, even with no room, an
   delete_cave(tab, "Loop")
   tab.reload()
   expect listing(tab) == ["nursery: Octopus", "Outer"]
-  tab.visit(path_to(short_loop()))
+  tab.visit(path_to(loop_cave()))
   expect listing(tab) == ["nursery: Octopus", "Outer", "Loop"]
 }
 
 test "a change begins from what's stored, even if the tab hasn't heard of another's write" {
-  tab = open_with([loop_cave(), star(1)])
+  tab = open_with([lasso(), star(1)])
   tab.store(:local, "cave/1", `{"place":1}`, is_heard: false)
-  tab.visit(path_to(loop_cave()))
-  expect listing(tab) == ["Star", "Loop"]
+  tab.visit(path_to(lasso()))
+  expect listing(tab) == ["Star", "Lasso"]
 }

@@ -3,7 +3,7 @@ import ./helpers {
   all_stored, answer, beat_the_page, cave_name, delete_cave, edit_cave, held, in_the_list, listing,
   open_as, open_made, open_shared, open_with, path_to, set_rests, verdict,
 }
-import ./making/helpers as designs { loop_cave, relinked, short_loop, star }
+import ./making/helpers as designs { lasso, loop_cave, relinked, star }
 
 with test_tabs
 
@@ -12,15 +12,15 @@ const refusal = "That address doesn't hold a cave that can be played."
 
 test "a shared cave opens in another browser with no pearls, once, and stays deleted" {
   set_time_limit(120s)
-  tab = open_made(loop_cave(odd_name), "Crab")
-  beat_the_page(tab, :crab, made: loop_cave())
+  tab = open_made(lasso(odd_name), "Crab")
+  beat_the_page(tab, :crab, made: lasso())
   expect listing(tab) == ["{odd_name}: Crab"]
   for control in [css("#choose-cave"), "Share {odd_name}", "Copy"] { tab.click(control) }
   address = tab.value("Address")
   expect tab.copied() == address and tab.is_visible("Copied.")
-  expect address.starts_with("http") and address.ends_with(path_to(loop_cave(odd_name)))
+  expect address.starts_with("http") and address.ends_with(path_to(lasso(odd_name)))
 
-  path = path_to(loop_cave(odd_name))
+  path = path_to(lasso(odd_name))
   friend = open_tab(path, browser: "friend")
   wait(200ms)
   expect cave_name(friend) == odd_name and friend.count(css("b")) == 0
@@ -36,7 +36,7 @@ test "a shared cave opens in another browser with no pearls, once, and stays del
 }
 
 test "an address that's cut short, is malformed or holds a faulty cave is refused" {
-  whole = path_to(loop_cave(odd_name))
+  whole = path_to(lasso(odd_name))
   tab = open_tab(
     each(
       whole[..whole.size - 5],
@@ -44,7 +44,7 @@ test "an address that's cut short, is malformed or holds a faulty cave is refuse
       "/#cave=",
       "/#cave=%E0%A4%A",
       "{whole}0",
-      path_to(relinked(loop_cave(), "CD")),
+      path_to(relinked(lasso(), "CD")),
     )
   )
   wait(200ms)
@@ -61,27 +61,27 @@ test "an address that has nothing to do with a cave opens as usual" {
 test "a shared cave that the browser has no room for isn't opened" {
   tab = open_as("Two players")
   tab.set_storage_full(true)
-  tab.visit(path_to(loop_cave()))
+  tab.visit(path_to(lasso()))
   wait(200ms)
   expect tab.has_text(css(".toast"), "That couldn't be saved.") and cave_name(tab) == "The Nursery"
   expect listing(tab) == []
 }
 
 test "a shared cave changes no other, even one with its name" {
-  tab = open_with([Design { ..star(1), name: "Loop" }])
-  tab.visit(path_to(loop_cave()))
+  tab = open_with([Design { ..star(1), name: "Lasso" }])
+  tab.visit(path_to(lasso()))
   expect in_the_list(tab, ".saved small") == ["9 ledges, 8 nights", "10 ledges, 11 nights"]
 }
 
 test "an address that's pasted in during a game asks before it ends the season" {
   tab = open_as("Two players")
   answer(tab, "GFG")
-  tab.visit(path_to(loop_cave()))
+  tab.visit(path_to(lasso()))
   wait(200ms)
   (choice, name, arms) =
-    each(("Keep playing", "The Nursery", "ABCEGHIJ"), ("Leave", "Loop", "ABCEFHIJ"))
+    each(("Keep playing", "The Nursery", "ABCEGHIJ"), ("Leave", "Lasso", "ABCEFHIJ"))
   tab.click(choice)
-  expect cave_name(tab) == name and held(tab) == arms and listing(tab) == ["Loop"]
+  expect cave_name(tab) == name and held(tab) == arms and listing(tab) == ["Lasso"]
 }
 
 // The name and the nights of the cave that's being played.
@@ -114,7 +114,7 @@ type Past = unseen | kept | renamed | deleted
 test "whichever addresses are opened at once, each plays its own cave, and each is listed once" {
   set_time_limit(120s)
   past = each(Past.all)
-  earlier = if past == :unseen { open_tab("/") } else { open_shared(short_loop()) }
+  earlier = if past == :unseen { open_tab("/") } else { open_shared(loop_cave()) }
   if past == :renamed {
     edit_cave(earlier, "Loop")
     earlier.type("Name", "Hoop")
@@ -123,7 +123,7 @@ test "whichever addresses are opened at once, each plays its own cave, and each 
     delete_cave(earlier, "Loop")
   }
 
-  choices = [(short_loop(), 6), (star(1), 8), (loop_cave("Ring"), 11)]
+  choices = [(loop_cave(), 6), (star(1), 8), (lasso(), 11)]
   opened = each([0, 0, 0], [0, 1, 0], [1, 0, 2], [2, 1, 1]).map(i => choices[i])
   tabs = open_at_once(earlier, opened.map(((design, _)) => design))
 
@@ -138,10 +138,10 @@ test "whichever addresses are opened at once, each plays its own cave, and each 
 }
 
 test "an address plays its own cave, even if another tab changes that while it's being opened" {
-  other = open_shared(short_loop())
+  other = open_shared(loop_cave())
   edit_cave(other, "Loop")
   set_rests(other, 2)
-  tab = open_tab(path_to(short_loop()))
+  tab = open_tab(path_to(loop_cave()))
   other.click("Save")
   wait(200ms)
   expect playing(tab) == ("Loop", 6) and playing(other) == ("Loop", 11)
@@ -150,7 +150,7 @@ test "an address plays its own cave, even if another tab changes that while it's
 test "an address that's pasted in over another's question plays its own cave" {
   tab = open_as("Two players")
   answer(tab, "GFG")
-  for design in [short_loop(), star(1)] {
+  for design in [loop_cave(), star(1)] {
     tab.visit(path_to(design))
     wait(200ms)
   }

@@ -6,7 +6,7 @@ import ./helpers {
 }
 import ./levels { Level }
 import ./making/design { Design }
-import ./making/helpers as designs { short_loop }
+import ./making/helpers as designs { loop_cave }
 
 with test_tabs
 
@@ -77,7 +77,7 @@ fn carry_out(tab: BrowserTab, deed: Deed, oldest: Str, name: Str) {
       make_a_cave(tab)
       save_as(tab, name)
     }
-    :open_address => tab.visit(path_to(Design { ..short_loop(), name }))
+    :open_address => tab.visit(path_to(Design { ..loop_cave(), name }))
     :rename => {
       edit_cave(tab, oldest)
       save_as(tab, name)
@@ -89,7 +89,7 @@ fn carry_out(tab: BrowserTab, deed: Deed, oldest: Str, name: Str) {
     :win_saved => {
       play_saved(tab, oldest)
       tab.click("New season")
-      beat_the_page(tab, :octopus, made: short_loop())
+      beat_the_page(tab, :octopus, made: loop_cave())
     }
     :win_nursery => win_level(tab, :nursery)
     :win_hollow => win_level(tab, :hollow)
@@ -104,7 +104,7 @@ test "each tab shows just the changes that were made with room, as a reload does
   var rng = random.new(each(0..4))
   var steps = Deed.all.map(deed => (deed, true)) + Deed.all.map(deed => (deed, false))
   rng.shuffle(edit steps)
-  tabs = [open_tab(path_to(short_loop())), open_tab("/")]
+  tabs = [open_tab(path_to(loop_cave())), open_tab("/")]
   var model = Model { caves: [Listed { name: "Loop" }] }
   for i, (deed, is_full) in steps {
     tab = tabs[rng.below(2)]

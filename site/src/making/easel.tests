@@ -2,7 +2,7 @@ import ../levels { Level }
 import ../rules/ledges { ledge_named, ledges_named }
 import ./code { code_of, design_in }
 import ./faults { faults }
-import ./helpers { loop_cave }
+import ./helpers { lasso }
 
 fn on_the_nursery() -> Easel { Easel(Level.nursery.design()) }
 
@@ -43,7 +43,7 @@ test "moving, renaming and placing arms need no new forecast" {
 test "a link is made or broken by two taps or a drag, and never joins a ledge to itself" {
   var easel = on_the_nursery()
   tap_all(edit easel, :links, "BBAPJ")
-  expect easel.design.cave == loop_cave().cave
+  expect easel.design.cave == lasso().cave
   easel.drag(0, Spot(605, 100), 0)
   easel.drag(9, Spot(605, 100), 0)
   expect easel.design == Level.nursery.design()

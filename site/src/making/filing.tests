@@ -1,5 +1,5 @@
 import ./code { code_of }
-import ./helpers { loop_cave, short_loop, star }
+import ./helpers { lasso, loop_cave, star }
 
 // With so few, a cave is often added beside its twin, or again after it was deleted.
 type Which = first | second | third
@@ -12,7 +12,7 @@ fn read(texts: Map<Text, Text>) -> Filing {
 test "one write stores any change, and the shelf reads back in order, with no id used twice" (
   steps: List<Step>,
 ) {
-  designs = [loop_cave(), short_loop(), star(1)]
+  designs = [lasso(), loop_cave(), star(1)]
   old_entries =
     Map.of([1, 2], id => (id, Entry { code: code_of(designs[id]), pearls: ["octopus"] }))
   var texts = Map<Text, Text>()
@@ -49,11 +49,11 @@ test "one write stores any change, and the shelf reads back in order, with no id
 
 test "a card that can't be read spoils no other, and isn't written over" {
   var shelf = Shelf()
-  (damaged, whole) = (shelf.save(none, loop_cave()), shelf.save(none, star(1)))
+  (damaged, whole) = (shelf.save(none, lasso()), shelf.save(none, star(1)))
   var texts = Map<Text, Text>()
   texts["caves"] = `{"entries":[],"next_id":1}`
   texts["cave/{damaged}"] = `{"place":1,"ent`
   texts["cave/{whole}"] = read(texts).write_for(whole, shelf.entries.get(whole)).1
   shelf = read(texts).shelf()
-  expect shelf.entries.keys() == [whole] and shelf.save(none, loop_cave()) != damaged
+  expect shelf.entries.keys() == [whole] and shelf.save(none, lasso()) != damaged
 }

@@ -14,8 +14,13 @@ pub fn relinked(start: Design, pairs: Str) -> Design {
   changed
 }
 
-// The Nursery, with a link from A to J.
-pub fn loop_cave(name: Str = "Loop") -> Design {
+// The Nursery, with a link from A to I and a rest every night. Its warm season is 6 nights.
+pub fn loop_cave() -> Design {
+  Design { ..relinked(Level.nursery.design(), "AI"), name: "Loop", rest_every: 1 }
+}
+
+// The Nursery, with a link from A to J. Its warm season is 11 nights.
+pub fn lasso(name: Str = "Lasso") -> Design {
   Design { ..relinked(Level.nursery.design(), "AJ"), name }
 }
 
@@ -48,11 +53,6 @@ pub fn two_rings() -> Design {
       (390, 550), (320, 670), (260, 450), (100, 510), (260, 310), (100, 250), (390, 210), (320, 90),
     ],
   )
-}
-
-// The Nursery, with a link from A to I and a rest every night. Its warm season is 6 nights.
-pub fn short_loop() -> Design {
-  Design { ..relinked(Level.nursery.design(), "AI"), name: "Loop", rest_every: 1 }
 }
 
 // An arm lies along each of its eight spokes. Its warm season is 20 nights.

@@ -5,7 +5,7 @@ import ../helpers {
   open_with, save_and_play, set_rests, store_cave, stroke, use_tool, verdict,
 }
 import ../levels { Level }
-import ../making/helpers as designs { loop_cave, relinked, short_loop, star, two_rings }
+import ../making/helpers as designs { lasso, loop_cave, relinked, star, two_rings }
 import ../scene/point { Point }
 
 with test_tabs
@@ -148,10 +148,10 @@ test "a pearl outlasts a new name, but not new rests" {
   tab = open_as("Octopus")
   make_a_cave(tab)
   use_tool(tab, "Links", "AJ")
-  tab.type("Name", "Loop")
+  tab.type("Name", "Lasso")
   save_and_play(tab)
-  beat_the_page(tab, :octopus, made: loop_cave())
-  edit_cave(tab, "Loop")
+  beat_the_page(tab, :octopus, made: lasso())
+  edit_cave(tab, "Lasso")
   tab.type("Name", "The Nursery")
   expect not tab.is_visible(pearl_warning)
   tab.click("Save")
@@ -188,10 +188,10 @@ test "the other ledges keep their letters when one is removed, and a new one tak
 }
 
 test "saving a change to the cave being played asks first, and then begins a new season there" {
-  tab = open_made(loop_cave(), "Two players")
+  tab = open_made(lasso(), "Two players")
   answer(tab, "GFG")
   stored = all_stored(tab)
-  edit_cave(tab, "Loop")
+  edit_cave(tab, "Lasso")
   is_renamed = each(true, false)
   if is_renamed { tab.type("Name", "Noose") } else { set_rests(tab, 3) }
   tab.click("Save")
@@ -201,11 +201,11 @@ test "saving a change to the cave being played asks first, and then begins a new
   wait(200ms)
   expect held(tab) == "ABCEFHIJ" and verdict(tab).starts_with("Safe")
   expect (cave_name(tab), tab.count(css(".night")))
-    == if is_renamed { ("Noose", 11) } else { ("Loop", 16) }
+    == if is_renamed { ("Noose", 11) } else { ("Lasso", 16) }
 }
 
 test "saving a copy, another cave or no change leaves the game and the other caves alone" {
-  tab = open_with([loop_cave(), star(1)])
+  tab = open_with([lasso(), star(1)])
   tab.click("Two players")
   choose_cave(tab, "1")
   answer(tab, "GFG")
@@ -215,7 +215,7 @@ test "saving a copy, another cave or no change leaves the game and the other cav
   for control in ["Save", "Edit Star"] { tab.click(control) }
   set_rests(tab, 4)
   expect editor_says(tab) == warm(29)
-  for control in ["Save", "Edit Loop"] { tab.click(control) }
+  for control in ["Save", "Edit Lasso"] { tab.click(control) }
   wait(200ms)
   for control in ["Save", "Close"] { tab.click(control) }
   expect held(tab) == "ABCEGHIJ"
@@ -235,13 +235,13 @@ test "two tabs that draw at once each keep their cave" {
 
 test "Save with no change leaves the rests and the pearl that another tab gave the cave" {
   set_time_limit(120s)
-  (tab, other) = (open_shared(short_loop()), open_shared(short_loop()))
+  (tab, other) = (open_shared(loop_cave()), open_shared(loop_cave()))
   edit_cave(tab, "Loop")
   edit_cave(other, "Loop")
   set_rests(other, 2)
   for control in ["Save", "Close"] { other.click(control) }
   wait(200ms)
-  beat_the_page(other, :octopus, made: Design { ..short_loop(), rest_every: 2 })
+  beat_the_page(other, :octopus, made: Design { ..loop_cave(), rest_every: 2 })
   expect not tab.is_visible(pearl_warning)
   tab.click("Save")
   wait(200ms)
@@ -251,7 +251,7 @@ test "Save with no change leaves the rests and the pearl that another tab gave t
 }
 
 test "Save with no change ends no game, even if another tab has renamed its cave" {
-  (tab, other) = (open_shared(short_loop()), open_shared(short_loop()))
+  (tab, other) = (open_shared(loop_cave()), open_shared(loop_cave()))
   tab.click("Two players")
   answer(tab, "DCD")
   edit_cave(other, "Loop")
@@ -269,13 +269,13 @@ type Drawn = nothing | undone | new_name
 test "whatever another tab did, and whenever, Save acts just if the drawing changed or its cave is gone" {
   set_time_limit(120s)
   elsewhere: Design? =
-    each(short_loop(), Design { ..short_loop(), name: "Hoop" }, relinked(short_loop(), "AB"), none)
+    each(loop_cave(), Design { ..loop_cave(), name: "Hoop" }, relinked(loop_cave(), "AB"), none)
   is_before_editing = elsewhere is not none and each(true, false)
   drawn = each(Drawn.all)
-  tab = open_made(short_loop(), "Two players")
+  tab = open_made(loop_cave(), "Two players")
   answer(tab, "DCD")
   if is_before_editing { store_cave(tab, 1, elsewhere, pearls: ["crab"]) }
-  opened = if is_before_editing { elsewhere else short_loop() } else { short_loop() }
+  opened = if is_before_editing { elsewhere else loop_cave() } else { loop_cave() }
   edit_cave(tab, opened.name)
   store_cave(tab, 1, elsewhere, pearls: ["crab"])
   if drawn == :undone { use_tool(tab, "Links", "BDBD") }
