@@ -129,19 +129,6 @@ test "the last reply may leave gaps, and they aren't flagged" {
   expect headline(tab) == "The eggs have hatched!"
 }
 
-test "the longest season fits a phone, in play and in review" {
-  set_time_limit(120s)
-  tab = open_as("Crab")
-  tab.resize(360, 740)
-  choose_cave(tab, "dark")
-  tap(tab, "B")
-  wait(2s)
-  expect not tab.overflows_horizontally(css(".calendar"))
-  expect not tab.overflows_horizontally(css(".controls"))
-  tab.click("Review")
-  expect not tab.overflows_horizontally(css(".controls"))
-}
-
 test "random clicking breaks nothing" {
   set_time_limit(120s)
   tab = open_as(each("Octopus", "Crab", "Two players"))

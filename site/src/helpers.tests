@@ -16,6 +16,8 @@ import ./rules/survey { Survey }
 import ./scene/point { Point }
 import ./venue { Venue }
 
+pub const pearl_warning = "Saving this change clears the cave's pearls."
+
 // Opens the first cave in one of the modes, and gives the solver time to finish.
 pub fn open_as(mode: Str) -> BrowserTab {
   tab = open_tab("/")

@@ -1,10 +1,73 @@
-import test_tabs { BrowserTab, css, wait }
+import test_tabs { BrowserTab, css, open_blank_tab, wait }
 import ./helpers {
-  beat_the_page, cave_name, headline, listing, marked, open_as, open_shared, reward, tap, win_level,
+  answer, beat_the_page, cave_name, edit_cave, editor_says, headline, hint, listing, make_a_cave,
+  marked, open_as, open_made, open_shared, pearl_warning, reward, save_and_play, set_rests,
+  store_cave, stroke, tap, use_tool, win_from, win_level,
 }
-import ./making/helpers as designs { loop_cave }
+import ./making/helpers as designs { lasso, loop_cave, outer, star }
+import ./rules/helpers as moves { played }
+import ./rules/ledges { ledge_named }
+import ./scene/layout { place }
 
 with test_tabs
+
+test "beating the page wins that side's pearl, which outlasts a reload" {
+  set_time_limit(120s)
+  mode = each(Mode.octopus, Mode.crab)
+  tab = open_as(mode.label)
+  beat_the_page(tab, mode)
+  expect (headline(tab) == "The eggs have hatched!") == (mode == :octopus)
+  tab.click("Next cave")
+  expect cave_name(tab) == "Limpet Hollow"
+  tab.reload()
+  expect listing(tab) == ["nursery: {mode.label}"]
+}
+
+test "watching wins nothing" {
+  set_time_limit(120s)
+  tab = open_as("Watch")
+  wait(40s)
+  expect headline(tab) == "The eggs have hatched!" and not tab.is_visible("Next cave")
+  expect listing(tab) == []
+}
+
+test "beating a friend wins nothing" {
+  tab = open_as("Two players")
+  answer(tab, "GFGFE")
+  tap(tab, "D")
+  expect headline(tab) == "The crab takes egg D" and reward(tab) == ""
+  expect listing(tab) == []
+}
+
+test "a game that's only begun wins nothing" {
+  tab = open_as("Crab")
+  tap(tab, "D")
+  expect listing(tab) == []
+}
+
+test "a row that a finger slides on a phone counts toward the pearl" {
+  set_time_limit(120s)
+  (raid, reply) = each(("D", "AC CD"), ("G", "AC CE EF FG"))
+  tab = open_blank_tab()
+  tab.add_touch_screen()
+  tab.resize(360, 740)
+  tab.visit("/")
+  tab.click("Lantern")
+  expect listing(tab) == []
+  wait(1s)
+  while headline(tab) != "The crab raids {raid}" {
+    tab.click("New season")
+    wait(1s)
+  }
+
+  design = Level.nursery.design()
+  stroke(tab, :finger, place(design, 0), place(design, ledge_named(raid[0])))
+  expect hint(tab) == "Holding here is safe."
+  tab.click("Hold here")
+  win_from(tab, :octopus, played(Level.nursery.start(:warm), "!{raid}, {reply}"))
+  expect reward(tab) == "You've won a pearl."
+  expect listing(tab) == ["nursery: Octopus"]
+}
 
 // The crab raids once, and then makes only the last raid of the review's best attack.
 fn finish_the_best_attack(tab: BrowserTab) {
@@ -96,4 +159,61 @@ test "a pearl that's refused isn't said to be won or stored later, but can be wo
   tab.click("New season")
   beat_the_page(tab, :octopus, made: made)
   expect reward(tab) == "You've won a pearl." and listing(tab) == ["{name}: Octopus"]
+}
+
+test "a saved cave has its own pearls, whatever it's called, and no next cave" {
+  set_time_limit(120s)
+  mode = each(Mode.octopus, Mode.crab)
+  tab = open_made(lasso("The Nursery"), mode.label)
+  beat_the_page(tab, mode, made: lasso())
+  expect reward(tab) == "You've won a pearl." and not tab.is_visible("Next cave")
+  tab.reload()
+  expect listing(tab) == ["The Nursery: {mode.label}"]
+}
+
+test "a pearl outlasts a new name, but not new rests" {
+  set_time_limit(120s)
+  tab = open_as("Octopus")
+  make_a_cave(tab)
+  use_tool(tab, "Links", "AJ")
+  tab.type("Name", "Lasso")
+  save_and_play(tab)
+  beat_the_page(tab, :octopus, made: lasso())
+  edit_cave(tab, "Lasso")
+  tab.type("Name", "The Nursery")
+  expect not tab.is_visible(pearl_warning)
+  tab.click("Save")
+  tab.reload()
+  expect listing(tab) == ["The Nursery: Octopus"]
+
+  edit_cave(tab, "The Nursery")
+  set_rests(tab, 3)
+  expect editor_says(tab) == "Warm: 16 nights / Cold: 17 nights" and tab.is_visible(pearl_warning)
+  tab.click("Save")
+  expect tab.texts(css(".saved .cave small")) == ["10 ledges, 16 nights"]
+  tab.click("Close")
+  expect listing(tab) == ["The Nursery"]
+}
+
+test "a cave that another tab has changed is played out as it was, and wins no pearl" {
+  set_time_limit(120s)
+  tab = open_made(lasso(), "Crab")
+  store_cave(tab, 1, star(1))
+  beat_the_page(tab, :crab, made: lasso())
+  expect reward(tab) == "No pearl, since this cave has been changed or deleted."
+  expect listing(tab) == ["Star"]
+}
+
+test "after a saved cave's pearl was refused, the tab still lists, saves and deletes" {
+  set_time_limit(120s)
+  tab = open_shared(loop_cave())
+  tab.set_storage_full(true)
+  beat_the_page(tab, :octopus, made: loop_cave())
+  tab.set_storage_full(false)
+  other = open_shared(outer())
+  expect listing(tab) == ["Loop", "Outer"]
+  make_a_cave(tab)
+  tab.type("Name", "New")
+  for control in ["Save", "Delete Loop", "Delete", "Close"] { tab.click(control) }
+  expect listing(tab) == ["Outer", "New"] and listing(other) == ["Outer", "New"]
 }

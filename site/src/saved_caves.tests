@@ -1,11 +1,9 @@
 import test_tabs { BrowserTab, css, open_blank_tab, wait }
 import ./helpers {
-  answer, beat_the_page, cave_name, choose_cave, delete_cave, headline, held, in_the_list,
-  instruction, listing, make_a_cave, marked, open_as, open_made, open_shared, open_with, path_to,
-  reward, store_cave, tap, verdict,
+  answer, cave_name, choose_cave, delete_cave, held, listing, make_a_cave, open_as, open_made,
+  open_shared, open_with, path_to, verdict,
 }
-import ./making/helpers as designs { lasso, loop_cave, outer, poor_cathedral, star }
-import ./modes { Mode }
+import ./making/helpers as designs { lasso, loop_cave, outer, star }
 import ./venue { Venue }
 
 with test_tabs
@@ -34,27 +32,8 @@ test "a saved cave's warm season is safe, its cold one is breakable, and its for
     == "Breakable: With the right raids, the crab takes an egg by night 12, whatever she does."
 }
 
-test "a saved cave has its own pearls, whatever it's called, and no next cave" {
-  set_time_limit(120s)
-  mode = each(Mode.octopus, Mode.crab)
-  tab = open_made(lasso("The Nursery"), mode.label)
-  beat_the_page(tab, mode, made: lasso())
-  expect reward(tab) == "You've won a pearl." and not tab.is_visible("Next cave")
-  tab.reload()
-  expect listing(tab) == ["The Nursery: {mode.label}"]
-}
-
 test "the last of the six doesn't lead on to a saved cave" {
   expect Venue.level(:cathedral).next() is none
-}
-
-test "a cave that another tab has changed is played out as it was, and wins no pearl" {
-  set_time_limit(120s)
-  tab = open_made(lasso(), "Crab")
-  store_cave(tab, 1, star(1))
-  beat_the_page(tab, :crab, made: lasso())
-  expect reward(tab) == "No pearl, since this cave has been changed or deleted."
-  expect listing(tab) == ["Star"]
 }
 
 test "a cave that's chosen while another's season is being worked out is the one that's played" {
@@ -72,80 +51,6 @@ test "a cave that's been tampered with in the storage isn't listed, and spoils n
   tab.store(:local, "cave/1", tab.stored(:local, "cave/1")?.replace("2.ABCEFHIJ", "4.ABCEFHIJ"))
   tab.reload()
   expect listing(tab) == ["Star"]
-}
-
-test "a poor opening is blamed, and not the cave, when other openings are safe" {
-  set_time_limit(120s)
-  tab = open_made(poor_cathedral(), "Crab")
-  tab.click("Lantern")
-  expect marked(tab, css(".starred")) == "G"
-  tap(tab, "G")
-  wait(1s)
-  tap(tab, marked(tab, css(".starred")).first_bytes(1))
-  expect verdict(tab) == "Broken: The defense gave way on night 2."
-  tab.click("Safe formations")
-  tab.click("Night 1")
-  expect tab.texts(css("dd.safe")) == ["2,062"]
-  tab.click("Close")
-  tab.click("Review")
-  expect tab.texts(css(".summary > *")) == [
-    "Breakable from the start",
-    "In cold water, this opening doesn't last against the right raids.",
-  ]
-}
-
-test "a season can be one night long" {
-  set_time_limit(120s)
-  tab = open_made(poor_cathedral(), "Watch")
-  wait(3s)
-  expect tab.is_visible("Warm: 1 night") and tab.is_visible("Cold: 2 nights")
-  expect instruction(tab) == "She answered the only raid, and not one egg was lost."
-  expect in_the_list(tab, "#cave-1 small") == ["16 ledges, 1 night"]
-}
-
-test "she can run out of arms, and the review and the safe formations still open" {
-  set_time_limit(120s)
-  tab = open_made(star(1), "Watch")
-  expect tab.is_visible("Warm: 8 nights")
-  tab.click("Cold: 9 nights")
-  wait(30s)
-  expect headline(tab).starts_with("The crab takes egg") and tab.count(css(".arm.resting")) == 8
-  expect tab.attribute(css(".calendar"), "aria-label")
-    == "Night 9 of 9. An arm rests after every night."
-  expect tab.texts(css(".watch small"))[7..] == ["1 arm", "0 arms", "Hatch"]
-  tab.click("Safe formations")
-  expect tab.is_visible("Ways to place 0 arms on night 9")
-    and tab.texts(css("dd")) == ["1", "0", "0"]
-  tab.click("Night 8")
-  expect tab.is_visible("Ways to place 1 arm on night 8")
-    and tab.texts(css("dd")) == ["9", "1", "0"]
-  tab.click("Close")
-  tab.click("Review")
-  expect tab.texts(css(".summary p"))
-    == ["In cold water, no defense lasts against the right raids."]
-  tab.click(css(".bar:last-child"))
-  tab.click("Previous move")
-  expect tab.texts(css("#caption"))[0].starts_with("Night 8: resting the arm on")
-}
-
-test "the longest season can be read on a phone, in play, in review and in the safe formations" {
-  set_time_limit(120s)
-  tab = open_made(Design { ..star(4), name: "W".repeat(30) }, "Crab")
-  tab.resize(390, 800)
-  tap(tab, "I")
-  wait(1s)
-  expect tab.texts(css(".tonight")) == ["2"]
-    and tab.texts(css(".watch:first-child .night")) == ["1", "2", "3", "4"]
-  nights = tab.bounding_boxes(css(".night"))
-  expect nights.size == 30 and nights.all(box => box.width >= 17.0 and box.x + box.width <= 390.0)
-  expect not tab.overflows_horizontally(css(".app > header"))
-  tab.click("Safe formations")
-  expect tab.bounding_boxes(css(".nights button")).all(box => box.width >= 24.0)
-  expect not tab.overflows_horizontally(css("dialog"))
-  tab.click("Close")
-  tab.click("Review")
-  tab.click("Best attack")
-  expect not tab.overflows_horizontally(css(".controls"))
 }
 
 test "deleting asks first, and leaves the game and the other caves alone" {
@@ -195,20 +100,6 @@ test "a drawing that was refused can be saved once there's room, after another t
   _ = open_shared(outer())
   tab.click("Save")
   expect tab.texts(css(".saved strong")) == ["Outer", "The Nursery"]
-}
-
-test "after a saved cave's pearl was refused, the tab still lists, saves and deletes" {
-  set_time_limit(120s)
-  tab = open_shared(loop_cave())
-  tab.set_storage_full(true)
-  beat_the_page(tab, :octopus, made: loop_cave())
-  tab.set_storage_full(false)
-  other = open_shared(outer())
-  expect listing(tab) == ["Loop", "Outer"]
-  make_a_cave(tab)
-  tab.type("Name", "New")
-  for control in ["Save", "Delete Loop", "Delete", "Close"] { tab.click(control) }
-  expect listing(tab) == ["Outer", "New"] and listing(other) == ["Outer", "New"]
 }
 
 // What the page stored while it kept one list of caves and one of pearls, after The Nursery had

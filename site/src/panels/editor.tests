@@ -2,15 +2,13 @@ import test_tabs { BrowserTab, css, wait }
 import ../helpers {
   Pointer, all_stored, answer, beat_the_page, cave_name, choose_cave, edit_cave, editor_says,
   headline, held, in_the_list, listing, make_a_cave, marked, open_as, open_made, open_shared,
-  open_with, save_and_play, set_rests, store_cave, stroke, use_tool, verdict,
+  open_with, pearl_warning, save_and_play, set_rests, store_cave, stroke, use_tool, verdict,
 }
 import ../levels { Level }
 import ../making/helpers as designs { lasso, loop_cave, relinked, star, two_rings }
 import ../scene/point { Point }
 
 with test_tabs
-
-const pearl_warning = "Saving this change clears the cave's pearls."
 
 fn editing_the_nursery() -> BrowserTab {
   tab = open_as("Two players")
@@ -141,30 +139,6 @@ test "a cave needs a name to be saved" {
   tab.type("Name", each("", " ", "x".repeat(31)))
   expect editor_says(tab) == "{warm(10)} / It needs a name of 1 to 30 characters."
     and tab.is_disabled("Save")
-}
-
-test "a pearl outlasts a new name, but not new rests" {
-  set_time_limit(120s)
-  tab = open_as("Octopus")
-  make_a_cave(tab)
-  use_tool(tab, "Links", "AJ")
-  tab.type("Name", "Lasso")
-  save_and_play(tab)
-  beat_the_page(tab, :octopus, made: lasso())
-  edit_cave(tab, "Lasso")
-  tab.type("Name", "The Nursery")
-  expect not tab.is_visible(pearl_warning)
-  tab.click("Save")
-  tab.reload()
-  expect listing(tab) == ["The Nursery: Octopus"]
-
-  edit_cave(tab, "The Nursery")
-  set_rests(tab, 3)
-  expect editor_says(tab) == warm(16) and tab.is_visible(pearl_warning)
-  tab.click("Save")
-  expect tab.texts(css(".saved .cave small")) == ["10 ledges, 16 nights"]
-  tab.click("Close")
-  expect listing(tab) == ["The Nursery"]
 }
 
 test "the other ledges keep their letters when one is removed, and a new one takes its letter" {

@@ -1,12 +1,8 @@
-import test_tabs { BrowserTab, css, open_blank_tab, wait }
+import test_tabs { BrowserTab, css, wait }
 import ../helpers {
-  answer, choose_cave, headline, held, hint, instruction, listing, make_a_cave, marked, open_as,
-  reward, save_and_play, stroke, tap, use_tool, win_from,
+  answer, choose_cave, headline, held, hint, instruction, make_a_cave, marked, open_as,
+  save_and_play, tap, use_tool,
 }
-import ../levels { Level }
-import ../rules/helpers as moves { played }
-import ../rules/ledges { ledge_named }
-import ../scene/layout { place }
 
 with test_tabs
 
@@ -185,28 +181,4 @@ test "in a made cave, the first in alphabetical order of two equal rows slides" 
   tap(tab, "G")
   drag(tab, "CG")
   expect reviewed_reply(tab) == "A→I, C→A, I→G"
-}
-
-test "a row that a finger slides on a phone counts toward the pearl" {
-  set_time_limit(120s)
-  (raid, reply) = each(("D", "AC CD"), ("G", "AC CE EF FG"))
-  tab = open_blank_tab()
-  tab.add_touch_screen()
-  tab.resize(360, 740)
-  tab.visit("/")
-  tab.click("Lantern")
-  expect listing(tab) == []
-  wait(1s)
-  while headline(tab) != "The crab raids {raid}" {
-    tab.click("New season")
-    wait(1s)
-  }
-
-  design = Level.nursery.design()
-  stroke(tab, :finger, place(design, 0), place(design, ledge_named(raid[0])))
-  expect hint(tab) == "Holding here is safe."
-  tab.click("Hold here")
-  win_from(tab, :octopus, played(Level.nursery.start(:warm), "!{raid}, {reply}"))
-  expect reward(tab) == "You've won a pearl."
-  expect listing(tab) == ["nursery: Octopus"]
 }
