@@ -8,7 +8,7 @@ import { inChromium } from "./support/site.mjs"
 const caves = { Loop: { path: loop, nights: 6 }, Outer: { path: outer, nights: 20 } }
 
 async function listed(tab) {
-  await tab.see("#choose-cave", "", ".click()")
+  await tab.clickOn("#choose-cave")
   await tab.see(".cave", "The Nursery")
   return (await tab.texts(".saved strong")).sort()
 }

@@ -61,7 +61,7 @@ await inChromium({}, async newProfile => {
     while (!/hatched|takes egg/.test(await headline())) {
       const [exposed, invited] = [await tab.texts(".invited.cover-exposed"), await tab.texts(".invited")]
       const wanted = isCold ? exposed : invited.filter(letter => !exposed.includes(letter))
-      await tab.tap(`#ledge-${pick(wanted.length ? wanted : invited)}`)
+      await tab.tap(pick(wanted.length ? wanted : invited))
       if (!/raids/.test(await headline())) continue
       await tab.click("Suggest")
       await look()
@@ -71,7 +71,7 @@ await inChromium({}, async newProfile => {
     await look()
     endings.add(/hatched/.test(await headline()))
     await tab.click("Review")
-    await tab.see(".bar:nth-child(3)", "", ".click()")
+    await tab.clickOn(".bar:nth-child(3)")
     await look()
     await profile.close()
   }

@@ -2,15 +2,13 @@
 // Opens, plays and edits a cave of 16 ledges and 24 links on the built site. It's a script because a
 // page test's clock stands still while the solver works.
 import assert from "node:assert/strict"
+import { rings } from "./support/caves.mjs"
 import { onTheSite } from "./support/site.mjs"
 
-const twoRings = "4.ACEGIKMO.A570x210-B640x90-C700x310-D860x250-E700x450-F860x510-G570x550-H640x670-I390x550-J320x670-K260x450-L100x510-M260x310-N100x250-O390x210-P320x90.AB-AC-AO-BD-BP-CD-CE-DF-EF-EG-FH-GH-GI-HJ-IJ-IK-JL-KL-KM-LN-MN-MO-NP-OP.UmluZ3M.b9f08d06"
-
-await onTheSite({ path: `/#cave=${twoRings}` }, async ({ see, click }) => {
+await onTheSite({ path: rings }, async ({ see, click, clickOn, tap }) => {
   await see("#choose-cave", "Rings")
   await click("Two players")
   await see(".verdict", "Safe")
-  const tap = name => see(".ledge", name, ".dispatchEvent(new MouseEvent('click', { bubbles: true }))")
   await tap("J")
   await see(".prompt h2", "The crab raids J")
   const picked = performance.now()
@@ -21,7 +19,7 @@ await onTheSite({ path: `/#cave=${twoRings}` }, async ({ see, click }) => {
   console.log(`Picking up an arm and sliding its row took ${(performance.now() - picked).toFixed(0)} ms.`)
   await click("Hold here")
   await click("Review")
-  await see(".bar:last-child", "", ".click()")
+  await clickOn(".bar:last-child")
   await see("#caption", "sliding A→C, C→E, E→G, G→I, I→J")
   await click("Back to the game")
 
@@ -32,12 +30,12 @@ await onTheSite({ path: `/#cave=${twoRings}` }, async ({ see, click }) => {
   await click("Review")
   await see(".summary h2", "Breakable from the start")
 
-  await see("#choose-cave", "Rings", ".click()")
+  await clickOn("#choose-cave", "Rings")
   await click("Edit")
-  await see("[aria-label=Rests] button", "1", ".click()")
+  await clickOn("[aria-label=Rests] button", "1")
   await see("#season", "Warm: 5 nights")
   const asked = performance.now()
-  await see("[aria-label=Rests] button", "4", ".click()")
+  await clickOn("[aria-label=Rests] button", "4")
   await see("#season", "Warm: 20 nights")
   const seconds = (performance.now() - asked) / 1000
   console.log(`The season took ${seconds.toFixed(1)} s.`)

@@ -17,12 +17,12 @@ await inChromium({}, async newProfile => {
 
     await tab.evaluate(`location.href = "${tight}"`)
     await tab.see("#choose-cave", "Tight")
-    await tab.tap("#ledge-D")
+    await tab.tap("D")
     await tab.see(".prompt h2", "The crab raids D")
     const inTight = await hiddenOnTheBoard(tab)
 
     await tab.click("Review")
-    await tab.see(".bar:last-child", "", ".click()")
+    await tab.clickOn(".bar:last-child")
     await tab.see("#caption", "raiding D")
     const inReview = await hiddenOnTheBoard(tab)
     assert.deepEqual({ inOuter, inTight, inReview }, { inOuter: [], inTight: [], inReview: [] })

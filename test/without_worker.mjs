@@ -7,7 +7,7 @@ import { onTheSite } from "./support/site.mjs"
 let refused = 0
 const isMissing = url => url.includes("worker") && ++refused > 0
 
-await onTheSite({ isMissing }, async ({ see, click }) => {
+await onTheSite({ isMissing }, async ({ see, click, clickOn }) => {
   await click("Two players")
   await click("The Nursery")
   await click("The Cathedral")
@@ -19,7 +19,7 @@ await onTheSite({ isMissing }, async ({ see, click }) => {
   await see(".verdict p", "the crab takes an egg by night 12,")
 
   // The editor works out a season too.
-  await see("#choose-cave", "The Cathedral", ".click()")
+  await clickOn("#choose-cave", "The Cathedral")
   await click("Make a cave")
   await see("#season", "Warm: 11 nights")
 })

@@ -87,24 +87,30 @@ function tabOf(call) {
     assert.fail(complaint)
   }
 
-  // Waits for an element that has this text, and does the action to it.
-  function see(selector, text, action = "") {
-    const expression = `[...document.querySelectorAll("${selector}")]
-      .filter(element => element.textContent.includes("${text}"))
-      .map(element => element${action}).length > 0`
+  // Waits for an element that matches and has this text, and then clicks it if asked to.
+  function find(selector, text, shouldClick) {
+    const expression = `(${findInPage})(...${JSON.stringify([selector, text, shouldClick])})`
     return until(expression, `"${text}" never showed in ${selector}`)
   }
 
   return {
     call,
     evaluate,
-    see,
-    click: text => see("button:enabled", text, ".click()"),
-    tap: ledge => see(ledge, "", ".dispatchEvent(new MouseEvent('click', { bubbles: true }))"),
+    see: (selector, text) => find(selector, text, false),
+    click: text => find("button:enabled", text, true),
+    clickOn: (selector, text = "") => find(selector, text, true),
+    tap: letter => find(`#ledge-${letter}`, "", true),
     texts: selector => evaluate(`[...document.querySelectorAll("${selector}")].map(element => element.textContent)`),
     async reload() {
       await evaluate("window.isStale = true; location.reload()")
       await until("!window.isStale", "the page never reloaded")
     },
   }
+}
+
+// This runs in the page. A ledge is an SVG element, which has no click().
+function findInPage(selector, text, shouldClick) {
+  const found = [...document.querySelectorAll(selector)].filter(element => element.textContent.includes(text))
+  if (shouldClick) found.forEach(element => element.dispatchEvent(new MouseEvent("click", { bubbles: true })))
+  return found.length > 0
 }
