@@ -2,6 +2,7 @@
 // Plays the built site in Chromium with the worker's script missing. It's a script because a page
 // test's worker always loads.
 import assert from "node:assert/strict"
+import { loop } from "./support/caves.mjs"
 import { onTheSite } from "./support/site.mjs"
 
 let refused = 0
@@ -22,6 +23,16 @@ await onTheSite({ isMissing }, async ({ see, click, clickOn }) => {
   await clickOn("#choose-cave", "The Cathedral")
   await click("Make a cave")
   await see("#season", "Warm: 11 nights")
+})
+
+// So do a shared cave and the list.
+await onTheSite({ path: loop, isMissing }, async ({ see, clickOn, reload, texts }) => {
+  await see("#choose-cave", "Loop")
+  await see(".verdict p", "even with 5 rests still to come")
+  assert.equal((await texts(".night")).length, 6)
+  await reload()
+  await clickOn("#choose-cave")
+  await see(".saved small", "10 ledges, 6 nights")
 })
 
 assert.ok(refused > 0, "the page never asked for the worker's script")

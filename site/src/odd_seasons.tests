@@ -1,6 +1,6 @@
 // Seasons that only a made cave can have.
 import test_tabs { css, wait }
-import ./helpers { headline, in_the_list, instruction, marked, open_made, tap, verdict }
+import ./helpers { answer, headline, in_the_list, instruction, marked, open_made, tap, verdict }
 import ./making/helpers as designs { poor_cathedral, star }
 
 with test_tabs
@@ -57,4 +57,24 @@ test "she can run out of arms, and the review and the safe formations still open
   tab.click(css(".bar:last-child"))
   tab.click("Previous move")
   expect tab.texts(css("#caption"))[0].starts_with("Night 8: resting the arm on")
+}
+
+test "her last arm is told what it leaves out of reach, and that it must rest" {
+  set_time_limit(120s)
+  tab = open_made(star(1), "Two players")
+  tab.click("Cold: 9 nights")
+  for from in "BCDEFGH".chars {
+    answer(tab, "I{from}I")
+    tap(tab, "I")
+    wait(500ms)
+  }
+
+  tap(tab, "IAI")
+  expect instruction(tab)
+    == "That leaves B, C, D, E, F, G and H out of reach, and her last arm must rest next."
+  for _ in 0..2 { tab.click("Undo") }
+  tap(tab, "A")
+  wait(500ms)
+  tap(tab, "AIA")
+  expect instruction(tab) == "Every egg is within reach, and her last arm must rest next."
 }

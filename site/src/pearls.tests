@@ -1,8 +1,8 @@
 import test_tabs { BrowserTab, css, open_blank_tab, wait }
 import ./helpers {
-  answer, beat_the_page, cave_name, edit_cave, editor_says, headline, hint, listing, make_a_cave,
-  marked, open_as, open_made, open_shared, pearl_warning, reward, save_and_play, set_rests,
-  store_cave, stroke, tap, use_tool, win_from, win_level,
+  answer, beat_the_page, cave_name, delete_cave, edit_cave, editor_says, headline, hint, listing,
+  make_a_cave, marked, open_as, open_made, open_shared, pearl_warning, reward, save_and_play,
+  set_rests, store_cave, stroke, tap, use_tool, win_from, win_level,
 }
 import ./making/helpers as designs { lasso, loop_cave, outer, star }
 import ./rules/helpers as moves { played }
@@ -216,4 +216,29 @@ test "after a saved cave's pearl was refused, the tab still lists, saves and del
   tab.type("Name", "New")
   for control in ["Save", "Delete Loop", "Delete", "Close"] { tab.click(control) }
   expect listing(tab) == ["Outer", "New"] and listing(other) == ["Outer", "New"]
+}
+
+test "a refused pearl is won by making the last move again, and Undo doesn't take it back" {
+  set_time_limit(120s)
+  tab = open_shared(loop_cave())
+  tab.set_storage_full(true)
+  beat_the_page(tab, :octopus, made: loop_cave())
+  expect reward(tab) == "You won, but the pearl couldn't be kept."
+  tab.set_storage_full(false)
+  tab.click("Undo")
+  expect listing(tab) == ["Loop"]
+  for control in ["Suggest", "Hold here"] { tab.click(control) }
+  expect reward(tab) == "You've won a pearl." and listing(tab) == ["Loop: Octopus"]
+  tab.click("Undo")
+  expect listing(tab) == ["Loop: Octopus"]
+}
+
+test "a cave that another tab has deleted is played out, and wins no pearl" {
+  set_time_limit(120s)
+  tab = open_shared(loop_cave())
+  delete_cave(open_as("Octopus"), "Loop")
+  expect cave_name(tab) == "Loop"
+  beat_the_page(tab, :octopus, made: loop_cave())
+  expect reward(tab) == "No pearl, since this cave has been changed or deleted."
+  expect not tab.is_visible("Next cave") and listing(tab) == []
 }

@@ -132,6 +132,26 @@ test "an earlier version's caves and pearls are all there, even with no room, an
   expect listing(tab) == ["nursery: Octopus", "Outer", "Loop"]
 }
 
+// People have these keys, texts and addresses, so they have to go on being read.
+const loop_code = "1.ABCEFHIJ.A605x100-B800x155-C700x360-D840x515-E580x555-F445x675-G320x505-H110x405-I280x310-J265x110.AC-AI-BC-CD-CE-EF-FG-GI-HI-IJ.TG9vcA.5f148c34"
+const star_code = "1.ABCDEFGH.A700x380-B700x120-C860x200-D880x380-E860x560-F700x640-G520x620-H400x540-I520x130.AB-AC-AD-AE-AF-AG-AH-AI.U3Rhcg.173deb00"
+
+test "what was stored for a pearl of the six, a won cave and a deleted one is read back" {
+  tab = open_blank_tab()
+  tab.store(:local, "pearl/nursery/octopus", "won")
+  tab.store(:local, "cave/54319035544523", `{"place":2}`)
+  card = `{"place":1,"entry":{"code":"CODE","pearls":["octopus"]}}`
+  tab.store(:local, "cave/87201017512858", card.replace("CODE", loop_code))
+  tab.visit("/")
+  expect listing(tab) == ["nursery: Octopus", "Loop: Octopus"]
+  for code in [loop_code, star_code] {
+    tab.visit("/#cave={code}")
+    wait(200ms)
+  }
+
+  expect listing(tab) == ["nursery: Octopus", "Loop: Octopus", "Star"]
+}
+
 test "a change begins from what's stored, even if the tab hasn't heard of another's write" {
   tab = open_with([lasso(), star(1)])
   tab.store(:local, "cave/1", `{"place":1}`, is_heard: false)
