@@ -1,6 +1,6 @@
 // Keeps the shelf in the browser, and works out its caves' seasons as they're needed.
 import storage
-import worker
+import ./background
 import ./kept
 import ./making/design { Design }
 import ./making/faults { can_be_saved }
@@ -21,7 +21,7 @@ pub fn known(design: Design) -> Playable? { @worked_out.first_where(cave => cave
 
 pub fn with_season(design: Design) -> Playable {
   if known(design) is some(cave) { return cave }
-  cave = await worker.run(() => Playable.work_out(design)) else Playable.work_out(design)
+  cave = await background.run(() => Playable.work_out(design))
   @worked_out.push(cave)
   cave
 }

@@ -1,6 +1,6 @@
 // Holds the game that's being played, and does all that needs a wait, a question or the storage.
-import worker
 import widgets/dialog
+import ./background
 import ./levels { Level, Water }
 import ./making/design { Design }
 import ./making/playable { Playable }
@@ -51,10 +51,8 @@ task solve {
   restart on @venue, @water
 
   start = @venue.start(@water)
-  found = await worker.run(() => Survey(start.cave, start.season))
-
-  // If the worker can't be loaded, it's better to stall for a moment than not to play.
-  @current.learn(Frozen.of(found else Survey(start.cave, start.season)))
+  found = await background.run(() => Survey(start.cave, start.season))
+  @current.learn(Frozen.of(found))
 }
 
 task take_turn {

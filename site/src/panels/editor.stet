@@ -1,9 +1,9 @@
 // The editor. It's a dialog that fills the window, so the game stays behind it just as it was.
 import icons { Icon }
 import router
-import worker
 import widgets/dialog
 import widgets/shortcuts
+import ../background
 import ../editor_keys
 import ../making/design { Design }
 import ../making/easel { Easel, Tool }
@@ -38,8 +38,8 @@ pub view Editor(id: Int?, original: Design, on.save: Int, on.close) {
     restart on @question
 
     (cave, rest_every) = @question else return
-    found = await worker.run(() => Forecast(cave, rest_every))
-    @easel.learn(Frozen.of(found else Forecast(cave, rest_every)))
+    found = await background.run(() => Forecast(cave, rest_every))
+    @easel.learn(Frozen.of(found))
   }
 
   task guard_changes {
