@@ -19,16 +19,10 @@ import ./venue { Venue }
 // The page waits this long before it moves, so that the move before can be seen.
 const pause = 900ms
 
-// After a click rests an arm, another on that ledge within this time is half of a double click.
-const double_click_time = 500ms
-
 var current = Sitting(:level(:nursery), :octopus, :warm)
 
 // The page makes no move while a cave is being drawn.
 var is_paused = false
-
-// When a click last rested the arm on each ledge.
-var rested_at = Map<Ledge, MonotonicTime>()
 
 pub live venue: Venue = @current.venue
 pub live design: Design = @venue.design()
@@ -138,31 +132,15 @@ fn may_abandon() -> Bool {
   await dialog.confirm("Leave this season unfinished?", accept: "Leave", decline: "Keep playing")
 }
 
-pub fn tap(ledge: Ledge) {
-  was_over = @position.is_over()
-  @current.tap(ledge)
-  reward_a_win(was_over)
-}
+pub fn tap(ledge: Ledge) { play(sitting => sitting.tap(ledge)) }
 
-// A tap by the mouse or a finger. With two players, a double click would raid the ledge that its
-// first click had just left bare.
-pub fn click(ledge: Ledge) {
-  now = Clock.monotonic()
-  if @rested_at.get(ledge) is some(earlier) and now - earlier < double_click_time { return }
-  was_tiring = @position.phase is :tiring
-  tap(ledge)
-  if was_tiring and @position.phase is not :tiring { @rested_at[ledge] = now }
-}
-
-pub fn confirm_reply() {
-  was_over = @position.is_over()
-  @current.confirm_reply()
-  reward_a_win(was_over)
-}
+pub fn confirm_reply() { play(sitting => sitting.confirm_reply()) }
 
 // Only the winning move is rewarded, so a pearl that was refused has to be won again.
-fn reward_a_win(was_over: Bool) {
-  if not was_over and @current.earns_pearl() { pearls.award(@current) }
+fn play(make_move: pure fn(edit Sitting)) {
+  if @position.is_over() { return }
+  make_move(edit @current)
+  if @current.earns_pearl() { pearls.award(@current) }
 }
 
 pub fn drag(from: Ledge, to: Ledge) { @current.drag(from, to) }

@@ -5,6 +5,7 @@ import ../rules/draft { Draft }
 import ../rules/ledges { Ledges, max_ledges, no_ledges }
 import ../scene/board { Board, Marks }
 import ../session
+import ../taps
 import ../words
 import ./lantern
 
@@ -32,8 +33,7 @@ pub view PlayBoard() {
     slides={session.plan.reply}
     marks={@marks}
     can_drag={session.is_replying}
-    on.tap={session.click(value)}
-    on.press={session.tap(value)}
+    on.tap={taps.tap(value.0, value.1)}
     on.slide={session.drag(value.0, value.1)}
   />
 }

@@ -1,4 +1,4 @@
-// Draws a position. It reports taps, key presses and drags, and knows nothing of whose turn it is.
+// Draws a position. It reports taps and drags, and knows nothing of whose turn it is.
 import ../making/design { Design }
 import ../rules/game { Arms, Game, Phase, moved }
 import ../rules/ledges { Ledge, Ledges, max_ledges, no_ledges }
@@ -8,7 +8,7 @@ import ./creatures { Crab, Egg, Mood, Mother }
 import ./grip { Grip }
 import ./layout { den, place, scene_height, scene_width }
 import ./links { Links }
-import ./perch { Perch, cover_of }
+import ./perch { Device, Perch, cover_of }
 import ./point { Point }
 import ./rock { Rock }
 import ./tentacle { coiled_round, curled_up }
@@ -38,8 +38,7 @@ pub view Board(
   slides: Reply,
   marks: Marks,
   can_drag: Bool = false,
-  on.tap: Ledge,
-  on.press: Ledge,
+  on.tap: (Ledge, Device),
   on.slide: (Ledge, Ledge),
 ) {
   var grip: Grip? = none
@@ -110,9 +109,9 @@ pub view Board(
           transform="translate({place(design, ledge).svg()})"
           on.pointerdown={grab(ledge, event)}
           on.pointermove={}
-          on.click={if not replace(edit @has_dropped, false) { on.tap(ledge) }}
-          on.keydown.enter={if not event.repeat { on.press(ledge) }}
-          on.keydown.space.prevent={if not event.repeat { on.press(ledge) }}
+          on.click={if not replace(edit @has_dropped, false) { on.tap((ledge, :pointer)) }}
+          on.keydown.enter={if not event.repeat { on.tap((ledge, :keyboard)) }}
+          on.keydown.space.prevent={if not event.repeat { on.tap((ledge, :keyboard)) }}
         />
       }
     </svg>

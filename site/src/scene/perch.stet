@@ -3,6 +3,9 @@ import ../rules/game { Game, Phase }
 import ../rules/ledges { Ledge, Ledges, letter }
 import ./creatures { Egg, Hatchling }
 
+// What a tap was made with. A pointer is a mouse or a finger.
+pub type Device = pointer | keyboard
+
 pub table Cover | label: Str {
   held          | "held by an arm"
   bare          | "bare"
