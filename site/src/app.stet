@@ -1,9 +1,9 @@
 import icons { Icon }
 import widgets/dialog
 import widgets/toasts
+import ./cave_actions { Subject }
 import ./kept
 import ./keyboard
-import ./making/design { Design }
 import ./panels/atlas { Atlas }
 import ./panels/calendar { Calendar }
 import ./panels/caves { CavePicker }
@@ -30,13 +30,13 @@ claim before saved_caves.delete(_) { dialog.confirm returned true }
 // Only `kept` writes to the storage, so no other code can hold a change that was refused.
 claim never uses Storage.set except [kept.store]
 
-type Sheet = caves | atlas | help | editor(id: Int?, original: Design)
+type Sheet = caves | atlas | help | editor(Subject)
 
 var sheet: Sheet? = none
 
-fn open_editor(id: Int?, original: Design) {
+fn open_editor(subject: Subject) {
   session.set_paused(true)
-  @sheet = :editor(id, original)
+  @sheet = :editor(subject)
 }
 
 fn close_editor() {
@@ -50,7 +50,7 @@ view Page() {
       <hgroup>
         <h1>"Eight Arms on Watch"</h1>
         <p role="status">
-          if session.open_saved.running {
+          if cave_actions.open.running {
             "Working out the cave's season…"
           } else {
             {words.goal(session.mode)}
@@ -70,12 +70,11 @@ view Page() {
       }
     </main>
     if @sheet == :caves {
-      <CavePicker on.draw={open_editor(value.0, value.1)} on.close={@sheet = none}/>
+      <CavePicker on.draw={open_editor(value)} on.close={@sheet = none}/>
     }
-    if @sheet is some(:editor(id, original)) {
+    if @sheet is some(:editor(subject)) {
       <Editor
-        id={id}
-        original={original}
+        subject={subject}
         on.save={
           close_editor()
           Window.focus("cave-{value}")

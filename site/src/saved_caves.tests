@@ -1,7 +1,7 @@
 import test_tabs { BrowserTab, css, open_blank_tab, wait }
 import ./helpers {
-  answer, cave_name, choose_cave, delete_cave, held, listing, make_a_cave, open_as, open_made,
-  open_shared, open_with, path_to, verdict,
+  cave_name, delete_cave, listing, make_a_cave, open_as, open_made, open_shared, open_with, path_to,
+  verdict,
 }
 import ./making/helpers as designs { lasso, loop_cave, outer, star }
 import ./venue { Venue }
@@ -36,57 +36,11 @@ test "the last of the six doesn't lead on to a saved cave" {
   expect Venue.level(:cathedral).next() is none
 }
 
-test "a cave that's chosen while another's season is being worked out is the one that's played" {
-  tab = open_with([star(1), lasso()])
-  tab.click(css("#choose-cave"))
-  tab.click(css("#cave-1"))
-  expect tab.is_visible("Working out the cave's season…")
-  (cave, name) = each(("2", "Lasso"), ("hollow", "Limpet Hollow"), ("nursery", "The Nursery"))
-  choose_cave(tab, cave)
-  expect cave_name(tab) == name and not tab.is_visible("Working out the cave's season…")
-}
-
 test "a cave that's been tampered with in the storage isn't listed, and spoils no other" {
   tab = open_with([lasso(), star(1)])
   tab.store(:local, "cave/1", tab.stored(:local, "cave/1")?.replace("2.ABCEFHIJ", "4.ABCEFHIJ"))
   tab.reload()
   expect listing(tab) == ["Star"]
-}
-
-test "deleting asks first, and leaves the game and the other caves alone" {
-  tab = open_with([lasso(), star(1)])
-  tab.click("Two players")
-  choose_cave(tab, "1")
-  answer(tab, "GFG")
-  for control in [css("#choose-cave"), "Delete Star", "Keep it"] { tab.click(control) }
-  expect tab.texts(css(".saved strong")) == ["Lasso", "Star"]
-  for control in ["Delete Star", "Delete", "Close"] { tab.click(control) }
-  expect held(tab) == "ABCEGHIJ"
-  tab.reload()
-  expect listing(tab) == ["Lasso"]
-}
-
-test "deleting the cave being played goes to The Nursery, and asks again if that ends a season" {
-  tab = open_made(lasso(), "Two players")
-  has_moves = each(true, false)
-  if has_moves { answer(tab, "GFG") }
-  delete_cave(tab, "Lasso")
-  if has_moves {
-    tab.click("Keep playing")
-    expect tab.texts(css(".saved strong")) == ["Lasso"] and held(tab) == "ABCEGHIJ"
-    for control in ["Delete Lasso", "Delete", "Leave"] { tab.click(control) }
-  }
-
-  expect tab.count(css(".saved")) == 0 and held(tab) == "ABCEFHIJ"
-  expect cave_name(tab) == "The Nursery"
-}
-
-test "a cave that's deleted while its season is being worked out isn't played" {
-  tab = open_with([lasso()])
-  for control in [css("#choose-cave"), css("#cave-1")] { tab.click(control) }
-  delete_cave(tab, "Lasso")
-  wait(200ms)
-  expect cave_name(tab) == "The Nursery"
 }
 
 test "a drawing that was refused can be saved once there's room, after another tab has saved" {

@@ -1,9 +1,9 @@
-// Holds the game that's being played, and does all that needs a wait, a question or the storage.
+// Holds the game that's being played. It runs the solver, times the page's moves, and asks before a
+// person's moves are lost.
 import widgets/dialog
 import ./background
-import ./levels { Level, Water }
+import ./levels { Water }
 import ./making/design { Design }
-import ./making/playable { Playable }
 import ./modes { Mode, Mover, last_choice }
 import ./pearls
 import ./rules/draft { Draft }
@@ -12,7 +12,6 @@ import ./rules/history { History }
 import ./rules/ledges { Ledge }
 import ./rules/review { LineKind, Review }
 import ./rules/survey { Survey }
-import ./saved_caves
 import ./sitting { Sitting }
 import ./venue { Venue }
 
@@ -67,67 +66,16 @@ pub action choose(next_venue: Venue, next_mode: Mode, wanted: Water) {
   if await may_abandon() { @current.choose(next_venue, next_mode, wanted) }
 }
 
-pub fn open_level(level: Level) {
-  open_saved.stop()
-  choose(:level(level), @mode, @water)
-}
-
-// A saved cave can't be played until its season has been worked out. `shared` is the cave that an
-// address holds, if that's what opened it.
-pub action open_saved(id: Int, shared: Design? = none) {
-  restart if running
-
-  // It may be changed or deleted during the wait.
-  while to_open(id, shared) is some(wanted) {
-    cave = await saved_caves.with_season(copy wanted)
-    if to_open(id, shared) == cave.design { return choose(:made(id, cave), @mode, @water) }
-  }
-}
-
-// An address plays its own cave, however the saved one has changed. Neither plays once it's
-// deleted.
-fn to_open(id: Int, shared: Design?) -> Design? {
-  saved = try saved_caves.shelf.design(id)
-  shared else saved
-}
-
 pub action start_over() {
   skip if running
 
   if await may_abandon() { @current.start_over() }
 }
 
-// A change to the cave that's being played begins a new season there. Returns its id, or none,
-// with nothing changed, if that's declined or the cave can't be stored.
-pub fn save_cave(id: Int?, cave: Playable) -> Int? {
-  begins_anew = id is not none and @venue.saved_id() == id and @design != cave.design
-  if begins_anew and not await may_abandon() { return none }
-  saved_id = try saved_caves.save(id, cave)
-  if begins_anew { @current.choose(:made(saved_id, cave), @mode, @water) }
-  saved_id
-}
+// Begins a new season without asking, for a caller that has asked `may_abandon`.
+pub fn move_to(next_venue: Venue) { @current.choose(next_venue, @mode, @water) }
 
-// Deleting the cave that's being played goes to the first one.
-pub action delete_cave(id: Int, name: Text) {
-  skip if running
-
-  if not await dialog.confirm(
-    "Delete “{name}”?",
-    detail: "Its pearls go with it.",
-    accept: "Delete",
-    decline: "Keep it",
-    is_destructive: true,
-  ) {
-    return
-  }
-
-  if @venue.saved_id() == id and not await may_abandon() { return }
-  if saved_caves.delete(id) and @venue.saved_id() == id {
-    @current.choose(:level(:nursery), @mode, @water)
-  }
-}
-
-fn may_abandon() -> Bool {
+pub fn may_abandon() -> Bool {
   if @undo_step is none or @position.is_over() { return true }
   await dialog.confirm("Leave this season unfinished?", accept: "Leave", decline: "Keep playing")
 }

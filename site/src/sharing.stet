@@ -2,10 +2,10 @@
 import browser
 import router
 import widgets/toasts
+import ./cave_actions
 import ./making/code { code_of, design_in }
 import ./making/design { Design }
 import ./saved_caves
-import ./session
 
 const marker = "cave="
 
@@ -21,7 +21,7 @@ task open_shared_cave {
   }
 
   if design_in(fragment.strip_prefix(marker) else "") is some(design) {
-    if saved_caves.receive(design) is some(id) { session.open_saved(id, shared: design) }
+    if saved_caves.receive(design) is some(id) { cave_actions.open(:address(id, design)) }
   } else {
     toasts.show(
       "That address doesn't hold a cave that can be played. It may have been cut short. Nothing was saved.",

@@ -1,4 +1,5 @@
 import icons { Icon }
+import ../cave_actions { Subject }
 import ../levels { Level }
 import ../making/design { Design }
 import ../modes { Mode }
@@ -13,13 +14,16 @@ import ./share { Share }
 
 const sides: List<Mode> = [:octopus, :crab]
 
-pub view CavePicker(on.draw: (Int?, Design), on.close) {
+pub view CavePicker(on.draw: Subject, on.close) {
   <Overlay title="Choose a cave" on.close={on.close()}>
     <div class="row">
       <p class="muted">
         "Each has two pearls: one for beating the page as the octopus, and one as the crab."
       </p>
-      <button class="primary end" on.click={on.draw((none, session.design))}>
+      <button
+        class="primary end"
+        on.click={on.draw(Subject { id: none, original: session.design })}
+      >
         <Icon name={icons.plus}/>"Make a cave"
       </button>
     </div>
@@ -32,7 +36,7 @@ pub view CavePicker(on.draw: (Int?, Design), on.close) {
           won={sides.filter(mode => pearls.has(:level(level), mode))}
           aria-pressed={session.venue == :level(level)}
           on.click={
-            session.open_level(level)
+            cave_actions.open(:level(level))
             on.close()
           }
         />
@@ -40,11 +44,11 @@ pub view CavePicker(on.draw: (Int?, Design), on.close) {
       for id in saved_caves.shelf.entries.keys() {
         design = saved_caves.shelf.design(id) else continue
         <SavedCave
-          on.edit={on.draw((id, design))}
+          on.edit={on.draw(Subject { id, original: design })}
           id={id}
           design={design}
           on.pick={
-            session.open_saved(id)
+            cave_actions.open(:saved(id))
             on.close()
           }
         />
@@ -79,7 +83,7 @@ view SavedCave(id: Int, design: Design, on.pick, on.edit) {
       <button
         class="small"
         aria-label="Delete {design.name}"
-        on.click={session.delete_cave(id, design.name)}
+        on.click={cave_actions.delete(id, design.name)}
       >
         "Delete"
       </button>

@@ -4,35 +4,26 @@ import router
 import widgets/dialog
 import widgets/shortcuts
 import ../background
+import ../cave_actions { Subject }
 import ../editor_keys
-import ../making/design { Design }
 import ../making/easel { Easel, Tool }
 import ../making/faults { faults, max_links }
 import ../making_words { complaint, instruction }
 import ../rules/forecast { Forecast, Watch, longest_watch }
 import ../rules/ledges { max_ledges }
 import ../scene/drawing_board { DrawingBoard }
-import ../saved_caves
-import ../session
 import ../words
 
 const closing_question = "Close without saving your changes?"
 
-// `id` is the saved cave that's being edited, or none for a new one.
-pub view Editor(id: Int?, original: Design, on.save: Int, on.close) {
-  var easel = Easel(original)
+pub view Editor(subject: Subject, on.save: Int, on.close) {
+  var easel = Easel(subject.original)
   var listener = shortcuts.Listener()
   live question = @easel.question()
   live finished = @easel.finished()
-  live is_changed = @easel.design != original
-
-  // With no change, Save leaves a listed cave as it is, whatever another tab has made of it.
-  live is_idle =
-    not @is_changed and id is some(edited) and saved_caves.shelf.design(edited) is not none
-  live loses_pearls = not @is_idle
-    and id is some(edited)
-    and saved_caves.shelf.would_lose_pearls(edited, @easel.design)
-  live title = if id is none { "Make a cave" } else { "Edit a cave" }
+  live is_changed = @easel.design != subject.original
+  live effect = cave_actions.effect_of_saving(subject, @easel.design)
+  live title = if subject.id is none { "Make a cave" } else { "Edit a cave" }
 
   task forecast {
     restart on @question
@@ -56,8 +47,8 @@ pub view Editor(id: Int?, original: Design, on.save: Int, on.close) {
   action save() {
     skip if running
 
-    saved_id = if @is_idle { id } else { await session.save_cave(id, @finished else return) }
-    if saved_id is some(saved) { await on.save(saved) }
+    cave = @finished else return
+    if await cave_actions.save(subject, cave) is some(id) { await on.save(id) }
   }
 
   action close() {
@@ -100,7 +91,7 @@ pub view Editor(id: Int?, original: Design, on.save: Int, on.close) {
             <p class="fault" role="alert">{complaint(:bad_name)}</p>
           }
           <button class="primary" disabled={@finished is none} on.click={save()}>"Save"</button>
-          if @loses_pearls {
+          if @effect == :saves_and_clears_pearls {
             <p class="muted">"Saving this change clears the cave's pearls."</p>
           }
         </section>

@@ -1,5 +1,6 @@
 // The game in progress: its board, and the panel that says what to do.
 import icons { Icon }
+import ../cave_actions
 import ../pearls
 import ../rules/draft { Draft }
 import ../rules/ledges { Ledges, max_ledges, no_ledges }
@@ -63,7 +64,7 @@ pub view Prompt() {
     } else if session.is_won {
       <div class="row">
         if session.venue.next() is some(next) {
-          <button class="primary" on.click={session.open_level(next)}>"Next cave"</button>
+          <button class="primary" on.click={cave_actions.open(:level(next))}>"Next cave"</button>
         }
         if not session.earns_pearl {
           <span id="reward">"No pearl this time, since a review's line moved for you."</span>
