@@ -80,4 +80,4 @@ pub action delete(id: Int, name: Text) {
   if saved_caves.delete(id) and is_being_played(id) { session.move_to(:level(:nursery)) }
 }
 
-fn is_being_played(id: Int) -> Bool { session.venue.saved_id() == id }
+fn is_being_played(id: Int) -> Bool { session.venue.id() == :saved(id) }

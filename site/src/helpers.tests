@@ -8,6 +8,7 @@ import ./making/playable { Playable }
 import ./making/shelf { Entry }
 import ./modes { Mode, mover }
 import ./rules/game { Game, Move }
+import ./rules/helpers as moves { start_of }
 import ./rules/ledges { ledge_named, ledges_named, letter }
 import ./rules/reply { Reply, movers }
 import ./rules/shuffles { shuffles }
@@ -194,7 +195,7 @@ pub fn beat_the_page(tab: BrowserTab, mode: Mode, made: Design? = none) {
 pub fn win_level(tab: BrowserTab, level: Level) {
   choose_cave(tab, level.name)
   tab.click("New season")
-  win_from(tab, :octopus, level.start(:warm))
+  win_from(tab, :octopus, start_of(level, :warm))
 }
 
 // Plays perfectly from the position that's on the board.

@@ -3,9 +3,8 @@
 import ./making/design { Design, Spot, nowhere }
 import ./rules/cave { Cave }
 import ./rules/forecast { Watch }
-import ./rules/game { Game }
 import ./rules/ledges { ledges_named, max_ledges }
-import ./rules/season { Night, Season }
+import ./rules/season { Night }
 
 pub table Level | title: Str      | nights: Night | rest_every: Watch | opening: Str {
   nursery       | "The Nursery"   | 10            | 2                 | "ABCEFHIJ"
@@ -76,14 +75,6 @@ pub fn Level.design(self) -> Design {
     opening: ledges_named(@opening),
     rest_every: @rest_every,
   }
-}
-
-pub fn Level.season(self, water: Water) -> Season {
-  Season { nights: @nights + water.extra_nights, rest_every: @rest_every }
-}
-
-pub fn Level.start(self, water: Water) -> Game {
-  Game(@cave(), @season(water), ledges_named(@opening))
 }
 
 pub fn Level.next(self) -> Level? { Level.all.get(Int(self) + 1) }

@@ -1,3 +1,4 @@
+import ./rules/helpers { start_of }
 import ./rules/survey { Survey }
 import ./scene/layout { place, scene_height, scene_width }
 
@@ -5,7 +6,7 @@ test "the mother can hold each warm season, and the crab can win each cold one o
   set_time_limit(120s)
   level = each(Level.all)
   for water in Water.all {
-    start = level.start(water)
+    start = start_of(level, water)
     solved = Survey(start.cave, start.season)
     expect solved.horizon(start) == level.nights
     expect solved.is_safe(start) == (water == :warm)
@@ -13,7 +14,7 @@ test "the mother can hold each warm season, and the crab can win each cold one o
 }
 
 fn safe_counts(level: Level) -> List<Int> {
-  solved = Survey(level.cave(), level.season(:warm))
+  solved = Survey(level.cave(), start_of(level, :warm).season)
   List.filled_by(level.nights, i => solved.safe_formations(i + 1).size)
 }
 
@@ -39,5 +40,5 @@ test "every ledge has a place of its own, well inside the drawing" {
 test "none of the six has any opening that lasts in cold water" {
   set_time_limit(120s)
   level = each(Level.all)
-  expect not Survey(level.cave(), level.season(:cold)).has_safe_opening()
+  expect not Survey(level.cave(), start_of(level, :cold).season).has_safe_opening()
 }

@@ -5,7 +5,7 @@ import ./helpers {
   set_rests, store_cave, stroke, tap, use_tool, win_from, win_level,
 }
 import ./making/helpers as designs { lasso, loop_cave, outer, star }
-import ./rules/helpers as moves { played }
+import ./rules/helpers as moves { played, start_of }
 import ./rules/ledges { ledge_named }
 import ./scene/layout { place }
 
@@ -64,7 +64,7 @@ test "a row that a finger slides on a phone counts toward the pearl" {
   stroke(tab, :finger, place(design, 0), place(design, ledge_named(raid[0])))
   expect hint(tab) == "Holding here is safe."
   tab.click("Hold here")
-  win_from(tab, :octopus, played(Level.nursery.start(:warm), "!{raid}, {reply}"))
+  win_from(tab, :octopus, played(start_of(:nursery, :warm), "!{raid}, {reply}"))
   expect reward(tab) == "You've won a pearl."
   expect listing(tab) == ["nursery: Octopus"]
 }

@@ -1,9 +1,9 @@
-import ./levels { Level, Water }
-import ./rules/helpers { recorded }
+import ./levels { Water }
+import ./rules/helpers { recorded, start_of }
 import ./rules/survey { Survey }
 
 fn summary_of(water: Water, moves: Str) -> Text {
-  record = recorded(Level.nursery.start(water), moves)
+  record = recorded(start_of(:nursery, water), moves)
   summary(Review(Survey(record.now().cave, record.now().season), record))
 }
 

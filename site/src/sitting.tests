@@ -1,8 +1,9 @@
 import ./levels { Level }
+import ./rules/helpers { start_of }
 import ./rules/strategy { winning_ledges }
 
 fn survey_of(level: Level, water: Water) -> Frozen<Survey> {
-  Frozen.of(Survey(level.cave(), level.season(water)))
+  Frozen.of(Survey(level.cave(), start_of(level, water).season))
 }
 
 fn solved_as(mode: Mode) -> Sitting {

@@ -1,12 +1,23 @@
-// Where a game is played: in one of the six caves, or in a saved one.
+// Where a game is played. One of the six and a made cave each come down to a design and a warm
+// season.
 import ./levels { Level, Water }
 import ./making/design { Design }
 import ./making/playable { Playable }
 import ./rules/game { Game }
 import ./rules/safety { can_hatch }
-import ./rules/season { Season }
+import ./rules/season { Night, Season }
+
+// A cave's place in the list, which it has even before its season has been worked out.
+pub type CaveId = level(Level) | saved(Int)
 
 pub type Venue = level(Level) | made(id: Int, cave: Playable)
+
+pub fn Venue.id(self) -> CaveId {
+  match self {
+    :level(level) => :level(level)
+    :made(id, _) => :saved(id)
+  }
+}
 
 pub fn Venue.design(self) -> Design {
   match self {
@@ -15,28 +26,23 @@ pub fn Venue.design(self) -> Design {
   }
 }
 
-pub fn Venue.season(self, water: Water) -> Season {
+fn Venue.warm_nights(self) -> Night {
   match self {
-    :level(level) => level.season(water)
-    :made(_, cave) => Season {
-      nights: cave.nights + water.extra_nights,
-      rest_every: cave.design.rest_every,
-    }
+    :level(level) => level.nights
+    :made(_, cave) => cave.nights
   }
+}
+
+pub fn Venue.season(self, water: Water) -> Season {
+  Season { nights: @warm_nights() + water.extra_nights, rest_every: @design().rest_every }
 }
 
 pub fn Venue.start(self, water: Water) -> Game {
   // However a made cave arrived, she can hold its warm season and the crab can win its cold one.
   claim if self is :made(_, _) { can_hatch(result) == (water == :warm) }
 
-  match self {
-    :level(level) => level.start(water)
-    :made(_, cave) => Game(cave.design.cave, @season(water), cave.design.opening)
-  }
-}
-
-pub fn Venue.saved_id(self) -> Int? {
-  if self is :made(id, _) { id } else { none }
+  design = @design()
+  Game(design.cave, @season(water), design.opening)
 }
 
 pub fn Venue.next(self) -> Level? {

@@ -1,6 +1,5 @@
-import ./levels { Level }
 import ./rules/cave { Cave }
-import ./rules/helpers { played }
+import ./rules/helpers { played, start_of }
 import ./rules/ledges { ledges_named }
 import ./rules/season { Season }
 
@@ -18,7 +17,7 @@ test "a list names its ledges and no others" (set: Ledges) {
 }
 
 test "the outlook counts the rests down to none" {
-  var position = Level.nursery.start(:warm)
+  var position = start_of(:nursery, :warm)
   solved = Survey(position.cave, position.season)
   for tired in ["A", "B", "H"] { position = played(position, "!G, FG, !F, GF, -{tired}") }
   expect outlook(solved, position).ends_with("even with 1 rest still to come.")

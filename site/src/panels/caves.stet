@@ -72,7 +72,7 @@ view SavedCave(id: Int, design: Design, on.pick, on.edit) {
       design={design}
       venue={saved_caves.known(design).map(cave => Venue.made(id, cave))}
       won={sides.filter(mode => saved_caves.shelf.has_pearl(id, mode.name))}
-      aria-pressed={session.venue.saved_id() == id}
+      aria-pressed={session.venue.id() == :saved(id)}
       on.click={on.pick()}
     />
     <div class="actions">

@@ -1,10 +1,10 @@
 import ../levels { Level }
-import ./helpers { played, slides }
+import ./helpers { played, slides, start_of }
 import ./reply { movers }
 import ./shuffles { shuffles }
 
 // The arms are on A, B, C, E, F, H, I and J, and the crab is at G, between F and I.
-fn raided() -> Game { played(Level.nursery.start(:warm), "!G") }
+fn raided() -> Game { played(start_of(:nursery, :warm), "!G") }
 
 fn tapped(names: Str) -> Draft {
   var draft = Draft(raided())
@@ -58,7 +58,7 @@ test "a second tap lets go of an arm" { expect tapped("FF") == Draft(raided()) }
 // The solver counts on every legal reply, so "a safe reply exists" would mislead if one were out of
 // a person's reach.
 test "taps and drags can each make every formation that a reply can leave" {
-  game = each(Level.all).start(:warm)
+  game = start_of(each(Level.all), :warm)
   for shuffle in shuffles(game) {
     var by_taps = Draft(game)
     var by_drags = Draft(game)

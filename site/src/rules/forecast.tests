@@ -1,4 +1,5 @@
 import ../levels { Level }
+import ./helpers { start_of }
 import ./ledges { ledges_named }
 
 const nursery = "AC BC CD CE EF FG GI HI IJ"
@@ -24,7 +25,7 @@ test "the warm season depends on the links, the opening and the rests" {
 test "each of the six caves is forecast the season that it has" {
   set_time_limit(120s)
   level = each(Level.all)
-  opening = level.start(:warm).formation
+  opening = start_of(level, :warm).formation
   expect Forecast(level.cave(), level.rest_every).warm_nights(opening) == level.nights
 }
 

@@ -1,7 +1,11 @@
+import ../levels { Level, Water }
+import ../venue { Venue }
 import ./game { Game, Move }
 import ./history { History }
 import ./ledges { ledge_named }
 import ./reply { Reply, keep_still }
+
+pub fn start_of(level: Level, water: Water) -> Game { Venue.level(level).start(water) }
 
 // Reads a reply such as "AB CA", in which the arm on A goes to B and the one on C goes to A.
 pub fn slides(pairs: Str) -> Reply {

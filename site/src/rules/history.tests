@@ -1,8 +1,7 @@
-import ../levels { Level }
-import ./helpers { move_named, played, recorded }
+import ./helpers { move_named, played, recorded, start_of }
 
 test "a game that's cut short goes on from where it was cut" {
-  start = Level.nursery.start(:warm)
+  start = start_of(:nursery, :warm)
   var record = recorded(start, "!G, FG, !F, GF").up_to(2)
   expect record.now() == played(start, "!G, FG")
   record.add(move_named("!D"))

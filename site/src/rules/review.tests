@@ -1,8 +1,8 @@
-import ../levels { Level, Water }
-import ./helpers { recorded }
+import ../levels { Water }
+import ./helpers { recorded, start_of }
 
 fn reviewed(water: Water, moves: Str) -> Review {
-  record = recorded(Level.nursery.start(water), moves)
+  record = recorded(start_of(:nursery, water), moves)
   Review(Survey(record.now().cave, record.now().season), record)
 }
 
@@ -33,7 +33,7 @@ test "a cold season is breakable from the opening, and has no safe way" {
 
 test "a game with no moves can be reviewed" {
   water = each(Water.all)
-  start = Level.nursery.start(water)
+  start = start_of(:nursery, water)
   found = Review(Survey(start.cave, start.season), History(start))
   steps: List<Int> = if water == :warm { [0] } else { [0, 1] }
   expect found.lines.map(line => line.key_step) == steps and found.missed_chance is none

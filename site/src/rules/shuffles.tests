@@ -1,4 +1,5 @@
 import ../levels { Level }
+import ./helpers { start_of }
 import ./reply { movers }
 
 // A slow model, which tries every step of every arm and notes the fewest slides to each formation.
@@ -20,7 +21,7 @@ fn try_all(cave: Cave, arms: [Ledge], held: Ledges, slides: Int, edit fewest: Ma
 }
 
 test "each formation is listed once, by its fewest slides, with the calmest first" {
-  game = each(Level.all).start(:warm)
+  game = start_of(each(Level.all), :warm)
   var fewest = Map<Text, Int>()
   try_all(game.cave, game.formation.list(), no_ledges, 0, edit fewest)
   found = shuffles(game)

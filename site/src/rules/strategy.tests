@@ -1,6 +1,6 @@
 import random
 import ../levels { Level, Water }
-import ./helpers { move_named, played }
+import ./helpers { move_named, played, start_of }
 
 fn all_moves(game: Game) -> List<Move> {
   match game.phase {
@@ -14,7 +14,7 @@ fn all_moves(game: Game) -> List<Move> {
 
 test "wherever random play leads, the page's move keeps the proved horizon" {
   set_time_limit(120s)
-  start = each(Level.nursery, Level.hollow, Level.stair).start(each(Water.all))
+  start = start_of(each(Level.nursery, Level.hollow, Level.stair), each(Water.all))
   solved = Survey(start.cave, start.season)
   var rng = random.new(8)
   for _ in 0..12 {
@@ -32,7 +32,7 @@ test "wherever random play leads, the page's move keeps the proved horizon" {
 test "against itself, the page hatches each warm season and takes an egg in each cold one" {
   set_time_limit(120s)
   water = each(Water.all)
-  var position = each(Level.all).start(water)
+  var position = start_of(each(Level.all), water)
   solved = Survey(position.cave, position.season)
   while best_move(solved, position) is some(best) { position = position.play(best) }
   expect position.night == position.season.nights
@@ -40,7 +40,7 @@ test "against itself, the page hatches each warm season and takes an egg in each
 }
 
 test "the mother moves no more arms than she needs to, and the crab takes an open egg" {
-  start = Level.nursery.start(:warm)
+  start = start_of(:nursery, :warm)
   solved = Survey(start.cave, start.season)
   expect best_move(solved, played(start, "!D")) == move_named("CD")
   expect best_move(solved, played(start, "!D, CD, !C, DC, -J, !J")) == move_named("IJ")
@@ -51,7 +51,7 @@ test "of the arms that she can spare, she rests one that leaves the crab fewest 
   set_time_limit(120s)
   var choices_that_mattered = 0
   for level in [Level.nursery, Level.hollow, Level.stair] {
-    var position = level.start(:cold)
+    var position = start_of(level, :cold)
     solved = Survey(position.cave, position.season)
     while best_move(solved, position) is some(best) {
       if best is :rest(_) {
