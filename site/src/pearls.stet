@@ -7,7 +7,7 @@ import ./levels { Level }
 import ./modes { Mode }
 import ./saved_caves
 import ./sitting { Sitting }
-import ./venue { Venue }
+import ./venue { CaveId }
 
 // Earlier versions of the page kept them all in one list, which is now only read.
 data Pearl { cave: Text, side: Text }
@@ -21,11 +21,11 @@ live saved = kept.folder(prefix)
 // Each has a key of its own, so that no tab writes over another's.
 fn key_for(level: Level, mode: Mode) -> Text { "{prefix}{level.name}/{mode.name}" }
 
-pub fn has(venue: Venue, mode: Mode) -> Bool {
-  match venue {
+pub fn has(cave: CaveId, mode: Mode) -> Bool {
+  match cave {
     :level(level) => @saved.texts.has(key_for(level, mode))
       or @old_list.value.has(Pearl { cave: level.name, side: mode.name })
-    :made(id, _) => saved_caves.shelf.has_pearl(id, mode.name)
+    :saved(id) => saved_caves.shelf.has_pearl(id, mode.name)
   }
 }
 
@@ -33,7 +33,7 @@ pub fn award(sitting: Sitting) {
   proved require sitting.earns_pearl()
 
   match sitting.venue {
-    :level(level) => if not has(sitting.venue, sitting.mode) {
+    :level(level) => if not has(:level(level), sitting.mode) {
       _ = kept.store(key_for(level, sitting.mode), "won")
       @saved.read_again()
     }
@@ -41,7 +41,18 @@ pub fn award(sitting: Sitting) {
   }
 }
 
-// Another tab may have changed or deleted the cave that's being played.
-pub fn can_be_won_in(venue: Venue) -> Bool {
-  if venue is :made(id, cave) { saved_caves.shelf.plays_like(id, cave.design) } else { true }
+// What became of the pearl, in a game where the page was beaten.
+pub type Reward = won | not_earned | cave_changed | not_kept
+
+// Returns none unless the page has been beaten.
+pub fn reward_for(sitting: Sitting) -> Reward? {
+  if not sitting.is_won() { return none }
+  if not sitting.earns_pearl() { return :not_earned }
+
+  // Another tab may have changed or deleted the cave that's being played.
+  if sitting.venue is :made(id, cave) and not saved_caves.shelf.plays_like(id, cave.design) {
+    return :cave_changed
+  }
+
+  if has(sitting.venue.id(), sitting.mode) { :won } else { :not_kept }
 }

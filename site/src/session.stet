@@ -5,7 +5,7 @@ import ./background
 import ./levels { Water }
 import ./making/design { Design }
 import ./modes { Mode, Mover, last_choice }
-import ./pearls
+import ./pearls { Reward }
 import ./rules/draft { Draft }
 import ./rules/game { Game }
 import ./rules/history { History }
@@ -35,8 +35,7 @@ pub live under_review: Review? = @current.under_review
 pub live position: Game = @record.now()
 pub live turn: Mover = @current.turn()
 pub live is_replying: Bool = @current.is_replying()
-pub live is_won: Bool = @current.is_won()
-pub live earns_pearl: Bool = @current.earns_pearl()
+pub live reward: Reward? = pearls.reward_for(@current)
 pub live can_review: Bool = @current.can_review()
 pub live undo_step: Int? = last_choice(@mode, @record)
 

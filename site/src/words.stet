@@ -1,5 +1,6 @@
 // What the page says about a position.
 import ./modes { Mode, Mover }
+import ./pearls { Reward }
 import ./rules/draft { Draft }
 import ./rules/game { Game, is_legal }
 import ./rules/ledges { Ledge, Ledges, letter, max_ledges, no_ledges }
@@ -111,6 +112,13 @@ fn gap_warning(position: Game, formation: Ledges) -> Text {
   }
 
   "That leaves {listed(gaps, "and")} out of reach. Other arms may still shuffle one link."
+}
+
+pub table announcement(reward: Reward) -> Str {
+  :won          => "You've won a pearl."
+  :not_earned   => "No pearl this time, since a review's line moved for you."
+  :cave_changed => "No pearl, since this cave has been changed or deleted."
+  :not_kept     => "You won, but the pearl couldn't be kept."
 }
 
 pub table Standing | label: Str {

@@ -7,7 +7,7 @@ import ../pearls
 import ../saved_caves
 import ../scene/sketch { Sketch }
 import ../session
-import ../venue { Venue }
+import ../venue { CaveId, Venue }
 import ../words
 import ./overlay { Overlay }
 import ./share { Share }
@@ -31,10 +31,9 @@ pub view CavePicker(on.draw: Subject, on.close) {
       for level in Level.all {
         <Tile
           id="cave-{level.name}"
+          cave={CaveId.level(level)}
           design={level.design()}
           venue={Venue.level(level)}
-          won={sides.filter(mode => pearls.has(:level(level), mode))}
-          aria-pressed={session.venue == :level(level)}
           on.click={
             cave_actions.open(:level(level))
             on.close()
@@ -69,10 +68,9 @@ view SavedCave(id: Int, design: Design, on.pick, on.edit) {
   <div class="saved">
     <Tile
       id="cave-{id}"
+      cave={CaveId.saved(id)}
       design={design}
       venue={saved_caves.known(design).map(cave => Venue.made(id, cave))}
-      won={sides.filter(mode => saved_caves.shelf.has_pearl(id, mode.name))}
-      aria-pressed={session.venue.id() == :saved(id)}
       on.click={on.pick()}
     />
     <div class="actions">
@@ -93,20 +91,20 @@ view SavedCave(id: Int, design: Design, on.pick, on.edit) {
 }
 
 // There's no `venue` until the cave's season has been worked out.
-view Tile(design: Design, venue: Venue?, won: List<Mode>, ...button) {
+view Tile(cave: CaveId, design: Design, venue: Venue?, ...button) {
   live length: Text = if venue is some(known) {
     words.nights(known.season(session.water).nights)
   } else {
     "counting nights…"
   }
 
-  <button class="cave plain" ...>
+  <button class="cave plain" aria-pressed={session.venue.id() == cave} ...>
     <Sketch design={design} formation={design.opening} aria-hidden="true"/>
     <strong class="cave-name">{design.name}</strong>
     <small>"{design.cave.ledges.size()} ledges, {@length}"</small>
     <span class="pearls">
       for mode in sides {
-        is_won = won.has(mode)
+        is_won = pearls.has(cave, mode)
         <span class="pearl" class.won={is_won}>
           {mode.label} if is_won { <span class="sr-only">" won"</span> }
         </span>

@@ -1,7 +1,6 @@
 // The game in progress: its board, and the panel that says what to do.
 import icons { Icon }
 import ../cave_actions
-import ../pearls
 import ../rules/draft { Draft }
 import ../rules/ledges { Ledges, max_ledges, no_ledges }
 import ../scene/board { Board, Marks }
@@ -61,20 +60,12 @@ pub view Prompt() {
           <Icon name={icons.lightbulb}/>"Suggest"
         </button>
       </div>
-    } else if session.is_won {
+    } else if session.reward is some(reward) {
       <div class="row">
         if session.venue.next() is some(next) {
           <button class="primary" on.click={cave_actions.open(:level(next))}>"Next cave"</button>
         }
-        if not session.earns_pearl {
-          <span id="reward">"No pearl this time, since a review's line moved for you."</span>
-        } else if not pearls.can_be_won_in(session.venue) {
-          <span id="reward">"No pearl, since this cave has been changed or deleted."</span>
-        } else if pearls.has(session.venue, session.mode) {
-          <span id="reward" class="safe">"You've won a pearl."</span>
-        } else {
-          <span id="reward">"You won, but the pearl couldn't be kept."</span>
-        }
+        <span id="reward" class.safe={reward == :won}>{words.announcement(reward)}</span>
       </div>
     } else if session.position.is_over() {
       <div class="row">
