@@ -16,14 +16,14 @@ Pearl is Json
 const prefix = "pearl/"
 
 live old_list = storage.slot("pearls", List<Pearl>())
-live saved = kept.folder(prefix)
+live folder = kept.folder(prefix, @old_list)
 
 // Each has a key of its own, so that no tab writes over another's.
 fn key_for(level: Level, mode: Mode) -> Text { "{prefix}{level.name}/{mode.name}" }
 
 pub fn has(cave: CaveId, mode: Mode) -> Bool {
   match cave {
-    :level(level) => @saved.texts.has(key_for(level, mode))
+    :level(level) => @folder.texts.has(key_for(level, mode))
       or @old_list.value.has(Pearl { cave: level.name, side: mode.name })
     :saved(id) => saved_caves.shelf.has_pearl(id, mode.name)
   }
@@ -34,8 +34,7 @@ pub fn award(sitting: Sitting) {
 
   match sitting.venue {
     :level(level) => if not has(:level(level), sitting.mode) {
-      _ = kept.store(key_for(level, sitting.mode), "won")
-      @saved.read_again()
+      _ = @folder.keep(key_for(level, sitting.mode), "won")
     }
     :made(id, cave) => saved_caves.award(id, cave.design, sitting.mode.name)
   }

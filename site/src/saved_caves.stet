@@ -9,8 +9,8 @@ import ./making/playable { Playable }
 import ./making/shelf { Shelf }
 
 live old_list = storage.slot(old_list_key, OldList { entries: Map(), next_id: 1 })
-live cards = kept.folder(card_prefix)
-live filed = Filing(@old_list.value, @cards.texts)
+live folder = kept.folder(card_prefix, @old_list)
+live filed = Filing(@old_list.value, @folder.texts)
 
 pub live shelf: Shelf = @filed.shelf()
 
@@ -57,14 +57,9 @@ pub fn award(id: Int, played: Design, side: Str) {
   _ = keep(changed, id)
 }
 
-fn read_again() {
-  @old_list.read_again()
-  @cards.read_again()
-}
-
 // Another tab may have made a change that this one hasn't heard of yet.
 fn newest() -> Shelf {
-  read_again()
+  @folder.read_again()
   @shelf
 }
 
@@ -73,7 +68,5 @@ fn keep(changed: Shelf, id: Int) -> Bool {
   entry = copy changed.entries.get(id)
   if entry == @shelf.entries.get(id) { return true }
   (key, text) = @filed.write_for(id, entry)
-  is_kept = kept.store(key, text)
-  read_again()
-  is_kept
+  @folder.keep(key, text)
 }

@@ -12,6 +12,8 @@ pub Card is Json { is_saved = true }
 
 // Earlier versions of the page kept all the caves in one list. None is added to it now, but those
 // that are there stay, since moving them would take room that a full storage hasn't got.
+// Nothing here uses `next_id`. It's carried through a change to the list because it's part of what
+// people have stored, and the page that wrote it can't read the list without it.
 pub data OldList { entries: Map<Int, Entry>, next_id: Int }
 pub OldList is Json
 
