@@ -3,7 +3,6 @@ import ../helpers {
   Pointer, choose_cave, headline, held, instruction, marked, open_as, stroke, tap,
 }
 import ../levels { Level }
-import ../making/design { Spot }
 
 with test_tabs
 
@@ -141,10 +140,4 @@ test "whatever takes back the raid during a drag, no arm is left hanging and the
   expect tab.count(css(".pulled")) == 0
   tap(tab, "G")
   expect headline(tab) == "The crab raids G"
-}
-
-test "an arm that's dropped between two close ledges goes to the nearer" {
-  var close = Level.nursery.design()
-  close.spots[0] = Spot(700, 155)
-  expect ledge_near(close, Point(745, 155)) == 0 and ledge_near(close, Point(755, 155)) == 1
 }

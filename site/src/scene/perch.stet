@@ -1,7 +1,8 @@
 // One ledge of the board, with its egg. It's a button.
-import ../rules/game { Game, Phase }
+import ../rules/game { Phase }
 import ../rules/ledges { Ledge, Ledges, letter }
 import ./creatures { Egg, Hatchling }
+import ./grip { dragging }
 
 // What a tap was made with. A pointer is a mouse or a finger.
 pub type Device = pointer | keyboard
@@ -12,12 +13,8 @@ pub table Cover | label: Str {
   exposed       | "out of reach"
 }
 
-pub fn cover_of(game: Game, formation: Ledges, ledge: Ledge) -> Cover {
-  if formation.has(ledge) { return :held }
-
-  // A gap does no harm once there's no raid left to come.
-  if game.night == game.season.nights and game.phase is :raided(_) | :hatched { return :bare }
-  if game.cave.gaps(formation).has(ledge) { :exposed } else { :bare }
+pub fn cover_of(ledge: Ledge, held: Ledges, exposed: Ledges) -> Cover {
+  if held.has(ledge) { :held } else if exposed.has(ledge) { :exposed } else { :bare }
 }
 
 pub view Perch(
@@ -27,12 +24,18 @@ pub view Perch(
   is_invited: Bool,
   is_starred: Bool,
   is_chosen: Bool,
+  hand: dragging,
+  // Whether a drag can begin here.
+  can_grab: Bool,
   // The first word of its id, which tells the editor's ledges from the game's.
   name: Literal = "ledge",
+  on.tap: Device,
   ...g,
 ) {
   live is_raided = phase == :raided(ledge)
 
+  // The empty on.pointermove makes Stet follow a pointer that was pressed here even outside the
+  // drawing. Its moves bubble up to the board.
   <g
     id="{name}-{letter(ledge)}"
     class="ledge cover-{cover.name}"
@@ -43,6 +46,14 @@ pub view Perch(
     tabindex="0"
     aria-label="Ledge {letter(ledge)}, {cover.label}{if @is_raided { ", raided" } else { "" }}"
     aria-pressed={is_chosen}
+    on.pointerdown={
+      hand.press()
+      if can_grab { hand.grab(ledge, event) }
+    }
+    on.pointermove={}
+    on.click={if hand.click() { on.tap(:pointer) }}
+    on.keydown.enter={if not event.repeat { on.tap(:keyboard) }}
+    on.keydown.space.prevent={if not event.repeat { on.tap(:keyboard) }}
     ...
   >
     <circle class="halo" r="56"/>

@@ -1,8 +1,11 @@
-// The shape of an arm. Every arm has the same number of points, so that the browser can animate one
+// The mother's arms. Every arm has the same number of points, so that the browser can animate one
 // from ledge to ledge.
 import math { pi, tau }
+import ../making/design { Design }
+import ../rules/game { Arms }
 import ../rules/season { arm_count }
-import ./layout { den }
+import ./grip { Grip }
+import ./layout { den, place }
 import ./point { Point, path_through }
 
 const reach_steps = 32
@@ -10,12 +13,24 @@ const coil_steps = 36
 const root_width = 15.0
 const tip_width = 1.5
 
-pub data Tentacle { outline: Text, suckers: Text }
+data Tentacle { outline: Text, suckers: Text }
 
-pub fn coiled_round(ledge: Point) -> Tentacle { tentacle(ledge, 41, 0.1) }
+// The arm that's in the `grip` follows the pointer.
+pub view Tentacles(design: Design, arms: Arms, grip: Grip?) {
+  for i, arm in arms key i {
+    pulled_to = if grip is some(held) and arm == held.from { held.tip } else { none }
+    shape = arm.map(ledge => coiled_round(pulled_to else place(design, ledge))) else curled_up(i)
+    <g class="arm" class.resting={arm is none} class.pulled={pulled_to is not none}>
+      <path class="flesh" d={shape.outline}/>
+      <path class="suckers" d={shape.suckers}/>
+    </g>
+  }
+}
+
+fn coiled_round(ledge: Point) -> Tentacle { tentacle(ledge, 41, 0.1) }
 
 // A resting arm is curled up tight, in its own place beside the body.
-pub fn curled_up(arm: Int) -> Tentacle {
+fn curled_up(arm: Int) -> Tentacle {
   angle = pi * (F64(arm) / F64(arm_count - 1) * 1.2 - 0.1)
   tentacle(den.ahead(angle, 78), 17, 0.55)
 }
