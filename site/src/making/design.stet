@@ -6,6 +6,9 @@ import ../rules/ledges { Ledge, Ledges, max_ledges }
 pub const drawing_width = 960
 pub const drawing_height = 760
 
+// The board stops this far inside the drawing, which leaves the crab room to stand.
+pub const rim = 30
+
 // Where a ledge's middle is. These are whole numbers, so that every browser measures a cave alike.
 pub data Spot { x: Int, y: Int } where 0 <= x <= drawing_width and 0 <= y <= drawing_height
 
@@ -14,6 +17,12 @@ pub fn Spot.new(x: Int, y: Int) -> Spot { Spot { x, y } }
 pub fn Spot.squared_distance_to(self, other: Spot) -> Int {
   (@x - other.x) * (@x - other.x) + (@y - other.y) * (@y - other.y)
 }
+
+// The room that things take up is these circles. A ledge's takes in the arm that's coiled round it,
+// and the mother's her resting arms.
+pub const ledge_radius = 50
+pub const mother_radius = 95
+pub const mother_middle = Spot(480, 375)
 
 // A letter that isn't in use has this spot, so that two designs that look the same are equal.
 pub const nowhere = Spot(0, 0)

@@ -3,10 +3,10 @@ import ../rules/cave { Cave }
 import ../rules/forecast { Forecast, Watch, can_brood }
 import ../rules/ledges { Ledge }
 import ../rules/season { Night, arm_count }
-import ./design { Design, Spot, drawing_height, drawing_width }
+import ./design { Design, Spot, drawing_height, drawing_width, mother_middle }
 import ./faults {
   can_be_saved, cave_faults, is_good_cave, is_good_opening, is_on_the_board, is_on_the_way,
-  is_over_the_mother, mother, season_faults,
+  is_over_the_mother, season_faults,
 }
 import ./playable { Playable }
 
@@ -176,7 +176,7 @@ fn free_spot(design: Design) -> Spot {
         spot => (
           links.any(((a, b)) => is_on_the_way(spot, design.spots[a], design.spots[b])),
           -design.squared_room_at(spot, elbow_room),
-          spot.squared_distance_to(mother),
+          spot.squared_distance_to(mother_middle),
         )
       )
     else panic("the board has such spots")

@@ -3,19 +3,13 @@ import unicode
 import ../rules/cave { Cave }
 import ../rules/ledges { Ledge, Ledges, max_ledges, no_ledges }
 import ../rules/season { arm_count }
-import ./design { Design, Spot, drawing_height, drawing_width }
+import ./design {
+  Design, Spot, drawing_height, drawing_width, ledge_radius, mother_middle, mother_radius, rim,
+}
 
 pub const longest_name = 30
 pub const min_ledges = 9
 pub const max_links = 24
-
-// A ledge is as wide as the arm that's coiled round it, and the mother as her resting arms.
-pub const ledge_size = 50
-pub const mother_size = 95
-pub const mother = Spot(480, 375)
-
-// The board stops this far inside the drawing, which leaves the crab room to stand.
-pub const rim = 30
 
 pub type Fault =
   | too_few_ledges(count: Int)
@@ -174,13 +168,15 @@ fn crossed_by(design: Design, a: Ledge, b: Ledge) -> Ledges {
 }
 
 pub fn is_on_the_board(spot: Spot) -> Bool {
-  margin = rim + ledge_size
+  margin = rim + ledge_radius
   margin <= spot.x <= drawing_width - margin and margin <= spot.y <= drawing_height - margin
 }
 
-pub fn is_over_the_mother(spot: Spot) -> Bool { is_within(mother_size + ledge_size, spot, mother) }
+pub fn is_over_the_mother(spot: Spot) -> Bool {
+  is_within(mother_radius + ledge_radius, spot, mother_middle)
+}
 
-fn are_overlapping(a: Spot, b: Spot) -> Bool { is_within(2 * ledge_size, a, b) }
+fn are_overlapping(a: Spot, b: Spot) -> Bool { is_within(2 * ledge_radius, a, b) }
 
 fn is_within(distance: Int, a: Spot, b: Spot) -> Bool {
   a.squared_distance_to(b) < distance * distance
@@ -192,5 +188,5 @@ pub fn is_on_the_way(spot: Spot, from: Spot, to: Spot) -> Bool {
   length = from.squared_distance_to(to)
   along = (spot.x - from.x) * (to.x - from.x) + (spot.y - from.y) * (to.y - from.y)
   across = (spot.x - from.x) * (to.y - from.y) - (spot.y - from.y) * (to.x - from.x)
-  0 < along < length and across * across < ledge_size * ledge_size * length
+  0 < along < length and across * across < ledge_radius * ledge_radius * length
 }

@@ -6,7 +6,7 @@ import ../rules/reply { Reply, after, movers }
 import ./crab_place { crab_place, egg_height }
 import ./creatures { Crab, Egg, Mood, Mother }
 import ./grip { Grip, dragging }
-import ./layout { den, drop_range, place, scene_height, scene_width }
+import ./layout { arms_root, drop_range, place, scene_height, scene_width }
 import ./links { Links }
 import ./perch { Device, Perch, cover_of }
 import ./point { Point }
@@ -70,8 +70,8 @@ pub view Board(
       on.pointercancel={@hand.cancel()}
     >
       <Tentacles design={design} arms={moved(game.arms, slides)} grip={@hand.grip}/>
-      <g transform="translate({den.svg()})">
-        <Mother mood={mood(game.phase)} gaze={den.angle_to(@crab)}/>
+      <g transform="translate({arms_root.svg()})">
+        <Mother mood={mood(game.phase)} gaze={arms_root.angle_to(@crab)}/>
       </g>
       <g class="raider" transform="translate({@crab.svg()})">
         if game.phase is :robbed(_) {

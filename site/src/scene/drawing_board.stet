@@ -1,13 +1,13 @@
 // Draws the cave that's being made. It reports taps and drags, and changes nothing itself.
-import ../making/design { Design, Spot, drawing_height, drawing_width }
+import ../making/design { Design, Spot, drawing_height, drawing_width, ledge_radius, mother_middle, mother_radius, rim }
 import ../making/easel { Easel }
-import ../making/faults { faults, ledge_size, mother, mother_size, rim }
+import ../making/faults { faults }
 import ../rules/game { Arms }
 import ../rules/ledges { Ledge, Ledges }
 import ../rules/season { arm_count }
 import ./creatures { Mother }
 import ./grip { Grip, dragging, in_scene }
-import ./layout { den, place }
+import ./layout { arms_root, place }
 import ./links { Links }
 import ./perch { Perch, cover_of }
 import ./point { Point, path_through }
@@ -36,7 +36,7 @@ pub view DrawingBoard(
 ) {
   live hand = dragging(
     easel.design,
-    if easel.tool == :ledges { 0.0 } else { F64(ledge_size) },
+    if easel.tool == :ledges { 0.0 } else { F64(ledge_radius) },
     on.drop: on.drag((value.from, spot_at(value.at), value.onto)),
   )
 
@@ -81,15 +81,15 @@ pub view DrawingBoard(
           y={rim}
           width={drawing_width - 2 * rim}
           height={drawing_height - 2 * rim}
-          rx={ledge_size}
+          rx={ledge_radius}
         />
-        <circle class="bounds" cx={mother.x} cy={mother.y} r={mother_size}/>
+        <circle class="bounds" cx={mother_middle.x} cy={mother_middle.y} r={mother_radius}/>
         <Tentacles
           design={@shown}
           arms={arms_on(@shown.opening)}
           grip={if easel.tool == :links { none } else { @hand.grip }}
         />
-        <g transform="translate({den.svg()})"><Mother/></g>
+        <g transform="translate({arms_root.svg()})"><Mother/></g>
         <Links design={@shown} faulty={@faulty_links}/>
         if easel.tool == :links and @hand.grip is some(Grip { from, tip: some(tip), .. }) {
           <path class="loose" d={path_through([place(@shown, from), tip])}/>
@@ -112,7 +112,7 @@ pub view DrawingBoard(
             can_grab={easel.tool != :eraser}
             on.tap={on.tap(ledge)}
           />
-          <circle class="warning-ring" r={ledge_size}/>
+          <circle class="warning-ring" r={ledge_radius}/>
         </g>
       }
     </svg>

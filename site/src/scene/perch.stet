@@ -3,6 +3,7 @@ import ../rules/game { Phase }
 import ../rules/ledges { Ledge, Ledges, letter }
 import ./creatures { Egg, Hatchling }
 import ./grip { dragging }
+import ./layout { disc_radius }
 
 // What a tap was made with. A pointer is a mouse or a finger.
 pub type Device = pointer | keyboard
@@ -57,7 +58,7 @@ pub view Perch(
     ...
   >
     <circle class="halo" r="56"/>
-    <circle class="shelf" r="33"/>
+    <circle class="disc" r={disc_radius}/>
     if phase == :hatched {
       <Hatchling/>
     } else if phase != :robbed(ledge) {

@@ -1,8 +1,8 @@
 // The cave itself, which doesn't change during a game. It's a drawing of its own, behind the
 // pieces, so that its filters aren't run again whenever an arm moves.
 import random
-import ../making/design { Design }
-import ./layout { den, place, scene_height, scene_width }
+import ../making/design { Design, mother_middle }
+import ./layout { place, scene_height, scene_width }
 import ./point { Point, path_through }
 
 fn specks() -> List<Point> {
@@ -29,7 +29,7 @@ pub view Rock(design: Design) {
 }
 
 view Hollows(design: Design, width: Int) {
-  <circle class="den" cx={den.x} cy={den.y - 15.0} r={75 + width}/>
+  <circle class="den" cx={mother_middle.x} cy={mother_middle.y} r={75 + width}/>
   for (a, b) in design.cave.pairs() key "{a}-{b}" {
     <path
       stroke="currentColor"

@@ -5,7 +5,7 @@ import ../making/design { Design }
 import ../rules/game { Arms }
 import ../rules/season { arm_count }
 import ./grip { Grip }
-import ./layout { den, place }
+import ./layout { arms_root, place }
 import ./point { Point, path_through }
 
 const reach_steps = 32
@@ -32,7 +32,7 @@ fn coiled_round(ledge: Point) -> Tentacle { tentacle(ledge, 41, 0.1) }
 // A resting arm is curled up tight, in its own place beside the body.
 fn curled_up(arm: Int) -> Tentacle {
   angle = pi * (F64(arm) / F64(arm_count - 1) * 1.2 - 0.1)
-  tentacle(den.ahead(angle, 78), 17, 0.55)
+  tentacle(arms_root.ahead(angle, 78), 17, 0.55)
 }
 
 fn tentacle(center: Point, radius: F64, tightening: F64) -> Tentacle {
@@ -46,15 +46,15 @@ fn tentacle(center: Point, radius: F64, tightening: F64) -> Tentacle {
 
 // The arm snakes out to one side of the center, and then winds once round it.
 fn spine(center: Point, radius: F64, tightening: F64) -> List<Point> {
-  side = den.angle_to(center) - pi / 2.0 - 0.7
+  side = arms_root.angle_to(center) - pi / 2.0 - 0.7
   wrist = center.ahead(side, radius)
-  length = den.distance_to(wrist)
-  shoulder = den.ahead(den.angle_to(center) - 0.25, length * 0.45)
+  length = arms_root.distance_to(wrist)
+  shoulder = arms_root.ahead(arms_root.angle_to(center) - 0.25, length * 0.45)
   elbow = wrist.ahead(side - pi / 2.0, length * 0.45)
 
   reach = List.filled_by(
     reach_steps,
-    step => curve(den, shoulder, elbow, wrist, F64(step) / F64(reach_steps)),
+    step => curve(arms_root, shoulder, elbow, wrist, F64(step) / F64(reach_steps)),
   )
   coil = List.filled_by(coil_steps, step => {
     share = F64(step) / F64(coil_steps)
