@@ -7,7 +7,7 @@ test "the first cave is drawn with its ledges, links and eight arms" {
   tab = open_as("Two players")
   expect tab.texts(css(".ledge")).join("") == "ABCDEFGHIJ"
   expect held(tab) == "ABCEFHIJ"
-  expect tab.count(css(".arm")) == 8 and tab.count(css(".tunnel")) == 9
+  expect tab.count(css(".arm")) == 8 and tab.count(css("[data-link]")) == 9
   expect tab.attribute(css("#ledge-A"), "transform") == "translate(605 100)"
   expect tab.attribute(css("#ledge-C"), "transform") == "translate(700 360)"
   expect tab.attribute(css("[data-link=AC]"), "d") == "M605 100L700 360"
@@ -31,7 +31,7 @@ test "a night is a raid and a reply, and every second night ends with a rest" {
 
 test "the calendar shows the rests to come" {
   tab = open_as("Two players")
-  expect tab.texts(css(".watch small"))
+  expect tab.texts(css(".stint small"))
     == ["8 arms", "7 arms", "6 arms", "5 arms", "4 arms", "Hatch"]
   expect tab.count(css(".night")) == 10
 }

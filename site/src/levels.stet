@@ -2,11 +2,11 @@
 // season that the mother can only just hold, and few ways for the crab to win a longer one.
 import ./making/design { Design, Spot, nowhere }
 import ./rules/cave { Cave }
-import ./rules/forecast { Watch }
+import ./rules/forecast { Stint }
 import ./rules/ledges { ledges_named, max_ledges }
 import ./rules/season { Night }
 
-pub table Level | title: Str      | nights: Night | rest_every: Watch | opening: Str {
+pub table Level | title: Str      | nights: Night | rest_every: Stint | opening: Str {
   nursery       | "The Nursery"   | 10            | 2                 | "ABCEFHIJ"
   hollow        | "Limpet Hollow" | 9             | 2                 | "ACDEGHJL"
   stair         | "Urchin Stair"  | 12            | 3                 | "BDEFHJLM"

@@ -43,7 +43,7 @@ test "she can run out of arms, and the review and the safe formations still open
   expect headline(tab).starts_with("The crab takes egg") and tab.count(css(".arm.resting")) == 8
   expect tab.attribute(css(".calendar"), "aria-label")
     == "Night 9 of 9. An arm rests after every night."
-  expect tab.texts(css(".watch small"))[7..] == ["1 arm", "0 arms", "Hatch"]
+  expect tab.texts(css(".stint small"))[7..] == ["1 arm", "0 arms", "Hatch"]
   tab.click("Safe formations")
   expect tab.is_visible("Ways to place 0 arms on night 9")
     and tab.texts(css("dd")) == ["1", "0", "0"]

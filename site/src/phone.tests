@@ -26,7 +26,7 @@ test "the longest season can be read on a phone, in play, in review and in the s
   tap(tab, "I")
   wait(1s)
   expect tab.texts(css(".tonight")) == ["2"]
-    and tab.texts(css(".watch:first-child .night")) == ["1", "2", "3", "4"]
+    and tab.texts(css(".stint:first-child .night")) == ["1", "2", "3", "4"]
   nights = tab.bounding_boxes(css(".night"))
   expect nights.size == 30 and nights.all(box => box.width >= 17.0 and box.x + box.width <= 390.0)
   expect not tab.overflows_horizontally(css(".app > header"))

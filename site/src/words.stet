@@ -22,7 +22,7 @@ pub fn listed(set: Ledges, conjunction: Str) -> Text {
 pub fn nights(count: Int) -> Text { count.with_noun("night", "nights") }
 
 // Follows the word "every".
-pub fn watch(rest_every: Int) -> Text {
+pub fn stint(rest_every: Int) -> Text {
   if rest_every == 1 { "night" } else { "{rest_every} nights" }
 }
 

@@ -5,7 +5,7 @@
 import codec
 import crc
 import ../rules/cave { Cave }
-import ../rules/forecast { Watch }
+import ../rules/forecast { Stint }
 import ../rules/ledges { Ledge, letter, max_ledges, no_ledges }
 import ./design { Design, Spot, drawing_height, drawing_width, nowhere }
 import ./faults { can_be_saved, faults }
@@ -38,7 +38,7 @@ fn parse(code: Str) -> Design? {
     cave: Cave(""),
     spots: [nowhere; max_ledges],
     opening: no_ledges,
-    rest_every: try Watch.of(try rests.to_int()),
+    rest_every: try Stint.of(try rests.to_int()),
   }
 
   for arm in arms.bytes { design.opening = design.opening.plus(try ledge_in(arm)) }

@@ -1,6 +1,6 @@
 // All that there is to choose about a cave. Its season follows from this, and isn't part of it.
 import ../rules/cave { Cave }
-import ../rules/forecast { Forecast, Watch }
+import ../rules/forecast { Forecast, Stint }
 import ../rules/ledges { Ledge, Ledges, max_ledges }
 
 pub const drawing_width = 960
@@ -32,7 +32,7 @@ pub data Design {
   cave: Cave,
   spots: [Spot; max_ledges],
   opening: Ledges,
-  rest_every: Watch,
+  rest_every: Stint,
 }
 
 pub fn Design.is_foretold_by(self, forecast: Forecast) -> Bool {

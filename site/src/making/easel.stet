@@ -1,6 +1,6 @@
 // All that the editor knows about the cave that's being drawn.
 import ../rules/cave { Cave }
-import ../rules/forecast { Forecast, Watch, can_brood }
+import ../rules/forecast { Forecast, Stint, can_brood }
 import ../rules/ledges { Ledge }
 import ../rules/season { Night, arm_count }
 import ./design { Design, Spot, drawing_height, drawing_width, mother_middle }
@@ -40,7 +40,7 @@ pub type Easel {
 pub fn Easel.new(design: Design) -> Easel { Easel { design } }
 
 // The links and rests that need a forecast, unless the cave has a fault of its own.
-pub fn Easel.question(self) -> (Cave, Watch)? {
+pub fn Easel.question(self) -> (Cave, Stint)? {
   if cave_faults(@design.cave).is_empty() { (@design.cave, @design.rest_every) } else { none }
 }
 
@@ -92,7 +92,7 @@ pub fn Easel.place_arms(edit self) {
 
 pub fn Easel.rename(edit self, name: Str) { @design.name = name }
 
-pub fn Easel.set_rests(edit self, rest_every: Watch) { @design.rest_every = rest_every }
+pub fn Easel.set_rests(edit self, rest_every: Stint) { @design.rest_every = rest_every }
 
 pub fn Easel.take_up(edit self, tool: Tool) {
   @let_go()

@@ -1,5 +1,5 @@
 import ../rules/cave { Cave }
-import ../rules/forecast { Watch }
+import ../rules/forecast { Stint }
 import ../rules/ledges { ledge_named, ledges_named, max_ledges }
 import ../levels { Level }
 import ./design { Design, Spot, nowhere }
@@ -29,13 +29,13 @@ pub fn poor_cathedral() -> Design {
   Design { ..Level.cathedral.design(), opening: ledges_named("ACFIKLOP") }
 }
 
-fn drawn(name: Str, links: Str, opening: Str, rest_every: Watch, places: [(Int, Int)]) -> Design {
+fn drawn(name: Str, links: Str, opening: Str, rest_every: Stint, places: [(Int, Int)]) -> Design {
   var spots = [nowhere; max_ledges]
   for ledge, (x, y) in places { spots[ledge] = Spot(x, y) }
   Design { name, cave: Cave(links), spots, opening: ledges_named(opening), rest_every }
 }
 
-pub fn star(rest_every: Watch) -> Design {
+pub fn star(rest_every: Stint) -> Design {
   drawn("Star", "AB AC AD AE AF AG AH AI", "ABCDEFGH", rest_every, [
     (700, 380), (700, 120), (860, 200), (880, 380), (860, 560), (700, 640), (520, 620), (400, 540),
     (520, 130),

@@ -1,6 +1,6 @@
 .calendar { position: relative; z-index: 1; display: flex; flex-wrap: wrap; gap: 0.3rem clamp(0.3rem, 1.4vw, 1rem); width: min(100%, 50rem); margin-inline: auto; }
-.watch { flex-basis: 0; }
-.watch > div { display: flex; gap: 2px; justify-content: center; }
+.stint { flex-basis: 0; }
+.stint > div { display: flex; gap: 2px; justify-content: center; }
 small { display: block; margin-bottom: 0.15rem; color: var(--faint); font-size: 0.75rem; text-align: center; white-space: nowrap; }
 
 /* A long season goes on to another row, before its numbers would run together. */
@@ -12,5 +12,5 @@ small { display: block; margin-bottom: 0.15rem; color: var(--faint); font-size: 
 
 /* The gaps at the rests are narrow here, so a line shows which nights go together. */
 @media (max-width: 600px) {
-  .watch:has(.night) small { border-bottom: 2px solid var(--octopus-dark); }
+  .stint:has(.night) small { border-bottom: 2px solid var(--octopus-dark); }
 }

@@ -10,22 +10,22 @@ pub view Calendar(position: Game) {
   <div
     class="calendar"
     role="img"
-    aria-label="Night {position.night} of {@nights}. An arm rests after every {words.watch(@rest_every)}."
+    aria-label="Night {position.night} of {@nights}. An arm rests after every {words.stint(@rest_every)}."
   >
-    for watch in 0..@nights.ceil_div(@rest_every) {
-      <Watch
+    for stint in 0..@nights.ceil_div(@rest_every) {
+      <StintNights
         position={position}
-        first={watch * @rest_every + 1}
-        last={min((watch + 1) * @rest_every, @nights)}
+        first={stint * @rest_every + 1}
+        last={min((stint + 1) * @rest_every, @nights)}
       />
     }
-    <div class="watch"><small>"Hatch"</small><div><span class="hatch"></span></div></div>
+    <div class="stint"><small>"Hatch"</small><div><span class="hatch"></span></div></div>
   </div>
 }
 
 // The nights between two rests.
-view Watch(position: Game, first: Night, last: Night) {
-  <div class="watch" style.flex-grow={last - first + 1}>
+view StintNights(position: Game, first: Night, last: Night) {
+  <div class="stint" style.flex-grow={last - first + 1}>
     <small>{position.season.arms_on(first).with_noun("arm", "arms")}</small>
     <div>
       for night in first..=last {

@@ -12,6 +12,6 @@ test "choosing a cave starts a game in it, even before the last one is solved" {
   }
 
   wait(100ms)
-  expect held(tab) == "ACDEGHJL" and tab.count(css(".tunnel")) == 13
+  expect held(tab) == "ACDEGHJL" and tab.count(css("[data-link]")) == 13
   expect tab.count(css(".night")) == 9 and verdict(tab).starts_with("Safe")
 }

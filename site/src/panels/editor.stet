@@ -9,7 +9,7 @@ import ../editor_keys
 import ../making/easel { Easel, Tool }
 import ../making/faults { faults, max_links }
 import ../making_words { complaint, instruction }
-import ../rules/forecast { Forecast, Watch, longest_watch }
+import ../rules/forecast { Forecast, Stint, longest_stint }
 import ../rules/ledges { max_ledges }
 import ../scene/drawing_board { DrawingBoard }
 import ../words
@@ -152,11 +152,11 @@ view Season(edit easel: Easel) {
 }
 
 view Rests(edit easel: Easel) {
-  <p>"An arm rests after every {words.watch(@easel.design.rest_every)}."</p>
+  <p>"An arm rests after every {words.stint(@easel.design.rest_every)}."</p>
   <div class="choices" role="group" aria-label="Rests">
-    for rest_every in 1..=longest_watch {
+    for rest_every in 1..=longest_stint {
       <button
-        aria-label="Rest every {words.watch(rest_every)}"
+        aria-label="Rest every {words.stint(rest_every)}"
         aria-pressed={rest_every == @easel.design.rest_every}
         on.click={@easel.set_rests(rest_every)}
       >

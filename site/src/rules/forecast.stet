@@ -10,26 +10,26 @@ import ./survey { Survey }
 
 part proofs/forecast
 
-pub const longest_watch = 4
+pub const longest_stint = 4
 
 // How many nights there are from one rest to the next.
-pub type Watch = Int where 1 <= it <= longest_watch
+pub type Stint = Int where 1 <= it <= longest_stint
 
 // Whether she can keep every egg through a season of this length.
-pub spec fn can_brood(cave: Cave, rest_every: Watch, opening: Ledges, nights: Int) -> Bool {
+pub spec fn can_brood(cave: Cave, rest_every: Stint, opening: Ledges, nights: Int) -> Bool {
   1 <= nights < 99 and can_hold(cave, Season { nights, rest_every }, 1, opening, nights)
 }
 
 // On its last night, she has no arm left.
-fn hopeless_season(rest_every: Watch) -> Season {
+fn hopeless_season(rest_every: Stint) -> Season {
   Season { nights: arm_count * rest_every + 1, rest_every }
 }
 
-pub type Forecast { pub readonly cave: Cave, pub readonly rest_every: Watch, horizons: Horizons }
+pub type Forecast { pub readonly cave: Cave, pub readonly rest_every: Stint, horizons: Horizons }
   claim @cave.ledges.size() > arm_count
   claim is_true_at_dusk(@cave, hopeless_season(@rest_every), 1, @horizons)
 
-pub fn Forecast.new(cave: Cave, rest_every: Watch) -> Forecast {
+pub fn Forecast.new(cave: Cave, rest_every: Stint) -> Forecast {
   require cave.ledges.size() > arm_count
   claim result.cave == cave and result.rest_every == rest_every
 

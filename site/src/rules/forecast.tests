@@ -7,7 +7,7 @@ const cathedral = "AN BC CD DE DF EF FG GH HI IJ JK JL KM LM LN MN NO NP"
 const star = "AB AC AD AE AF AG AH AI"
 const rings = "AC CE EG GI IK KM MO AO BD DF FH HJ JL LN NP BP AB CD EF GH IJ KL MN OP"
 
-fn warm(links: Str, opening: Str, rest_every: Watch) -> Int {
+fn warm(links: Str, opening: Str, rest_every: Stint) -> Int {
   Forecast(Cave(links), rest_every).warm_nights(ledges_named(opening))
 }
 
@@ -29,7 +29,7 @@ test "each of the six caves is forecast the season that it has" {
   expect Forecast(level.cave(), level.rest_every).warm_nights(opening) == level.nights
 }
 
-fn best(links: Str, occupied: Str, rest_every: Watch) -> (Text, Int) {
+fn best(links: Str, occupied: Str, rest_every: Stint) -> (Text, Int) {
   forecast = Forecast(Cave(links), rest_every)
   opening = forecast.best_opening(ledges_named(occupied))
   (opening.letters(), forecast.warm_nights(opening))

@@ -45,8 +45,8 @@ pub proof fn rests_add_up(season: Season, night: Night) {
   if night < season.nights { rests_add_up(season, night + 1) }
 }
 
-// She's never made to rest early: a full watch of nights comes before each rest.
-pub proof fn rests_are_a_watch_apart(season: Season, earlier: Night, later: Night) {
+// She's never made to rest early: a full stint of nights comes before each rest.
+pub proof fn rests_are_a_stint_apart(season: Season, earlier: Night, later: Night) {
   require earlier < later and season.has_rest_after(later)
   require earlier == 0 or season.has_rest_after(earlier)
 

@@ -10,7 +10,6 @@ pub view Links(design: Design, faulty: List<(Ledge, Ledge)> = []) {
     <path class="edges" d={design.cave.pairs().map(((a, b)) => line(design, a, b)).join("")}/>
     for (a, b) in design.cave.pairs() key "{a}-{b}" {
       <path
-        class="tunnel"
         class.faulty={faulty.has((a, b))}
         data-link="{letter(a)}{letter(b)}"
         d={line(design, a, b)}

@@ -5,11 +5,11 @@ import ./point { path_through }
 
 // A small map of a cave, with a formation on it.
 pub view Sketch(design: Design, formation: Ledges, ...svg) {
-  live tunnels =
+  live links =
     design.cave.pairs().map(((a, b)) => path_through([place(design, a), place(design, b)]))
 
   <svg class="sketch" viewBox="40 35 880 690" ...>
-    <path d={@tunnels.join("")}/>
+    <path d={@links.join("")}/>
     for ledge in design.cave.ledges.list() {
       center = place(design, ledge)
       is_held = formation.has(ledge)
