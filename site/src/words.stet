@@ -89,29 +89,24 @@ fn gap_warning(position: Game, formation: Ledges) -> Text {
   }
 
   gaps = position.cave.gaps(formation)
-  if formation.size() == 1 {
-    harm: Text = if gaps.size() == 0 {
-      "Every egg is within reach"
-    } else {
-      "That leaves {listed(gaps, "and")} out of reach"
-    }
-
-    return if position.season.has_rest_after(position.night) {
-      "{harm}, and her last arm must rest next."
-    } else {
-      "{harm}."
-    }
+  has_gaps = gaps != no_ledges
+  reach: Text = if has_gaps {
+    "That leaves {listed(gaps, "and")} out of reach"
+  } else {
+    "Every egg is within reach"
   }
 
-  if gaps.size() == 0 and position.season.has_rest_after(position.night) {
-    return "Every egg is within reach, but an arm must rest next. Shuffle the others, or hold here."
-  }
+  reach
+    + what_follows(formation.size() == 1, has_gaps, position.season.has_rest_after(position.night))
+}
 
-  if gaps.size() == 0 {
-    return "Every egg is within reach. Shuffle other arms one link, or hold here."
-  }
-
-  "That leaves {listed(gaps, "and")} out of reach. Other arms may still shuffle one link."
+// Ends the sentence about which eggs are in reach.
+table what_follows(is_last_arm: Bool, has_gaps: Bool, is_rest_next: Bool) -> Str {
+  true  | _     | true  => ", and her last arm must rest next."
+  true  | _     | false => "."
+  false | true  | _     => ". Other arms may still shuffle one link."
+  false | false | true  => ", but an arm must rest next. Shuffle the others, or hold here."
+  false | false | false => ". Shuffle other arms one link, or hold here."
 }
 
 pub table announcement(reward: Reward) -> Str {

@@ -36,3 +36,22 @@ test "her last arm isn't told to shuffle the others" {
   expect gap_warning(position, ledges_named("B"))
     == "That leaves C, D, E, F, G, H and I out of reach, and her last arm must rest next."
 }
+
+test "the warning says what's in reach, whether a rest is next, and whether other arms can move" {
+  (arms, rest_every, expected) = each(
+    ("A", 1, "Every egg is within reach, and her last arm must rest next."),
+    ("A", 2, "Every egg is within reach."),
+    ("B", 2, "That leaves C, D, E, F, G, H and I out of reach."),
+    (
+      "AB",
+      1,
+      "Every egg is within reach, but an arm must rest next. Shuffle the others, or hold here.",
+    ),
+    ("AB", 2, "Every egg is within reach. Shuffle other arms one link, or hold here."),
+    ("BCDEFGH", 1, "That leaves I out of reach. Other arms may still shuffle one link."),
+    ("BCDEFGH", 2, "That leaves I out of reach. Other arms may still shuffle one link."),
+  )
+  season = Season { nights: 9, rest_every }
+  position = Game(Cave("AB AC AD AE AF AG AH AI"), season, ledges_named("ABCDEFGH"))
+  expect gap_warning(position, ledges_named(arms)) == expected
+}
