@@ -10,8 +10,8 @@ pub fn title(review: Review) -> Text {
   record = review.line(:played).record
   match review.first_break {
     none => if record.now().is_over() { "Never breakable" } else { "Safe so far" }
-    some(0) => "Breakable from the start"
-    some(step) => "It cracked on night {night_of(record, step)}"
+    some(:opening) => "Breakable from the start"
+    some(:slip(slip)) => "It cracked on night {night_of(record, slip.step)}"
   }
 }
 
@@ -19,10 +19,10 @@ pub fn summary(review: Review) -> Text {
   record = review.line(:played).record
   var text = match review.first_break {
     none => "After every move, she had an answer to any run of raids."
-    some(0) if review.has_safe_opening =>
+    some(:opening) if review.has_safe_opening =>
       "In cold water, this opening doesn't last against the right raids."
-    some(0) => "In cold water, no defense lasts against the right raids."
-    some(step) => "By {mistake(record, first_slip(review, step))}"
+    some(:opening) => "In cold water, no defense lasts against the right raids."
+    some(:slip(slip)) => "By {mistake(record, slip)}"
   }
 
   if review.missed_chance is some(step) {
@@ -35,15 +35,6 @@ pub fn summary(review: Review) -> Text {
   }
 
   text
-}
-
-// The first slip's deadline and safe move are the ones that the review's lines play out.
-fn first_slip(review: Review, step: Int) -> Slip {
-  Slip {
-    step,
-    deadline: review.line(:attack).record.now().night,
-    safe_move: review.line(:rescue).record.moves[step - 1],
-  }
 }
 
 // Follows the word "by".

@@ -24,10 +24,13 @@ pub data Line { kind: LineKind, record: History, key_step: Int }
 // the crab could then force an egg, and a move that would have been safe.
 pub data Slip { step: Int, deadline: Night, safe_move: Move }
 
+// A defense is breakable from its opening, or else it becomes so by a slip.
+pub type Break = opening | slip(Slip)
+
 pub type Review {
   // Whether any opening is safe for this season, which needn't be the one that was played.
   pub readonly has_safe_opening: Bool,
-  pub readonly first_break: Int?,
+  pub readonly first_break: Break?,
   pub readonly missed_chance: Int?,
   pub readonly last_slip: Slip?,
   pub readonly lines: List<Line>,
@@ -41,8 +44,9 @@ pub fn Review.new(solved: Survey, record: History) -> Review {
   claim result.has_safe_opening == can_be_opened_safely(solved.cave, solved.season)
 
   // The turning point is the first position that isn't safe.
-  claim is_first_break(record, result.first_break)
-  claim is_missed_chance(record, result.first_break, result.missed_chance)
+  claim is_first_break(record, result.turning_point())
+  claim if result.first_break is some(:slip(slip)) { is_slip(record, slip) }
+  claim is_missed_chance(record, result.turning_point(), result.missed_chance)
 
   // If she was let off and still lost an egg, it also finds the slip that she never recovered from.
   claim (result.last_slip is not none)
@@ -54,7 +58,7 @@ pub fn Review.new(solved: Survey, record: History) -> Review {
   claim result.lines.first() == Line {
     kind: :played,
     record,
-    key_step: match (result.first_break, result.missed_chance) {
+    key_step: match (result.turning_point(), result.missed_chance) {
       (none, _) => record.moves.size
       (some(0), some(step)) => step
       (some(step), _) => step
@@ -63,7 +67,7 @@ pub fn Review.new(solved: Survey, record: History) -> Review {
 
   // The attack begins where the crab got its chance or let it go. The safe way replaces her
   // mistake.
-  claim match result.first_break {
+  claim match result.turning_point() {
     none => result.lines.size == 1
     some(0) => result.lines.size == 2
       and is_attack(record, result.lines[1], (result.missed_chance else 1) - 1)
@@ -78,7 +82,7 @@ pub fn Review.new(solved: Survey, record: History) -> Review {
   }
 
   // She isn't blamed for the crab's move, nor the crab for hers.
-  claim if result.first_break is some(step) and step > 0 { record.moves[step - 1] is not :raid(_) }
+  claim if result.first_break is some(:slip(slip)) { record.moves[slip.step - 1] is not :raid(_) }
   claim if result.last_slip is some(slip) { record.moves[slip.step - 1] is not :raid(_) }
   claim if result.missed_chance is some(step) { record.moves[step - 1] is :raid(_) }
 
@@ -94,21 +98,33 @@ pub fn Review.new(solved: Survey, record: History) -> Review {
   // If the opening was breakable then she made no mistake, and the crab's is the one to look at.
   key_step = if broke == 0 { missed else 0 } else { broke else record.moves.size }
   var lines: List<Line> = [Line { kind: :played, record, key_step }]
-  match broke {
-    some(0) => lines.push(branch(solved, :attack, record, max(key_step - 1, 0)))
+  found: Break? = match broke {
+    some(0) => {
+      lines.push(branch(solved, :attack, record, max(key_step - 1, 0)))
+      :opening
+    }
     some(step) => {
       lines.push(branch(solved, :attack, record, step))
       lines.push(branch(solved, :rescue, record, step - 1))
+      :slip(slip_at(solved, record, step))
     }
-    none => {}
+    none => none
   }
 
   Review {
     has_safe_opening: solved.has_safe_opening(),
-    first_break: broke,
+    first_break: found,
     missed_chance: missed,
     last_slip: slip,
     lines,
+  }
+}
+
+// The step of the first break.
+pub fn Review.turning_point(self) -> Int? {
+  match try @first_break {
+    :opening => 0
+    :slip(slip) => slip.step
   }
 }
 
@@ -128,14 +144,18 @@ pub spec fn is_missed_chance(record: History, broke: Int?, found: Int?) -> Bool 
     and every step in start..end { not can_hatch(record.positions[step]) }
 }
 
-// Whether the defense was safe just before this slip and never after it, and the slip's deadline
-// and safe move are true ones.
-pub spec fn is_last_slip(record: History, slip: Slip) -> Bool {
+// Whether the defense was safe just before this slip, and its deadline and safe move are true ones.
+pub spec fn is_slip(record: History, slip: Slip) -> Bool {
   0 < slip.step < record.positions.size
     and can_hatch(record.positions[slip.step - 1])
-    and (every step in slip.step..record.positions.size { not can_hatch(record.positions[step]) })
     and breaks_on(record.positions[slip.step], slip.deadline)
     and is_safe_after(record.positions[slip.step - 1], slip.safe_move)
+}
+
+// Whether this is a slip, and the defense was never safe after it.
+pub spec fn is_last_slip(record: History, slip: Slip) -> Bool {
+  is_slip(record, slip)
+    and every step in slip.step..record.positions.size { not can_hatch(record.positions[step]) }
 }
 
 // Whether a line follows the game as far as a step, opens on the move after that, and goes on with
@@ -200,10 +220,18 @@ fn last_slip(solved: Survey, record: History) -> Slip? {
   }
 
   safe = try record.positions.find_last_where(game => solved.is_safe(game))
+  slip_at(solved, record, safe + 1)
+}
+
+fn slip_at(solved: Survey, record: History, step: Int) -> Slip {
+  proved require solved.is_for(record.now()) and 0 < step < record.positions.size
+  proved require can_hatch(record.positions[step - 1]) and not can_hatch(record.positions[step])
+  claim result.step == step and is_slip(record, result)
+
   Slip {
-    step: safe + 1,
-    deadline: solved.deadline(record.positions[safe + 1]) else panic("it's breakable"),
-    safe_move: best_move(solved, record.positions[safe]) else panic("the game went on"),
+    step,
+    deadline: solved.deadline(record.positions[step]) else panic("it's breakable"),
+    safe_move: best_move(solved, record.positions[step - 1]) else panic("the game went on"),
   }
 }
 
