@@ -6,7 +6,8 @@ import ./ledges { Ledge, Ledges, max_ledges, no_ledges }
 import ./reply { Reply, after, is_shuffle }
 import ./routes { Steps, best_route, has_no_repeats, is_no_worse, is_route }
 
-// Whether there's an arm on `ledge` that can move up to `next`, and still keep rule 1.
+// Whether there's an arm on `ledge` that can move up to `next`, and still be within one link of where
+// it began the night.
 pub spec fn can_move_up(cave: Cave, arms: Ledges, reply: Reply, ledge: Ledge, next: Ledge) -> Bool {
   cave.is_linked(ledge, next) and any arm in 0..max_ledges {
     arms.has(arm) and reply[arm] == ledge and cave.is_in_reach(arm, next)
@@ -113,7 +114,8 @@ pub fn moved_up(arms: Ledges, reply: Reply, row: [Ledge]) -> Reply {
   moved
 }
 
-// A row's slide keeps rule 1, bares only the ledge that it began on, and covers only its last.
+// A row's slide moves no arm two links and puts no two on a ledge. It bares only the ledge that it
+// began on, and covers only its last.
 pub proof fn only_the_ends_change(
   cave: Cave,
   arms: Ledges,

@@ -8,7 +8,7 @@ part proofs/shuffles
 
 pub data Shuffle { reply: Reply, landing: Ledges, slides: Int }
 
-// Each of them keeps rule 1, and ends where it says.
+// None of them moves an arm two links or puts two on a ledge, and each ends where it says.
 pub spec fn are_legal(cave: Cave, arms: Ledges, found: [Shuffle]) -> Bool {
   every shuffle in found {
     is_shuffle(cave, arms, shuffle.reply)
