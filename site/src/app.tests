@@ -1,5 +1,5 @@
 import test_tabs { css, wait }
-import ./helpers { answer, choose_cave, headline, held, instruction, marked, open_as, tap }
+import ./helpers { answer, choose_cave, headline, held, instruction, marked, open_as, tap, verdict }
 
 with test_tabs
 
@@ -27,6 +27,21 @@ test "a night is a raid and a reply, and every second night ends with a rest" {
   tap(tab, "EA")
   expect held(tab) == "BCDGHIJ" and tab.count(css(".arm.resting")) == 1
   expect tab.texts(css(".night.past")) == ["1", "2"]
+}
+
+test "README.md's first game goes as it says" {
+  tab = open_as("Two players")
+  tap(tab, "G")
+  expect headline(tab) == "The crab raids G"
+  tap(tab, "CG")
+  expect instruction(tab).starts_with("That leaves D out of reach.")
+  tab.click("Hold here")
+  expect verdict(tab).starts_with("Breakable")
+  tab.click("Review")
+  expect tab.texts(css(".summary > *")) == [
+    "It cracked on night 1",
+    "By sliding C→E, E→F, F→G, she left D out of reach. She'd have stayed safe by sliding F→G.",
+  ]
 }
 
 test "the calendar shows the rests to come" {
