@@ -6,8 +6,8 @@ import ./ledges { Ledge, Ledges, max_ledges, no_ledges }
 import ./reply { Reply, after, is_shuffle }
 import ./routes { Steps, best_route, has_no_repeats, is_no_worse, is_route }
 
-// Whether there's an arm on `ledge` that can move up to `next`, and still be within one link of where
-// it began the night.
+// Whether there's an arm on `ledge` that can move up to `next`, and still be within one link of
+// where it began the night.
 pub spec fn can_move_up(cave: Cave, arms: Ledges, reply: Reply, ledge: Ledge, next: Ledge) -> Bool {
   cave.is_linked(ledge, next) and any arm in 0..max_ledges {
     arms.has(arm) and reply[arm] == ledge and cave.is_in_reach(arm, next)

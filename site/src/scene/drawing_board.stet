@@ -1,5 +1,7 @@
 // Draws the cave that's being made. It reports taps and drags, and changes nothing itself.
-import ../making/design { Design, Spot, drawing_height, drawing_width, ledge_radius, mother_middle, mother_radius, rim }
+import ../making/design {
+  Design, Spot, drawing_height, drawing_width, ledge_radius, mother_middle, mother_radius, rim,
+}
 import ../making/easel { Easel }
 import ../making/faults { faults }
 import ../rules/game { Arms }
