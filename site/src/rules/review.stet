@@ -105,8 +105,10 @@ pub fn Review.new(solved: Survey, record: History) -> Review {
     }
     some(step) => {
       lines.push(branch(solved, :attack, record, step))
-      lines.push(branch(solved, :rescue, record, step - 1))
-      :slip(slip_at(solved, record, step))
+      rescue = branch(solved, :rescue, record, step - 1)
+      safe_move = rescue.record.moves[step - 1]
+      lines.push(rescue)
+      :slip(slip_at(solved, record, step, safe_move))
     }
     none => none
   }
@@ -220,18 +222,20 @@ fn last_slip(solved: Survey, record: History) -> Slip? {
   }
 
   safe = try record.positions.find_last_where(game => solved.is_safe(game))
-  slip_at(solved, record, safe + 1)
+  safe_move = best_move(solved, record.positions[safe]) else panic("the game went on")
+  slip_at(solved, record, safe + 1, safe_move)
 }
 
-fn slip_at(solved: Survey, record: History, step: Int) -> Slip {
+fn slip_at(solved: Survey, record: History, step: Int, safe_move: Move) -> Slip {
   proved require solved.is_for(record.now()) and 0 < step < record.positions.size
   proved require can_hatch(record.positions[step - 1]) and not can_hatch(record.positions[step])
+  proved require is_safe_after(record.positions[step - 1], safe_move)
   claim result.step == step and is_slip(record, result)
 
   Slip {
     step,
     deadline: solved.deadline(record.positions[step]) else panic("it's breakable"),
-    safe_move: best_move(solved, record.positions[step - 1]) else panic("the game went on"),
+    safe_move,
   }
 }
 
